@@ -1,0 +1,25 @@
+fn crops(text: Str) -> List<(Text, F64)> {
+  var found = List<(Text, F64)>()
+  each_row(text, ["crop", "area"], row => {
+    found.push((row.name("crop").text, row.zero_or_more("area")))
+  })
+
+  found
+}
+
+test "a file that a spreadsheet saved is read" {
+  text = "\u{feff}Area ,Note,CROP\r\n 1.5,x,\" Sugar\r\n cane\"\r\n,,\r\n\r\n0,,گندم\r\n"
+  expect crops(text) == [("Sugar cane", 1.5), ("گندم", 0.0)]
+}
+
+test "a mistake is reported with its line" {
+  expect crops("") fails Problem { line: 1, message: "there's no column headed \"crop\"" }
+  expect crops("crop,area\nrice,1\n ,2\n") fails Problem { line: 3, message: "the crop is blank" }
+  expect crops("crop,area\nrice,1,200\n") fails Problem { line: 2, .. }
+  expect crops("crop,area,Area\n") fails Problem { line: 1, .. }
+}
+
+test "an amount has to be a finite number that isn't negative" {
+  cell = each("", "-1", "two", "inf", "nan", "1e999", "3 kanal")
+  expect crops("crop,area\nrice,{cell}\n") fails Problem { line: 2, .. }
+}

@@ -1,0 +1,53 @@
+// Local units of area. The same name, such as the bigha, has different sizes in different places.
+import ./sheet { Name, Problem, Row }
+
+// These are the keys of names. A scope with no district covers a province, and one with no province
+// covers the country.
+data Scope { province: Text? = none, district: Text? = none }
+
+data Conversion { hectares: F64, line: Int }
+
+pub type Units { conversions: Map<(Text, Scope), Conversion> }
+
+fn read_scope(row: Row) -> Scope {
+  province = row.optional_name("province")
+  district = row.optional_name("district")
+  if district is not none and province is none {
+    fail row.problem("a unit for one district needs its province too")
+  }
+
+  Scope { province: province?.key, district: district?.key }
+}
+
+pub fn Units.read(text: Str) -> Units fails Problem {
+  var conversions = Map<(Text, Scope), Conversion>()
+  sheet.each_row(text, ["unit", "hectares", "province", "district"], row => {
+    unit = row.name("unit")
+    key = (unit.key, read_scope(row))
+    if conversions.get(key) is some(earlier) {
+      fail row.problem("line {earlier.line} already gives \"{unit.text}\" for this place")
+    }
+
+    conversions[key] = Conversion { hectares: row.above_zero("hectares"), line: row.line() }
+  })
+
+  Units { conversions }
+}
+
+// The scopes that cover a district, with the most local first.
+fn scopes_of(province: Name, district: Name) -> List<Scope> {
+  [
+    Scope { province: province.key, district: district.key },
+    Scope { province: province.key },
+    Scope {},
+  ]
+}
+
+// Returns the size of one unit in this district.
+pub fn Units.hectares(self, unit: Name, province: Name, district: Name) -> F64? {
+  for scope in scopes_of(province, district) {
+    if @conversions.get((unit.key, scope)) is some(conversion) { return conversion.hectares }
+  }
+
+  none
+}
