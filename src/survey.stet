@@ -1,0 +1,96 @@
+// Reads the sampled villages, and expands their fields by their weights.
+import ./area { Area }
+import ./sheet { Name, Problem }
+import ./units { Units }
+
+// The land under each crop in all the villages that this sampled one stands for.
+pub data Village { crops: Map<Text, Area> = Map() }
+
+pub data District { province: Text, name: Text, villages: List<Village> }
+
+pub fn Village.area_of(self, crop: Str) -> Area { @crops.get(crop) else 0 }
+
+pub fn Village.farmland(self) -> Area { @crops.values().sum() }
+
+pub fn District.farmland(self) -> Area { @villages.sum(village => village.farmland()) }
+
+// A row of the villages file, and the fields that have been found for it.
+data Visit {
+  name: Text,
+  province: Name,
+  district: Name,
+  weight: F64,
+  line: Int,
+  village: Village = Village {},
+}
+
+// The same name may be typed in several ways, and is always shown in the first.
+type Spellings { by_key: Map<Text, Text> = Map() }
+
+fn Spellings.first(edit self, name: Name) -> Text { @by_key.get_or_insert(name.key, name.text) }
+
+pub type Survey {
+  visits: Map<Text, Visit>,  // by the key of the village's name
+  crops: Spellings = Spellings {},
+  farmland: Area = 0,
+}
+
+pub fn Survey.read_villages(text: Str) -> Survey fails Problem {
+  var visits = Map<Text, Visit>()
+  sheet.each_row(text, ["village", "district", "province", "weight"], row => {
+    name = row.name("village")
+    if visits.get(name.key) is some(earlier) {
+      fail row.problem(
+        "\"{name.text}\" is on line {earlier.line} too. Give each village its own name or code"
+      )
+    }
+
+    visits[name.key] = Visit {
+      name: name.text,
+      province: row.name("province"),
+      district: row.name("district"),
+      weight: row.above_zero("weight"),
+      line: row.line(),
+    }
+  })
+
+  Survey { visits }
+}
+
+const too_large = "the fields so far expand to more than the surface of the Earth"
+
+pub fn Survey.add_fields(edit self, text: Str, units: Units) fails Problem {
+  sheet.each_row(text, ["village", "crop", "area", "unit"], row => {
+    name = row.name("village")
+    edit visit =
+      @visits.get(name.key) else fail row.problem("\"{name.text}\" isn't in the villages file")
+    unit = row.name("unit")
+    unit_hectares = units.hectares(unit, visit.province, visit.district) else {
+      place = "{visit.district.text}, {visit.province.text}"
+      fail row.problem("the units file has no \"{unit.text}\" for {place}")
+    }
+
+    crop = @crops.first(row.name("crop"))
+    expanded = area.from_hectares(row.zero_or_more("area") * unit_hectares * visit.weight)
+      else fail row.problem(too_large)
+    if expanded > area.earth_surface - @farmland { fail row.problem(too_large) }
+    @farmland += expanded
+    visit.village.crops.get_or_insert(crop, 0) += expanded
+  })
+}
+
+// A village with no fields is still part of its district's sample.
+pub fn Survey.districts(self) -> List<District> {
+  var districts = Map<(Text, Text), District>(), provinces = Spellings {}
+  for _, visit in @visits {
+    edit district = districts.get_or_insert((visit.province.key, visit.district.key), District {
+      province: provinces.first(visit.province),
+      name: visit.district.text,
+      villages: [],
+    })
+
+    district.villages.push(visit.village)
+  }
+
+  districts.values()
+}

@@ -1,0 +1,53 @@
+import ./area { hectare }
+
+const unit_sizes = "unit,hectares,province,district\nbigha,0.2,,\nbigha,0.25,Sindh,\nha,1,Punjab,\n"
+
+fn survey_of(villages: Str, fields: Str) -> Survey {
+  var survey = Survey.read_villages("village,district,province,weight\n{villages}")
+  survey.add_fields("village,crop,area,unit\n{fields}", Units.read(unit_sizes))
+  survey
+}
+
+test "a field is expanded by its village's weight and its district's unit" {
+  districts = survey_of(
+    "A,Okara,Punjab,10\nB,Dadu,Sindh,2.5\nC,okara,PUNJAB,7\n",
+    "a,Wheat,5,bigha\nB,wheat,8,Bigha\nA,WHEAT,3,ha\nA,Rice,0.5,ha\n",
+  ).districts()
+  a = Village { crops: Map.of_pairs([("Wheat", 40 * hectare), ("Rice", 5 * hectare)]) }
+  b = Village { crops: Map.of_pairs([("Wheat", 5 * hectare)]) }
+  expect districts == [
+    District { province: "Punjab", name: "Okara", villages: [a, Village {}] },
+    District { province: "Sindh", name: "Dadu", villages: [b] },
+  ]
+  expect districts[0].farmland() == 45 * hectare
+}
+
+test "districts of the same name in two provinces stay apart" {
+  districts = survey_of("A,Central,Punjab,1\nB,Central,Sindh,1\n", "").districts()
+  expect districts.map(district => district.province) == ["Punjab", "Sindh"]
+}
+
+test "a village is listed once, with a weight above zero" {
+  expect survey_of("A,Okara,Punjab,1\na,Dadu,Sindh,1\n", "") fails Problem { line: 3, .. }
+  expect survey_of("A,Okara,Punjab,{each("0", "-2", "")}\n", "") fails Problem { line: 2, .. }
+}
+
+test "a field that can't be counted is refused" {
+  expect survey_of("A,Dadu,Sindh,1\n", "B,Rice,1,bigha\n") fails Problem {
+    line: 2,
+    message: "\"B\" isn't in the villages file",
+  }
+
+  expect survey_of("A,Dadu,Sindh,1\n", "A,Rice,1,ha\n") fails Problem {
+    line: 2,
+    message: "the units file has no \"ha\" for Dadu, Sindh",
+  }
+}
+
+test "a survey has to fit on the Earth" {
+  expect survey_of("A,Okara,Punjab,1e300\n", "A,Rice,1e300,ha\n") fails Problem { line: 2, .. }
+  expect survey_of("A,Okara,Punjab,1\n", "A,Rice,5e10,ha\nA,Gram,5e10,ha\n") fails Problem {
+    line: 3,
+    ..,
+  }
+}
