@@ -1,0 +1,51 @@
+import ./area { hectare }
+
+fn estimate(hectares: [Int], min_villages: Int = 1, max_error: Percent = 30) -> Estimate {
+  Estimate.of(hectares.map(amount => amount * hectare), Standard { min_villages, max_error })
+}
+
+test "a worked example" {
+  // The mean is 30, the squared deviations add up to 1,000, and 5 / 4 of that is 35.355².
+  found = estimate([10, 20, 30, 40, 50])
+  expect found.area == 150 * hectare and found.standard_error == 3_535_533_905
+  expect found.error_percent() == 24 and found.doubt is none
+}
+
+test "a village without the crop adds to the variation" {
+  expect estimate([7, 7]).standard_error == 0
+  expect estimate([7, 7, 0]).error_percent() == 50
+}
+
+test "a single village is unreliable under the loosest standard" {
+  expect estimate([9], max_error: 100).doubt == :one_village
+  expect estimate([0, 9, 0, 0, 0, 0], max_error: 100).doubt == :one_village
+  expect estimate([9]).standard_error is none
+}
+
+test "a small sample is unreliable even if its villages agree" {
+  expect estimate([7, 7], min_villages: 3).doubt == :small_sample
+  expect estimate([7, 7], min_villages: 2).doubt is none
+}
+
+test "an error that's just at the limit is accepted" {
+  expect estimate([35, 65]).error_percent() == 30 and estimate([35, 65]).doubt is none
+  expect estimate([3499, 6501]).error_percent() == 31
+  expect estimate([3499, 6501]).doubt == :large_error
+}
+
+test "the smallest and largest totals" {
+  expect estimate([0, 0]).doubt == :no_village and estimate([0, 0]).error_percent() is none
+  expect estimate([51_000_000_000, 0, 0]).standard_error == area.earth_surface
+}
+
+test "the standard error matches the textbook's formula" (first: u16, others: List<u16>) {
+  if others.is_empty() { return }
+  hectares = [Int(first)] + others.map(amount => Int(amount))
+  n = F64(hectares.size)
+  mean = F64(hectares.sum()) / n
+  var deviations = 0.0
+  for amount in hectares { deviations += (F64(amount) - mean).powi(2) }
+
+  error = estimate(hectares).standard_error else panic("there are at least two villages")
+  expect (F64(error) / 1e8 - (n / (n - 1) * deviations).sqrt()).abs() < 1e-6
+}
