@@ -1,0 +1,44 @@
+// Areas are in tenths of a hectare.
+fn village(tenths: [(Str, Int)]) -> Village {
+  Village { crops: Map.of(tenths, ((crop, amount)) => (Text(crop), amount * hectare / 10)) }
+}
+
+fn mosaic_of(districts: [District]) -> Mosaic {
+  Mosaic.of(districts, Minimum { villages: 2, farmland: 0 }, max_error: 30)
+}
+
+test "a column's crops are in the whole survey's order, and add up" {
+  okara = [village([("Rice", 52), ("Wheat", 14)]), village([("Rice", 52), ("Gram", 0)])]
+  dadu = [village([("Wheat", 500)]), village([("Wheat", 400)])]
+  mosaic = mosaic_of([
+    District { province: "Punjab", name: "Okara", villages: okara },
+    District { province: "Sindh", name: "Dadu", villages: dadu },
+  ])
+  expect mosaic.crops == ["Wheat", "Rice"]
+
+  column = mosaic.columns[1]
+  expect column.districts == ["Okara"] and column.hectares == 12 and column.total.doubt is none
+  expect column.tiles.map(tile => "{tile.crop} {tile.hectares}") == ["Wheat 2", "Rice 10"]
+  expect column.tiles.map(tile => tile.estimate.doubt) == [:one_village, none]
+}
+
+test "combined districts are one sample" {
+  column = mosaic_of([
+    District { province: "Sindh", name: "Dadu", villages: [village([("Rice", 40)])] },
+    District { province: "Sindh", name: "Badin", villages: [village([("Rice", 60)])] },
+  ]).columns[0]
+  expect column.districts == ["Badin", "Dadu"] and column.sample_size == 2
+  expect column.total.standard_error == 2 * hectare and column.total.doubt is none
+}
+
+test "a total is unreliable if only one of the villages has farmland" {
+  villages = [village([("Rice", 40), ("Wheat", 40)]), village([]), village([])]
+  column = mosaic_of([District { province: "Sindh", name: "Dadu", villages }]).columns[0]
+  expect column.sample_size == 3 and column.total.doubt == :one_village
+}
+
+test "a district with no farmland keeps its column" {
+  villages = [village([]), village([])]
+  column = mosaic_of([District { province: "Sindh", name: "Dadu", villages }]).columns[0]
+  expect column.tiles.is_empty() and column.hectares == 0 and column.total.doubt == :no_village
+}
