@@ -1,0 +1,44 @@
+// Writes a mosaic's figures as CSV.
+import csv
+import ./area
+import ./estimate { Estimate }
+import ./mosaic { Column, Mosaic }
+
+const headings: List<Text> = [
+  "province", "districts", "villages_sampled", "row", "crop", "hectares",
+  "standard_error", "error_percent", "villages_found_in", "unreliable",
+]
+
+fn number_or_blank(number: Int?) -> Text {
+  if number is some(n) { "{n}" } else { "" }
+}
+
+fn cells(column: Column, kind: Str, crop: Str, hectares: Int, estimate: Estimate) -> List<Text> {
+  [
+    column.province,
+    column.districts.join(" & "),
+    "{column.sample_size}",
+    kind,
+    crop,
+    "{hectares}",
+    number_or_blank(estimate.standard_error.map(error => area.nearest_hectares(error))),
+    number_or_blank(estimate.error_percent()),
+    "{estimate.found_in}",
+    estimate.doubt?.reason else "",
+  ]
+}
+
+// Each column has a row for each of its crops, and then one for its total.
+pub fn to_csv(mosaic: Mosaic) -> Text {
+  var out = csv.Writer.for_people(',', line_ending: :lf)
+  out.write_row(headings)
+  for column in mosaic.columns {
+    for tile in column.tiles {
+      out.write_row(cells(column, "crop", tile.crop, tile.hectares, tile.estimate))
+    }
+
+    out.write_row(cells(column, "total", "", column.hectares, column.total))
+  }
+
+  out.take_text()
+}
