@@ -32,7 +32,12 @@ const fields_file = """
 
 fn with_tool(scene: fn()) {
   files = [("fields", fields_file), ("villages", villages_file), ("units", units_file)]
-  scenarios.run(main, autostart: false, files: files.map(x => (x.0, x.1.bytes)), scene)
+  scenarios.run(
+    main,
+    autostart: false,
+    files: files.map(((name, text)) => (name, text.bytes)),
+    scene,
+  )
 }
 
 fn refusal(exit_code: u8, message: Str) -> CommandResult {
