@@ -7,25 +7,28 @@ import ./combine { Minimum }
 import ./estimate { Percent }
 import ./figures
 import ./mosaic { Mosaic }
+import ./picture
 import ./sheet { Problem }
 import ./survey { Survey }
 import ./units { Units }
 
+type Format = svg | csv
 type VillageCount = Int where it >= 1
 type Hectares = Int where 0 <= it <= area.earth_surface / hectare
 
-// Estimates each district's crop areas from a sample of villages.
+// Estimates each district's crop areas from a sample of villages, and draws them as a mosaic.
 data Options {
   fields: cli.File,                // CSV with village, crop, area and unit
   villages: cli.File,              // CSV with village, district, province and weight
   units: cli.File,                 // CSV with unit, hectares, province and district
   out: cli.File?,                  // save to this file instead of printing
+  format: Format = :svg,           // the picture, or its figures
   min_villages: VillageCount = 5,  // combine districts with fewer sampled villages
   min_hectares: Hectares = 0,      // combine districts with less farmland
   max_error: Percent = 30,         // mark estimates whose standard error is a larger percentage
 }
 
-Options is cli.Cli { out as "-o --out" }
+Options is cli.Cli { out as "-o --out", format as "--format" }
 
 table Fault    | exit_code: u8 {
   bad_data     | 1
@@ -80,7 +83,11 @@ fn run(options: Options) fails Failure {
     fail Failure { fault: :bad_data, message: "{options.fields.text()}: no field has any area" }
   }
 
-  output = figures.to_csv(mosaic)
+  output = match options.format {
+    :svg => picture.to_svg(mosaic)
+    :csv => figures.to_csv(mosaic)
+  }
+
   io.save_or_print(options.out?.path(), add => add(output)) catch e {
     fail Failure { fault: :write_failed, message: "{e}" }
   }

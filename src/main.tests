@@ -57,8 +57,9 @@ test "a survey that was worked out by hand" with scenarios {
 
     """
   with_tool(() => {
-    expect run_command("{inputs} --min-villages 2") == CommandResult { stdout: expected }
-    expect run_command("{inputs} --min-villages 2 -o saved") == CommandResult {}
+    expect run_command("{inputs} --format csv --min-villages 2")
+      == CommandResult { stdout: expected }
+    expect run_command("{inputs} --format csv --min-villages 2 -o saved") == CommandResult {}
     expect read_file("saved") == expected
   })
 }

@@ -23,6 +23,12 @@ pub type Column {
     -hectare < tile.hectares * hectare - tile.estimate.area < hectare
   }
 
+// A short name for the column, which lists at most two of its districts.
+pub fn Column.title(self) -> Text {
+  if @districts.size <= 2 { return @districts.join(" & ") }
+  "{@districts[0]} & {@districts.size - 1} others"
+}
+
 // `crops` has the largest first, and each column's tiles are in that order.
 pub data Mosaic { crops: List<Text>, columns: List<Column> }
 

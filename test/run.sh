@@ -24,7 +24,10 @@ run_example() {
     --units "$example/units.csv" "$@"
 }
 
-expect_exit 0 run_example
+expect_exit 0 run_example -o mosaic.svg
+expect_text mosaic.svg '<title>Wheat in Faisalabad: 240,715 ha ±14%</title>'
+
+expect_exit 0 run_example --format csv
 expect_text out 'Punjab,Chakwal & Jhelum,6,total'
 
 expect_exit 2 "$PROGRAM" --fields missing --villages missing --units missing

@@ -1,0 +1,48 @@
+import ./area { hectare }
+import ./combine { Minimum }
+import ./survey { District, Village }
+
+fn village(hectares: [(Str, Int)]) -> Village {
+  Village { crops: Map.of(hectares, ((crop, amount)) => (Text(crop), amount * hectare)) }
+}
+
+fn draw(districts: [District]) -> Text {
+  to_svg(Mosaic.of(districts, Minimum { villages: 2, farmland: 0 }, max_error: 30))
+}
+
+fn okara(rare_crop: Str = "Rice") -> District {
+  villages: List<Village> = [
+    village([("Wheat", 1500), (rare_crop, 1000)]),
+    village([("Wheat", 1500)]),
+  ]
+  District { province: "Punjab", name: "Okara", villages }
+}
+
+fn tiles_in(picture: Str) -> List<Str> {
+  picture.split_text("<g class=\"tile\">").list()[1..].map(rest => rest.cut_text("</g></g>").0)
+}
+
+test "only the unreliable tile is hatched and starred" {
+  [wheat, rice] = tiles_in(draw([okara()])) else panic("there are two tiles")
+  expect wheat.contains("<title>Wheat in Okara: 3,000 ha ±0%</title>")
+  expect wheat.contains(`<rect x="0" y="120" width="1100" height="360" fill="#ecc561"/>`)
+  expect wheat.contains(">3,000<") and not wheat.contains("#hatch")
+  expect rice.contains(`<rect x="0" y="0" width="1100" height="120" fill="url(#hatch)"/>`)
+  expect rice.contains(">1,000*<") and rice.contains("(unreliable: rests on a single village)")
+}
+
+test "a label is shortened to fit its tile" {
+  tile = Mosaic.of([okara()], Minimum { villages: 2, farmland: 0 }, 30).columns[0].tiles[0]
+  expect tile_label(tile, Rect { x: 0, y: 0, width: 90, height: 40 }).text().contains(">Wheat<")
+  expect tile_label(tile, Rect { x: 0, y: 0, width: 90, height: 20 })
+    .text()
+    .contains(">Wheat 3,000<")
+  expect not tile_label(tile, Rect { x: 0, y: 0, width: 40, height: 40 }).text().contains("Wheat")
+  expect tile_label(tile, Rect { x: 0, y: 0, width: 20, height: 40 }).text() == ""
+  expect tile_label(tile, Rect { x: 0, y: 0, width: 90, height: 10 }).text() == ""
+}
+
+test "a name can't break the picture" {
+  picture = draw([okara(rare_crop: "<script>&\u{1}")])
+  expect picture.contains("&lt;script&gt;&amp;\u{fffd}") and not picture.contains("<script")
+}
