@@ -7,10 +7,14 @@ pub data Rect { x: Pixels, y: Pixels, width: Pixels, height: Pixels }
 
 pub fn Rect.right(self) -> Pixels { @x + @width }
 
+pub fn Rect.middle(self) -> Pixels { @x + @width.div(2, :down) }
+
 pub fn Rect.bottom(self) -> Pixels { @y + @height }
 
 // A column's outline, and a rectangle for each of its tiles.
 pub data Stack { frame: Rect, tiles: List<Rect> }
+
+pub fn right_edge(stacks: [Stack]) -> Pixels { stacks[stacks.size - 1].frame.right() }
 
 const district_gap: Pixels = 2
 const province_gap: Pixels = 12

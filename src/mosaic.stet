@@ -23,11 +23,16 @@ pub type Column {
     -hectare < tile.hectares * hectare - tile.estimate.area < hectare
   }
 
-// A short name for the column, which lists at most two of its districts.
-pub fn Column.title(self) -> Text {
-  if @districts.size <= 2 { return @districts.join(" & ") }
-  "{@districts[0]} & {@districts.size - 1} others"
+// A short name for the column, in one or two lines. It lists at most two of its districts.
+pub fn Column.title_lines(self) -> List<Text> {
+  match @districts {
+    [only] => [only]
+    [first, second] => [first, "& {second}"]
+    else => [@districts[0], "& {@districts.size - 1} others"]
+  }
 }
+
+pub fn Column.title(self) -> Text { @title_lines().join(" ") }
 
 // `crops` has the largest first, and each column's tiles are in that order.
 pub data Mosaic { crops: List<Text>, columns: List<Column> }

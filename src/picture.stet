@@ -1,52 +1,47 @@
 // Draws a mosaic as SVG.
 import markup
+import ./labels
 import ./layout { Pixels, Rect, Stack }
 import ./mosaic { Column, Mosaic, Tile }
 import ./palette { Palette }
-import ./svg { Style, half }
+import ./svg { Section, Style, half }
 
 const title = "Crop area by district"
+const left_margin: Pixels = 56  // The axis is drawn in it.
 const margin: Pixels = 32
-const axis_width: Pixels = 40
-const plot_width: Pixels = 1100
+const min_plot_width: Pixels = 1100
+const min_mean_column_width: Pixels = 32
 const plot_height: Pixels = 480
 
-// Sections are drawn one below another.
-data Page { content: Html = "", bottom: Pixels = 0 }
-
-fn Page.add(edit self, section: Html, height: Pixels) {
-  @content.add(svg.moved(margin, @bottom, section))
-  @bottom += height
-}
-
-fn Page.add_heading(edit self, mosaic: Mosaic) {
+fn heading(mosaic: Mosaic) -> Section {
   villages = mosaic.columns.sum(column => column.sample_size).with_noun("village", "villages")
   districts = mosaic.columns.sum(column => column.districts.size).with_noun("district", "districts")
   summary = "Hectares, estimated from {villages} in {districts}. "
     + "A column is as wide as its farmland, and a tile's area is proportional to its estimate."
-  @add(Html.join([svg.text(title, :title, 0, 48), svg.text(summary, :faint, 0, 70)]), 86)
+  content = Html.join([svg.text(title, :title, 0, 48), svg.text(summary, :faint, 0, 70)])
+  Section { content, height: 86 }
 }
 
-fn Page.add_legend(edit self, crops: [Text], palette: Palette, width: Pixels) {
+fn legend(crops: [Text], palette: Palette, width: Pixels) -> Section {
   swatch = Rect { x: 0, y: 0, width: 14, height: 14 }
   var entries = crops.map(crop => (crop, svg.rect(swatch, palette.color(crop))))
   entries.push(("Unreliable (*)", Html.join([svg.rect(swatch, "#e9e4da"), svg.hatching(swatch)])))
 
-  var legend: Html = "", x: Pixels = 0, y: Pixels = 0
+  var content: Html = "", x: Pixels = 0, y: Pixels = 0
   for (name, patch) in entries {
     entry_width = Style.plain.width_of(name) + 36
     if x > 0 and x + entry_width > width { (x, y) = (0, y + 22) }
-    legend.add(svg.moved(x, y, Html.join([patch, svg.text(name, :plain, 19, 11.5)])))
+    content.add(svg.moved(x, y, Html.join([patch, svg.text(name, :plain, 19, 11.5)])))
     x += entry_width
   }
 
-  @add(legend, y + 32)
+  Section { content, height: y + 36 }
 }
 
 // Says as much as fits inside the tile.
 fn tile_label(tile: Tile, rect: Rect) -> Html {
   figure = "{tile.hectares.with_commas()}{svg.mark(tile.estimate)}"
-  x = rect.x + half(rect.width)
+  x = rect.middle()
   y = rect.y + half(rect.height) + 4
   fitting = [tile.crop, figure].all(words => Style.strong.width_of(words) + 4 <= rect.width)
   if fitting and rect.height >= 34 {
@@ -56,7 +51,7 @@ fn tile_label(tile: Tile, rect: Rect) -> Html {
     ])
   }
 
-  for words in ["{tile.crop} {figure}", figure] {
+  for words in ["{tile.crop}: {figure}", figure] {
     if rect.height >= 16 and Style.plain.width_of(words) + 4 <= rect.width {
       return svg.text(words, :plain, x, y, :middle)
     }
@@ -81,30 +76,41 @@ fn draw_tile(column: Column, tile: Tile, rect: Rect, color: Str) -> Html {
     """
 }
 
-fn Page.add_plot(edit self, columns: [Column], stacks: [Stack], palette: Palette) {
-  var plot: Html = ""
+fn plot(columns: [Column], stacks: [Stack], palette: Palette) -> Section {
+  var content: Html = ""
   for percent in 0..=100 by 25 {
     y = plot_height - (plot_height * percent).div(100, :down)
-    plot.add(svg.text("{percent}%", :faint, -8, y + 4, :end))
+    content.add(svg.text("{percent}%", :faint, -8, y + 4, :end))
   }
 
   for c, column in columns {
     for i, tile in column.tiles {
-      plot.add(draw_tile(column, tile, stacks[c].tiles[i], palette.color(tile.crop)))
+      content.add(draw_tile(column, tile, stacks[c].tiles[i], palette.color(tile.crop)))
     }
   }
 
-  @add(svg.moved(axis_width, 0, plot), plot_height)
+  Section { content, height: plot_height }
 }
 
 pub fn to_svg(mosaic: Mosaic) -> Text {
   palette = Palette.of(mosaic.crops)
+  plot_width = max(min_plot_width, min_mean_column_width * mosaic.columns.size)
   stacks = layout.place(mosaic.columns, plot_width, plot_height)
-  width = axis_width + stacks[stacks.size - 1].frame.right()
+  right_edge = layout.right_edge(stacks)
+  sections = [
+    heading(mosaic),
+    legend(mosaic.crops, palette, right_edge),
+    labels.provinces(mosaic.columns, stacks),
+    plot(mosaic.columns, stacks, palette),
+    labels.column_names(mosaic.columns, stacks),
+  ]
 
-  var page = Page {}
-  page.add_heading(mosaic)
-  page.add_legend(mosaic.crops, palette, width)
-  page.add_plot(mosaic.columns, stacks, palette)
-  svg.document(title, width + margin * 2, page.bottom + margin, page.content)
+  var content: Html = "", width = right_edge, height: Pixels = 0
+  for section in sections {
+    content.add(svg.moved(left_margin, height, section.content))
+    width = max(width, section.width)
+    height += section.height
+  }
+
+  svg.document(title, left_margin + width + margin, height + margin, content)
 }

@@ -36,7 +36,7 @@ test "a label is shortened to fit its tile" {
   expect tile_label(tile, Rect { x: 0, y: 0, width: 90, height: 40 }).text().contains(">Wheat<")
   expect tile_label(tile, Rect { x: 0, y: 0, width: 90, height: 20 })
     .text()
-    .contains(">Wheat 3,000<")
+    .contains(">Wheat: 3,000<")
   expect not tile_label(tile, Rect { x: 0, y: 0, width: 40, height: 40 }).text().contains("Wheat")
   expect tile_label(tile, Rect { x: 0, y: 0, width: 20, height: 40 }).text() == ""
   expect tile_label(tile, Rect { x: 0, y: 0, width: 90, height: 10 }).text() == ""
@@ -45,4 +45,24 @@ test "a label is shortened to fit its tile" {
 test "a name can't break the picture" {
   picture = draw([okara(rare_crop: "<script>&\u{1}")])
   expect picture.contains("&lt;script&gt;&amp;\u{fffd}") and not picture.contains("<script")
+}
+
+test "every province and column is named, however narrow it is" {
+  count = each(1, 80)
+  var districts: List<District> = [okara()]
+  for n in 0..count {
+    villages: List<Village> = [village([("Wheat", 1)]), village([])]
+    districts.push(District { province: "Sindh", name: "Tiny {n}", villages })
+  }
+
+  picture = draw(districts)
+  for label in ["Punjab", "Sindh", "Okara", "Tiny {count - 1}"] {
+    expect picture.contains(">{label}</text>")
+  }
+
+  if count == 1 {
+    expect picture.contains(">4,000 ha<") and picture.contains(">1* ha<")
+  }
+
+  expect picture.contains(") rotate(45)") == (count == 80)
 }

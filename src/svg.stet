@@ -14,6 +14,9 @@ pub table Style | size: Int | weight: Int | color: Str {
 
 pub type Anchor = start | middle | end
 
+// A strip of the picture. `width` only matters if it's wider than the plot.
+pub data Section { content: Html, height: Pixels, width: Pixels = 0 }
+
 // The viewer chooses the font, so this is a guess, in hundredths of the font's size.
 fn char_width(c: Char) -> Int {
   match c {
@@ -47,6 +50,11 @@ pub fn rect(at: Rect, fill: Str) -> Html {
     <rect x="{number(at.x)}" y="{number(at.y)}" width="{number(at.width)}" height="{number(at.height)}" fill="{fill}"/>
 
     """
+}
+
+pub fn line(points: [(Pixels, Pixels)]) -> Html {
+  path = points.map(((x, y)) => "{number(x)},{number(y)}").join(" ")
+  "<polyline points=\"{path}\" fill=\"none\" stroke=\"#9a9386\"/>\n"
 }
 
 pub fn moved(x: Pixels, y: Pixels, content: Html) -> Html {
