@@ -35,7 +35,7 @@ pub fn Column.title_lines(self) -> List<Text> {
 pub fn Column.title(self) -> Text { @title_lines().join(" ") }
 
 // `crops` has the largest first, and each column's tiles are in that order.
-pub data Mosaic { crops: List<Text>, columns: List<Column> }
+pub data Mosaic { crops: List<Text>, columns: List<Column>, standard: Standard }
 
 // Lists the crops that have any land, with the largest first, and then by name.
 fn crops_by_area(villages: [Village]) -> List<Text> {
@@ -139,5 +139,5 @@ pub fn Mosaic.of(districts: [District], minimum: Minimum, max_error: Percent) ->
 
   standard = Standard { min_villages: minimum.villages, max_error }
   groups = combine.into_groups(districts, minimum)
-  Mosaic { crops, columns: groups.map(group => Column.of(group, crop_ranks, standard)) }
+  Mosaic { crops, columns: groups.map(group => Column.of(group, crop_ranks, standard)), standard }
 }

@@ -1,5 +1,7 @@
 // Draws a mosaic as SVG.
 import markup
+import ./cards
+import ./estimate { Standard }
 import ./labels
 import ./layout { Pixels, Rect, Stack }
 import ./mosaic { Column, Mosaic, Tile }
@@ -92,6 +94,16 @@ fn plot(columns: [Column], stacks: [Stack], palette: Palette) -> Section {
   Section { content, height: plot_height }
 }
 
+fn footnotes(standard: Standard) -> Section {
+  villages = standard.min_villages.with_noun("sampled village", "sampled villages")
+  unreliable = "* Unreliable: it rests on one village or none, its standard error is above "
+    + "{standard.max_error}%, or its column has fewer than {villages}."
+  method = "± is one standard error, from the variation between villages. "
+    + "Hectares are rounded up or down so that they add up to each total."
+  content = Html.join([svg.text(unreliable, :faint, 0, 36), svg.text(method, :faint, 0, 53)])
+  Section { content, height: 53 }
+}
+
 pub fn to_svg(mosaic: Mosaic) -> Text {
   palette = Palette.of(mosaic.crops)
   plot_width = max(min_plot_width, min_mean_column_width * mosaic.columns.size)
@@ -103,6 +115,8 @@ pub fn to_svg(mosaic: Mosaic) -> Text {
     labels.provinces(mosaic.columns, stacks),
     plot(mosaic.columns, stacks, palette),
     labels.column_names(mosaic.columns, stacks),
+    cards.grid(mosaic.columns, palette, right_edge),
+    footnotes(mosaic.standard),
   ]
 
   var content: Html = "", width = right_edge, height: Pixels = 0

@@ -1,0 +1,94 @@
+// Lists every figure below the plot, in a card for each column, since a small tile has no room for
+// its own.
+import markup
+import ./estimate { Estimate }
+import ./layout { Pixels, Rect }
+import ./mosaic { Column }
+import ./palette { Palette }
+import ./svg { Section, Style }
+
+const line_height: Pixels = 17
+const min_card_width: Pixels = 200
+const card_gap: Pixels = 28
+const swatch_room: Pixels = 17
+const error_room: Pixels = 52  // for the mark and the standard error, to the right of the hectares
+
+fn subtitle(column: Column) -> Text {
+  "{column.province}, {column.sample_size.with_noun("village", "villages")}"
+}
+
+// A combined column's districts are all listed, one to a line.
+fn name_lines(column: Column) -> List<Text> {
+  List.filled_by(column.districts.size, at => {
+    if at == 0 { column.districts[at] } else { "& {column.districts[at]}" }
+  })
+}
+
+fn width_needed(column: Column) -> Pixels {
+  figures_room = Style.strong.width_of(column.hectares.with_commas()) + error_room + 8
+  var width = max(min_card_width, Style.faint.width_of(subtitle(column)))
+  for line in name_lines(column) { width = max(width, Style.heading.width_of(line)) }
+  for tile in column.tiles {
+    width = max(width, swatch_room + Style.plain.width_of(tile.crop) + figures_room)
+  }
+
+  width
+}
+
+fn figures(hectares: Int, estimate: Estimate, style: Style, width: Pixels, y: Pixels) -> Html {
+  var line = svg.text(hectares.with_commas(), style, width - error_room, y, :end)
+  if estimate.doubt is not none {
+    line.add(svg.text(svg.mark(estimate), style, width - error_room, y))
+  }
+
+  if estimate.error_percent() is some(percent) {
+    line.add(svg.text("±{percent}%", :faint, width, y, :end))
+  }
+
+  line
+}
+
+// The crops are listed from the top of the column down.
+fn card(column: Column, palette: Palette, width: Pixels) -> Section {
+  var content: Html = "", y: Pixels = 12
+  for line in name_lines(column) {
+    content.add(svg.text(line, :heading, 0, y))
+    y += line_height
+  }
+
+  content.add(svg.text(subtitle(column), :faint, 0, y))
+  y += line_height + 4
+  for tile in reverse column.tiles {
+    swatch = Rect { x: 0, y: y - 10, width: 12, height: 12 }
+    content.add(svg.patch(swatch, palette.color(tile.crop), tile.estimate))
+    content.add(svg.text(tile.crop, :plain, swatch_room, y))
+    content.add(figures(tile.hectares, tile.estimate, :plain, width, y))
+    y += line_height
+  }
+
+  content.add(svg.line([(0, y - 10), (width, y - 10)]))
+  content.add(svg.text("Total", :strong, swatch_room, y + 4))
+  content.add(figures(column.hectares, column.total, :strong, width, y + 4))
+  Section { content: "<g class=\"card\">\n{content}</g>\n", height: y + 8 }
+}
+
+// The cards run left to right in the columns' order, in as many rows as they need.
+pub fn grid(columns: [Column], palette: Palette, room: Pixels) -> Section {
+  var least_width = min_card_width
+  for column in columns { least_width = max(least_width, width_needed(column)) }
+  width = max(room, least_width)
+  across = (width + card_gap).units / (least_width + card_gap).units
+  pitch = (width + card_gap).div(across, :down)
+
+  var content: Html = "", bottom: Pixels = 0
+  for row in columns.chunks(across) {
+    top = bottom + card_gap
+    for at, column in row {
+      drawn = card(column, palette, pitch - card_gap)
+      content.add(svg.moved(pitch * at, top, drawn.content))
+      bottom = max(bottom, top + drawn.height)
+    }
+  }
+
+  Section { content, height: bottom, width }
+}

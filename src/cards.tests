@@ -1,0 +1,41 @@
+import ./area { hectare }
+import ./combine { Minimum }
+import ./mosaic { Mosaic }
+import ./survey { District, Village }
+
+// Each district has one village, with 1,000.4 hectares of wheat. The first also has 0.4 of `crop`.
+fn cards_for(names: [Str], crop: Str, room: Pixels) -> Section {
+  var districts = List<District>()
+  for at, name in names {
+    var village = Village { crops: Map.of_pairs([("Wheat", 10_004 * hectare / 10)]) }
+    if at == 0 { village.crops[crop] = 4 * hectare / 10 }
+    districts.push(District { province: "Sindh", name, villages: [village] })
+  }
+
+  mosaic = Mosaic.of(districts, Minimum { villages: 2, farmland: 0 }, max_error: 30)
+  grid(mosaic.columns, Palette.of(mosaic.crops), room)
+}
+
+fn words_in(section: Section) -> List<Str> {
+  lines = section.content.text().lines()
+  lines.filter_map(line => (try line.strip_suffix("</text>")).cut('>').1)
+}
+
+test "a card lists all of a column's districts and figures" {
+  cards = cards_for(["Dadu", "Badin", "Thatta"], "Gram", room: 1000)
+  expect words_in(cards).join("|")
+    == "Dadu|&amp; Badin|&amp; Thatta|Sindh, 3 villages|"
+      + "Gram|1|*|±100%|Wheat|3,001|±0%|Total|3,002|±1%"
+  expect cards.content.text().count("#hatch") == 1
+}
+
+test "a total from one village is marked, and has no standard error" {
+  expect words_in(cards_for(["Dadu"], "Gram", room: 1000)).join("|")
+    == "Dadu|Sindh, 1 village|Gram|0|*|Wheat|1,001|*|Total|1,001|*"
+}
+
+test "a long name widens the picture instead of being cut" {
+  crop = "Gram".repeat(60)
+  cards = cards_for(["Dadu"], crop, room: 1000)
+  expect words_in(cards).has(crop) and cards.width > 1500
+}
