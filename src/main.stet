@@ -55,10 +55,18 @@ fn read_with<T: Owned>(file: cli.File, parse: fn(Str) -> T fails Problem) -> T f
   }
 }
 
+fn warn(file: cli.File, warnings: [Problem]) {
+  for warning in warnings {
+    Log.line("crop-mosaic: warning: {system.unquoted_line(located(file, warning))}")
+  }
+}
+
 fn read_survey(options: Options) -> Survey fails Failure {
   units = read_with(options.units, text => Units.read(text))
   var survey = read_with(options.villages, text => Survey.read_villages(text))
   read_with(options.fields, text => survey.add_fields(text, units))
+  warn(options.units, units.warnings(survey.places()))
+  warn(options.villages, survey.warnings())
   survey
 }
 

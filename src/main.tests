@@ -69,10 +69,24 @@ test "a mistake in the data exits with 1, and says where it is" with scenarios {
     write_file("fields", "{fields_file}\nE,Maize,2,jarib\n")
     expect run_command(inputs)
       == refusal(1, "fields, line 8: the units file has no \"jarib\" for Swat, Khyber Pakhtunkhwa")
-    write_file("fields", "village,crop,area,unit\nA,Wheat,0,acre\n")
+    no_land = ["A", "B", "C", "D", "E"].map(village => "{village},Wheat,0,acre\n").join("")
+    write_file("fields", "village,crop,area,unit\n{no_land}")
     expect run_command(inputs) == refusal(1, "fields: no field has any area")
     write_file("fields", [u8(0xff)])
     expect run_command(inputs).exit_code == 1
+  })
+}
+
+test "likely slips get a warning, and the picture is still drawn" with scenarios {
+  with_tool(() => {
+    write_file("units", "{units_file}\nbigha,0.3,Sindh,Baddin\n")
+    write_file("villages", "{villages_file}\nF,Okara,Punjab,100\n")
+    result = run_command(inputs)
+    expect result.exit_code == 0 and result.stdout.contains("Punjab, 3 villages")
+    expect result.stderr.lines() == [
+      "crop-mosaic: warning: units, line 5: no sampled village is in this place, so the row isn't used",
+      "crop-mosaic: warning: villages, line 7: \"F\" has no fields, so it counts as having no farmland",
+    ]
   })
 }
 

@@ -94,3 +94,21 @@ pub fn Survey.districts(self) -> List<District> {
 
   districts.values()
 }
+
+// The province and district of each village.
+pub fn Survey.places(self) -> List<(Name, Name)> {
+  @visits.map((_, visit) => (visit.province, visit.district))
+}
+
+// A village whose fields were left out by mistake would make its district's estimates too small.
+pub fn Survey.warnings(self) -> List<Problem> {
+  var warnings = List<Problem>()
+  for _, visit in @visits {
+    if visit.village.crops.is_empty() {
+      message = "\"{visit.name}\" has no fields, so it counts as having no farmland"
+      warnings.push(Problem { line: visit.line, message })
+    }
+  }
+
+  warnings
+}

@@ -51,3 +51,18 @@ pub fn Units.hectares(self, unit: Name, province: Name, district: Name) -> F64? 
 
   none
 }
+
+// A row whose place is misspelled would never be used, and a more general one would apply instead.
+// `sampled` has the province and district of each village.
+pub fn Units.warnings(self, sampled: [(Name, Name)]) -> List<Problem> {
+  scopes = Set.of(sampled.flat_map(((province, district)) => scopes_of(province, district)))
+  var warnings = List<Problem>()
+  for (_, scope), conversion in @conversions {
+    if not scopes.has(scope) {
+      message = "no sampled village is in this place, so the row isn't used"
+      warnings.push(Problem { line: conversion.line, message })
+    }
+  }
+
+  warnings
+}
