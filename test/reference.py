@@ -1,0 +1,140 @@
+#!/usr/bin/env python3
+"""Checks the built program's SVG and CSV against exact fractions, on random surveys.
+
+It ends with a national survey, of 160 districts and about 200,000 fields.
+"""
+import csv
+import io
+import os
+import random
+import subprocess
+import xml.etree.ElementTree as xml
+from collections import Counter, defaultdict
+from fractions import Fraction
+
+SVG = "{http://www.w3.org/2000/svg}"
+PROVINCES = ["Punjab", "Sindh", "خیبر پختونخوا"]
+CROPS = ["Wheat", "Rice, basmati", "<Gram> & peas"] + [f"Crop {n}" for n in range(20)]
+# The most local come first.
+UNITS = [
+    ("bigha", "0.25", "Sindh", "d0"),
+    ("bigha", "0.16", "Sindh", ""),
+    ("bigha", "0.2", "", ""),
+    ("kanal", "0.0506", "", ""),
+]
+
+
+def save(name, headings, rows):
+    with open(name, "w", newline="", encoding="utf-8") as file:
+        csv.writer(file).writerows([headings.split(), *rows])
+
+
+def make_survey(rng, districts, most_villages, most_fields):
+    """Saves a survey, and returns each district's villages as their expanded hectares by crop."""
+    sample, villages, fields = defaultdict(list), [], []
+    for number in range(districts):
+        # Each district's name is used in several provinces.
+        province, district = PROVINCES[number % 3], f"d{number // 3}"
+        for _ in range(rng.randint(1, most_villages)):
+            name, weight, land = f"v{len(villages)}", str(rng.randint(1, 900) / 10), Counter()
+            villages.append((name, district, province, weight))
+            sample[province, district].append(land)
+            for _ in range(rng.randint(0 if fields else 1, most_fields)):
+                crop = CROPS[int(rng.random() ** 6 * len(CROPS))]
+                area = str(rng.randint(0 if fields else 1, 80) / 4)
+                unit = rng.choice(["bigha", "kanal"])
+                size = next(
+                    size for known, size, p, d in UNITS
+                    if known == unit and p in ("", province) and d in ("", district)
+                )
+                fields.append((name, crop, area, unit))
+                land[crop] += Fraction(area) * Fraction(size) * Fraction(weight)
+
+    save("units", "unit hectares province district", rng.sample(UNITS, len(UNITS)))
+    save("villages", "village district province weight", rng.sample(villages, len(villages)))
+    save("fields", "village crop area unit", rng.sample(fields, len(fields)))
+    return sample
+
+
+def run(*options):
+    command = [os.environ["PROGRAM"], "--fields", "fields", "--villages", "villages", "--units", "units"]
+    return subprocess.run([*command, *options], check=True, capture_output=True, encoding="utf-8").stdout
+
+
+def check_figure(row, amounts, min_villages, max_error):
+    """Checks a row of the CSV, and returns its exact estimate."""
+    n, total = len(amounts), sum(amounts)
+    found_in = sum(amount > 0 for amount in amounts)
+    assert (int(row["villages_sampled"]), int(row["villages_found_in"])) == (n, found_in), row
+    assert abs(int(row["hectares"]) - total) < 1, row
+    unreliable = found_in <= 1 or n < min_villages
+    if n == 1:
+        assert row["standard_error"] == "", row
+    else:
+        variance = Fraction(n, n - 1) * sum((amount - Fraction(total) / n) ** 2 for amount in amounts)
+        assert abs(int(row["standard_error"]) - variance ** 0.5) <= 0.500001, row
+        unreliable |= variance > (total * Fraction(max_error, 100)) ** 2
+
+    assert bool(row["unreliable"]) == unreliable, row
+    return total
+
+
+def printed(row):
+    return [f"{int(row['hectares']):,}"] + (["*"] if row["unreliable"] else [])
+
+
+def check_picture(picture, columns, estimates):
+    groups = list(xml.fromstring(picture).iter(SVG + "g"))
+    tiles = [group.findall(SVG + "rect") for group in groups if group.get("class") == "tile"]
+    crop_rows = [row for column in columns for row in column[:-1]]
+    areas = [Fraction(tile[0].get("width")) * Fraction(tile[0].get("height")) for tile in tiles]
+    assert len(tiles) == len(crop_rows)
+    plot, farmland = sum(areas), sum(estimates)
+    for tile, row, area, estimate in zip(tiles, crop_rows, areas, estimates):
+        # Each side is within a thousandth of a pixel, and the plot is 480 pixels high.
+        assert abs(area - plot * estimate / farmland) < (480 + plot / 480) / 1000, row
+        hatching = [{**tile[0].attrib, "fill": "url(#hatch)"}] if row["unreliable"] else []
+        assert [rect.attrib for rect in tile[1:]] == hatching, row
+
+    cards = [group for group in groups if group.get("class") == "card"]
+    assert len(cards) == len(columns)
+    for card, (*crops, total) in zip(cards, columns):
+        words = [text.text for text in card.iter(SVG + "text") if not text.text.startswith("±")]
+        names = total["districts"].count("&") + 1
+        assert " ".join(words[:names]) == total["districts"], words
+        assert words[names].startswith(total["province"]), words
+        expected = [word for row in reversed(crops) for word in [row["crop"], *printed(row)]]
+        assert words[names + 1:] == [*expected, "Total", *printed(total)], words
+
+
+def check(sample, min_villages, max_error):
+    options = ["--min-villages", str(min_villages), "--max-error", str(max_error)]
+    by_column = defaultdict(list)
+    for row in csv.DictReader(io.StringIO(run(*options, "--format", "csv"))):
+        by_column[row["province"], row["districts"]].append(row)
+
+    estimates, unseen = [], dict(sample)
+    for (province, districts), (*crops, total) in by_column.items():
+        villages = [village for name in districts.split(" & ") for village in unseen.pop((province, name))]
+        if len(villages) < min_villages:
+            assert sum(other == province for other, _ in by_column) == 1, total
+
+        grown = {crop for village in villages for crop in +village}
+        assert sorted(row["crop"] for row in crops) == sorted(grown), total
+        assert sum(int(row["hectares"]) for row in crops) == int(total["hectares"]), total
+        check_figure(total, [sum(village.values()) for village in villages], min_villages, max_error)
+        for row in crops:
+            amounts = [village[row["crop"]] for village in villages]
+            estimates.append(check_figure(row, amounts, min_villages, max_error))
+
+    assert not unseen, unseen.keys()
+    check_picture(run(*options), list(by_column.values()), estimates)
+
+
+for seed in range(150):
+    print("seed", seed)
+    rng = random.Random(seed)
+    sample = make_survey(rng, rng.randint(1, 12), rng.choice([1, 3, 9]), rng.choice([1, 4, 12]))
+    check(sample, rng.randint(1, 6), rng.choice([0, 30, 60, 100]))
+
+check(make_survey(random.Random(0), 160, 60, 80), 5, 30)
