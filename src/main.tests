@@ -1,6 +1,6 @@
 // These tests run the real main on a simulated machine.
 import server/scenarios { CommandResult, check_all_or_nothing, run_command }
-import server/scenarios { read_file, write_file }
+import server/scenarios { check_concurrent, read_file, write_file }
 
 const inputs = "--fields fields --villages villages --units units"
 
@@ -111,5 +111,42 @@ test "whatever fails, the saved file is the old one or the new one" with scenari
   with_tool(() => {
     write_file("saved", "last year's")
     check_all_or_nothing("{inputs} -o saved")
+  })
+}
+
+test "two runs that save to one file act as if one came after the other" with scenarios {
+  with_tool(() => check_concurrent("{inputs} -o saved", "{inputs} --format csv -o saved"))
+}
+
+test "the largest and smallest areas can share a picture" with scenarios {
+  with_tool(() => {
+    write_file("units", "unit,hectares,province,district\nha,1,,\n")
+    write_file("fields", "village,crop,area,unit\nA,Wheat,509999999.99,ha\nE,Maize,1e-8,ha\n")
+    result = run_command(inputs)
+    expect result.exit_code == 0 and result.stdout.contains("Wheat in Okara: 50,999,999,999 ha")
+    expect result.stdout.contains("Maize in Swat: 0 ha (unreliable: rests on a single village)")
+  })
+}
+
+table Input | contents: Str {
+  fields    | fields_file
+  villages  | villages_file
+  units     | units_file
+}
+
+// Changes one byte of an input, or cuts it off there.
+test "a damaged input is drawn or refused" (input: Input, position: u8, new_byte: u8?)
+    with scenarios {
+  var damaged = copy input.contents.bytes
+  at = Int(position) % damaged.size
+  if new_byte is some(byte) { damaged[at] = byte } else { damaged.truncate(at) }
+  with_tool(() => {
+    write_file(input.name, damaged)
+    result = run_command(inputs)
+    if result.exit_code == 0 {
+      expect result.stdout.ends_with("</svg>\n")
+    } else {
+      expect result.exit_code == 1 and result.stdout == ""
+    }
   })
 }
