@@ -22,3 +22,24 @@
 4. An estimate that rests on a single village is marked unreliable, whatever the options.
 5. Districts from different provinces are never combined, and every district is in just one column.
 6. A run never writes over its inputs, or leaves half a picture in a file.
+
+## Other rules
+- Names that differ only in case or spacing are the same, and the first spelling is shown.
+- Districts of the same name in two provinces are different districts.
+- No unit is built in, not even the hectare, and a unit has only one row for each place.
+- Weights and unit sizes are above 0. A field's area may be 0, and then its village doesn't count as
+  growing that crop.
+- Two equal rows in the fields file are two fields.
+- A village with no fields stays in the sample with no farmland, and gets a warning.
+- A unit's row for a place with no sampled village gets a warning, since it may be misspelled.
+- A district with no farmland has a column of no width. A survey with none at all is refused, and
+  so is one that expands to more than the Earth's surface.
+- Each expanded field is rounded to a square centimetre.
+- Provinces, their districts and crops come largest first, and then by name. A combined column is
+  its province's last. Crops are stacked from the bottom, in the same order in every column.
+- A crop's color follows its rank by area, so it can differ between two surveys.
+- A total that ends in half a hectare rounds up. The crops with the largest fractions are rounded
+  up to meet it, and of two equal fractions, the one that's lower in the column.
+- A standard error's percentage is rounded up. A column with one village has no standard error.
+- The picture grows to fit its columns and names. If the columns are crowded, their names slant,
+  and their totals are only in the lists below.
