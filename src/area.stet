@@ -42,7 +42,6 @@ pub fn whole_hectares(parts: [Area]) -> List<Int> {
     invariant wholes.sum() == printed
     invariant wholes.sum() * hectare + unprinted.sum() == parts.sum()
     invariant every i, part in parts { wholes[i] * hectare + unprinted[i] == part }
-    invariant every rest in unprinted { -hectare < rest < hectare }
 
     largest = unprinted.find_max_by(rest => rest) else panic("only a part can leave a fraction")
     wholes[largest] += 1

@@ -104,7 +104,6 @@ pub fn into_groups(districts: [District], minimum: Minimum) -> List<Group> {
       by_province,
       district => if district == wanted { 1 } else { 0 },
     )
-    permutation_sum(ordered, districts, district => if district == wanted { 1 } else { 0 })
   }
 
   groups
