@@ -55,7 +55,8 @@ These are proved of the figures and rectangles, before they're written out:
 - A tile's width is its column's share of all farmland, and its height is its crop's share of the
   column, each to within a thousandth of a pixel.
 
-The rest is only tested: reading the files, applying units and weights, finding a column's crops,
-the standard errors, the choice of which districts to combine, the tiles' positions, saving, and
-writing the figures, hatching and stars into the SVG and CSV. test/reference.py, which needs
-Python 3, compares both outputs with exact fractions on random surveys.
+The rest is only tested: reading the files, applying units and weights, gathering a column's
+villages and crops, the standard errors, the choice of which districts to combine, the tiles'
+positions, saving, and writing the figures, hatching and stars into the SVG and CSV.
+test/reference.py, which needs Python 3, compares both outputs with exact fractions on random
+surveys.

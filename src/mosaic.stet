@@ -133,6 +133,13 @@ fn Column.of(group: Group, crop_ranks: Map<Text, Int>, standard: Standard) -> Co
 }
 
 pub fn Mosaic.of(districts: [District], minimum: Minimum, max_error: Percent) -> Mosaic {
+  // Each group of districts becomes one column.
+  claim result.columns.size == combine.into_groups(districts, minimum).size
+  claim every at, group in combine.into_groups(districts, minimum) {
+    result.columns[at].province == group.province
+      and result.columns[at].districts == group.districts.map(district => district.name)
+  }
+
   crops = crops_by_area(villages_in(districts))
   var crop_ranks = Map<Text, Int>()
   for rank, crop in crops { crop_ranks[crop] = rank }
