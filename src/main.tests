@@ -64,6 +64,49 @@ test "a survey that was worked out by hand" with scenarios {
   })
 }
 
+// The rows of the CSV that give a column's total, cut into cells.
+fn total_rows(options: Str) -> List<List<Text>> {
+  result = run_command("{inputs} --format csv {options}")
+  expect result.exit_code == 0
+  rows = result.stdout.lines().filter(line => line.contains(",total,"))
+  rows.map(row => row.split(',').map(cell => Text(cell)))
+}
+
+fn columns_with(options: Str) -> List<Text> { total_rows(options).map(cells => cells[1]) }
+
+test "--min-hectares combines a district that has less, and not one that has just that much"
+    with scenarios {
+  with_tool(() => {
+    // Dadu has 20 hectares. Swat has fewer, but it's alone in its province.
+    expect columns_with("--min-villages 1 --min-hectares 20") == ["Okara", "Badin", "Dadu", "Swat"]
+    expect columns_with("--min-villages 1 --min-hectares 21") == ["Okara", "Badin & Dadu", "Swat"]
+    expect columns_with("--min-villages 1 --min-hectares 51000000000")
+      == ["Okara", "Badin & Dadu", "Swat"]
+    expect run_command("{inputs} --min-hectares {each("-1", "51000000001")}").exit_code == 2
+  })
+}
+
+test "--max-error moves the limit, but never clears a single village" with scenarios {
+  with_tool(() => {
+    // The totals' errors are 25% and 60%, and Swat has one village.
+    expect total_rows("--min-villages 2 --max-error 59").map(cells => cells[9])
+      == ["", "varies too much between villages", "rests on a single village"]
+    expect total_rows("--min-villages 2 --max-error 60").map(cells => cells[9])
+      == ["", "", "rests on a single village"]
+    expect total_rows("--min-villages 1 --max-error 100").map(cells => cells[9])
+      == [""] + List.filled(3, Text("rests on a single village"))
+  })
+}
+
+test "the defaults are 5 villages, no hectares and an error of 30%" with scenarios {
+  with_tool(() => {
+    expect run_command(inputs).stdout
+      .contains("above 30%, or its column has fewer than 5 sampled villages")
+    write_file("fields", fields_file.replace("C,Rice,8,", "C,Rice,0,"))
+    expect columns_with("--min-villages 1") == ["Okara", "Badin", "Dadu", "Swat"]
+  })
+}
+
 test "a mistake in the data exits with 1, and says where it is" with scenarios {
   with_tool(() => {
     write_file("fields", "{fields_file}\nE,Maize,2,jarib\n")
