@@ -5,6 +5,7 @@ It ends with a national survey, of 160 districts and about 200,000 fields.
 """
 import csv
 import io
+import math
 import os
 import random
 import subprocess
@@ -15,7 +16,8 @@ from fractions import Fraction
 SVG = "{http://www.w3.org/2000/svg}"
 PROVINCES = ["Punjab", "Sindh", "خیبر پختونخوا"]
 CROPS = ["Wheat", "Rice, basmati", "<Gram> & peas"] + [f"Crop {n}" for n in range(20)]
-# The most local come first.
+# The most local come first. No field expands to a fraction of a square centimetre, so the program
+# has nothing to round before it adds them up, and even its ties have to be broken as they are here.
 UNITS = [
     ("bigha", "0.25", "Sindh", "d0"),
     ("bigha", "0.16", "Sindh", ""),
@@ -61,21 +63,68 @@ def run(*options):
     return subprocess.run([*command, *options], check=True, capture_output=True, encoding="utf-8").stdout
 
 
+def farmland(villages):
+    return sum(sum(village.values()) for village in villages)
+
+
+def largest_first(areas):
+    return sorted(areas, key=lambda name: (-areas[name], name))
+
+
+def expected_columns(sample, min_villages, min_hectares):
+    """Lists each column's province and districts, in order, by the method in README.md."""
+    provinces = defaultdict(dict)
+    for (province, district), villages in sample.items():
+        provinces[province][district] = farmland(villages)
+
+    columns = []
+    for province in largest_first({name: sum(areas.values()) for name, areas in provinces.items()}):
+        def is_thin(names):
+            villages = [village for name in names for village in sample[province, name]]
+            return len(villages) < min_villages or farmland(villages) < min_hectares
+
+        districts = largest_first(provinces[province])
+        pool = [name for name in districts if is_thin([name])]
+        alone = [name for name in districts if name not in pool]
+        if pool and is_thin(pool):
+            alone, pool = alone[:-1], alone[-1:] + pool
+
+        columns += [(province, name) for name in alone + ([" & ".join(pool)] if pool else [])]
+
+    return columns
+
+
+def rounded_to_add_up(estimates):
+    """Rounds up those with the largest fractions, and of two equal fractions, the earlier."""
+    short_by = math.floor(sum(estimates) + Fraction(1, 2)) - sum(map(math.floor, estimates))
+    raised = sorted(range(len(estimates)), key=lambda at: -(estimates[at] % 1))[:short_by]
+    return [math.floor(estimate) + (at in raised) for at, estimate in enumerate(estimates)]
+
+
 def check_figure(row, amounts, min_villages, max_error):
     """Checks a row of the CSV, and returns its exact estimate."""
     n, total = len(amounts), sum(amounts)
     found_in = sum(amount > 0 for amount in amounts)
     assert (int(row["villages_sampled"]), int(row["villages_found_in"])) == (n, found_in), row
     assert abs(int(row["hectares"]) - total) < 1, row
-    unreliable = found_in <= 1 or n < min_villages
+    percent = None
     if n == 1:
         assert row["standard_error"] == "", row
     else:
         variance = Fraction(n, n - 1) * sum((amount - Fraction(total) / n) ** 2 for amount in amounts)
         assert abs(int(row["standard_error"]) - variance ** 0.5) <= 0.500001, row
-        unreliable |= variance > (total * Fraction(max_error, 100)) ** 2
+        if total > 0:
+            square = variance * (100 / total) ** 2
+            percent = next(whole for whole in range(101) if whole ** 2 >= square)
 
-    assert bool(row["unreliable"]) == unreliable, row
+    assert row["error_percent"] == ("" if percent is None else str(percent)), row
+    assert row["unreliable"] == (
+        "not found in any village" if found_in == 0
+        else "rests on a single village" if found_in == 1
+        else "too few villages sampled" if n < min_villages
+        else "varies too much between villages" if percent > max_error
+        else ""
+    ), row
     return total
 
 
@@ -107,12 +156,19 @@ def check_picture(picture, columns, estimates):
         assert words[names + 1:] == [*expected, "Total", *printed(total)], words
 
 
-def check(sample, min_villages, max_error):
-    options = ["--min-villages", str(min_villages), "--max-error", str(max_error)]
+def check(sample, min_villages, max_error, min_hectares=0):
+    options = [f"--min-villages={min_villages}", f"--max-error={max_error}", f"--min-hectares={min_hectares}"]
     by_column = defaultdict(list)
     for row in csv.DictReader(io.StringIO(run(*options, "--format", "csv"))):
         by_column[row["province"], row["districts"]].append(row)
 
+    assert list(by_column) == expected_columns(sample, min_villages, min_hectares), list(by_column)
+    national = Counter()
+    for villages in sample.values():
+        for village in villages:
+            national.update(+village)
+
+    all_crops = largest_first(national)
     estimates, unseen = [], dict(sample)
     for (province, districts), (*crops, total) in by_column.items():
         villages = [village for name in districts.split(" & ") for village in unseen.pop((province, name))]
@@ -120,12 +176,15 @@ def check(sample, min_villages, max_error):
             assert sum(other == province for other, _ in by_column) == 1, total
 
         grown = {crop for village in villages for crop in +village}
-        assert sorted(row["crop"] for row in crops) == sorted(grown), total
+        assert [row["crop"] for row in crops] == [crop for crop in all_crops if crop in grown], total
         assert sum(int(row["hectares"]) for row in crops) == int(total["hectares"]), total
         check_figure(total, [sum(village.values()) for village in villages], min_villages, max_error)
-        for row in crops:
-            amounts = [village[row["crop"]] for village in villages]
-            estimates.append(check_figure(row, amounts, min_villages, max_error))
+        areas = [
+            check_figure(row, [village[row["crop"]] for village in villages], min_villages, max_error)
+            for row in crops
+        ]
+        assert [int(row["hectares"]) for row in crops] == rounded_to_add_up(areas), total
+        estimates += areas
 
     assert not unseen, unseen.keys()
     check_picture(run(*options), list(by_column.values()), estimates)
@@ -136,5 +195,9 @@ for seed in range(150):
     rng = random.Random(seed)
     sample = make_survey(rng, rng.randint(1, 12), rng.choice([1, 3, 9]), rng.choice([1, 4, 12]))
     check(sample, rng.randint(1, 6), rng.choice([0, 30, 60, 100]))
+
+    # The limit is just below or just above one district's farmland.
+    edge = math.floor(farmland(rng.choice(list(sample.values()))))
+    check(sample, rng.randint(1, 3), 30, min_hectares=edge + rng.randint(0, 1))
 
 check(make_survey(random.Random(0), 160, 60, 80), 5, 30)
