@@ -22,6 +22,10 @@ fn tiles_in(picture: Str) -> List<Str> {
   picture.split_text("<g class=\"tile\">").list()[1..].map(rest => rest.cut_text("</g></g>").0)
 }
 
+fn first_fill(drawing: Str) -> Str {
+  (drawing.cut_text("fill=\"").1 else panic("something is filled")).cut('"').0
+}
+
 test "only the unreliable tile is hatched and starred" {
   [wheat, rice] = tiles_in(draw([okara()])) else panic("there are two tiles")
   expect wheat.contains("<title>Wheat in Okara: 3,000 ha ±0%</title>")
@@ -29,6 +33,27 @@ test "only the unreliable tile is hatched and starred" {
   expect wheat.contains(">3,000<") and not wheat.contains("#hatch")
   expect rice.contains(`<rect x="0" y="0" width="1100" height="120" fill="url(#hatch)"/>`)
   expect rice.contains(">1,000*<") and rice.contains("(unreliable: rests on a single village)")
+}
+
+test "a crop has its legend's color in every column, wherever it comes in the stack" {
+  rice_only = District { province: "Sindh", name: "Dadu", villages: [village([("Rice", 500)])] }
+  picture = draw([okara(), rice_only])
+  expect tiles_in(picture).map(first_fill) == ["#ecc561", "#86bd83", "#86bd83"]
+
+  entries = legend(["Wheat", "Rice"], Palette.of(["Wheat", "Rice"]), 1000).content.text()
+  [wheat, rice, ..] = entries.split_text("</g>").list() else panic("each crop has an entry")
+  expect wheat.contains(">Wheat<") and first_fill(wheat) == "#ecc561"
+  expect rice.contains(">Rice<") and first_fill(rice) == "#86bd83"
+}
+
+test "the figures inside a column's tiles add up to the total under it" {
+  // To the nearest hectare these would add up to 33, and rounded down, to 30.
+  var only = Village {}
+  for crop in ["Gram", "Rice", "Wheat"] { only.crops[crop] = 106 * hectare / 10 }
+  picture = draw([District { province: "Sindh", name: "Dadu", villages: [only] }])
+  [gram, rice, wheat] = tiles_in(picture) else panic("there are three tiles")
+  expect gram.contains(">11*<") and rice.contains(">11*<") and wheat.contains(">10*<")
+  expect picture.contains(">32* ha<")
 }
 
 test "a label is shortened to fit its tile" {

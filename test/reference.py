@@ -9,11 +9,11 @@ import math
 import os
 import random
 import subprocess
-import xml.etree.ElementTree as xml
 from collections import Counter, defaultdict
 from fractions import Fraction
 
-SVG = "{http://www.w3.org/2000/svg}"
+from picture_checks import check_picture
+
 PROVINCES = ["Punjab", "Sindh", "خیبر پختونخوا"]
 CROPS = ["Wheat", "Rice, basmati", "<Gram> & peas"] + [f"Crop {n}" for n in range(20)]
 # The most local come first. No field expands to a fraction of a square centimetre, so the program
@@ -128,34 +128,6 @@ def check_figure(row, amounts, min_villages, max_error):
     return total
 
 
-def printed(row):
-    return [f"{int(row['hectares']):,}"] + (["*"] if row["unreliable"] else [])
-
-
-def check_picture(picture, columns, estimates):
-    groups = list(xml.fromstring(picture).iter(SVG + "g"))
-    tiles = [group.findall(SVG + "rect") for group in groups if group.get("class") == "tile"]
-    crop_rows = [row for column in columns for row in column[:-1]]
-    areas = [Fraction(tile[0].get("width")) * Fraction(tile[0].get("height")) for tile in tiles]
-    assert len(tiles) == len(crop_rows)
-    plot, farmland = sum(areas), sum(estimates)
-    for tile, row, area, estimate in zip(tiles, crop_rows, areas, estimates):
-        # Each side is within a thousandth of a pixel, and the plot is 480 pixels high.
-        assert abs(area - plot * estimate / farmland) < (480 + plot / 480) / 1000, row
-        hatching = [{**tile[0].attrib, "fill": "url(#hatch)"}] if row["unreliable"] else []
-        assert [rect.attrib for rect in tile[1:]] == hatching, row
-
-    cards = [group for group in groups if group.get("class") == "card"]
-    assert len(cards) == len(columns)
-    for card, (*crops, total) in zip(cards, columns):
-        words = [text.text for text in card.iter(SVG + "text") if not text.text.startswith("±")]
-        names = total["districts"].count("&") + 1
-        assert " ".join(words[:names]) == total["districts"], words
-        assert words[names].startswith(total["province"]), words
-        expected = [word for row in reversed(crops) for word in [row["crop"], *printed(row)]]
-        assert words[names + 1:] == [*expected, "Total", *printed(total)], words
-
-
 def check(sample, min_villages, max_error, min_hectares=0):
     options = [f"--min-villages={min_villages}", f"--max-error={max_error}", f"--min-hectares={min_hectares}"]
     by_column = defaultdict(list)
@@ -187,7 +159,7 @@ def check(sample, min_villages, max_error, min_hectares=0):
         estimates += areas
 
     assert not unseen, unseen.keys()
-    check_picture(run(*options), list(by_column.values()), estimates)
+    check_picture(run(*options), list(by_column.values()), all_crops, estimates)
 
 
 for seed in range(150):
