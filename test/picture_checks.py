@@ -6,8 +6,10 @@ import re
 import xml.etree.ElementTree as xml
 from decimal import Decimal
 from fractions import Fraction
+from itertools import combinations, groupby, pairwise
 
 HATCH = "url(#hatch)"
+ROUNDING = Decimal("0.001")
 
 
 def read_page(picture):
@@ -16,6 +18,10 @@ def read_page(picture):
         element.tag = element.tag.removeprefix("{http://www.w3.org/2000/svg}")
         if moved := re.match(r"translate\((\S+) (\S+)\)", element.get("transform", "")):
             x, y = x + Decimal(moved[1]), y + Decimal(moved[2])
+
+        if element.tag == "polyline":
+            points = [point.split(",") for point in element.get("points").split()]
+            element.set("points", [(x + Decimal(across), y + Decimal(down)) for across, down in points])
 
         element.set("x", x + Decimal(element.get("x", 0)))
         element.set("y", y + Decimal(element.get("y", 0)))
@@ -35,6 +41,19 @@ def edges(rect):
     """Returns the left, top, right and bottom."""
     x, y, (width, height) = rect.get("x"), rect.get("y"), size(rect)
     return x, y, x + width, y + height
+
+
+def extent(group):
+    """Returns the edges of a group's rectangles and of the points where its words are anchored."""
+    boxes = [edges(rect) for rect in group.iter("rect")]
+    boxes += [(text.get("x"), text.get("y")) * 2 for text in group.iter("text")]
+    lefts, tops, rights, bottoms = zip(*boxes)
+    return min(lefts), min(tops), max(rights), max(bottoms)
+
+
+def check_apart(boxes):
+    for a, b in combinations(boxes, 2):
+        assert a[2] < b[0] or b[2] < a[0] or a[3] < b[1] or b[3] < a[1], (a, b)
 
 
 def words_in(group):
@@ -69,6 +88,7 @@ def read_legend(legend, crops):
     assert unreliable.findall("rect")[-1].get("fill") == HATCH
     colors = {entry.find("text").text: entry.find("rect").get("fill") for entry in entries}
     assert len(set(colors.values())) == len(crops), colors
+    check_apart([extent(entry) for entry in legend])
     return colors
 
 
@@ -108,6 +128,66 @@ def check_plot(plot, columns, estimates, colors):
         check_tile(tile, row, colors)
 
 
+def read_spans(plot, columns):
+    """Checks that each column's tiles fill it from 0% up to 100%, and returns its left and right."""
+    axis = {text.text: text.get("y") - 4 for text in plot.findall("text")}
+    base, height = axis["0%"], axis["0%"] - axis["100%"]
+    assert axis == {f"{percent}%": base - height * percent / 100 for percent in range(0, 101, 25)}
+    assert height == 480
+
+    tiles = iter(plot.findall("g[@class='tile']"))
+    spans, x, province = [], plot.get("x"), None
+    for *crops, total in columns:
+        if spans:
+            x += 2 if total["province"] == province else 12
+
+        # A column with no farmland has no tiles, and no width.
+        stack = [edges(next(tiles).find("rect")) for _ in crops]
+        span, y = (x, stack[0][2] if stack else x), base
+        for left, top, right, bottom in stack:
+            assert (left, right) == span and bottom == y, total
+            y = top
+
+        assert not stack or y == base - height, total
+        spans.append(span)
+        x, province = span[1], total["province"]
+
+    return spans
+
+
+def check_leader(leader, span, label):
+    """Checks that a line leads from the middle of what's named to its label."""
+    (start, _), (end, _) = leader.get("points")
+    assert abs(start - sum(span) / 2) <= ROUNDING and end == label.get("x"), words_in(label)
+
+
+def check_provinces(section, totals, spans):
+    runs = [list(run) for _, run in groupby(zip(totals, spans), key=lambda pair: pair[0]["province"])]
+    lines = section.findall("polyline")
+    leaders, brackets = lines[:len(runs)], lines[len(runs):]
+    for run, label, leader, bracket in zip(runs, section.findall("text"), leaders, brackets, strict=True):
+        (total, (left, _)), (_, (_, right)) = run[0], run[-1]
+        assert label.text == total["province"], label.text
+        assert [x for x, _ in bracket.get("points")] == [left, left, right, right], label.text
+        check_leader(leader, (left, right), label)
+
+
+def check_names(section, totals, spans):
+    """Returns whether the names are level or slanted."""
+    slanted = section.findall("g")
+    level = [list(lines) for _, lines in groupby(section.findall("text"), key=lambda text: text.get("x"))]
+    for total, span, leader, label in zip(totals, spans, section.findall("polyline"), slanted + level, strict=True):
+        if slanted:
+            assert words_in(label) == [title_of(total)], total
+            check_leader(leader, span, label)
+        else:
+            *name, amount = [line.text for line in label]
+            assert (" ".join(name), amount) == (title_of(total), f"{figure(total)}{star(total)} ha"), total
+            check_leader(leader, span, label[0])
+
+    return "slanted" if slanted else "level"
+
+
 def check_card(card, column, colors):
     *crops, total = column
     first, *others = total["districts"].split(" & ")
@@ -126,11 +206,37 @@ def check_card(card, column, colors):
         check_patch(beside, row, colors)
 
 
-def check_picture(picture, columns, crops, estimates):
-    """`estimates` has the exact hectares of each tile."""
+def check_page(page, totals, min_villages, max_error):
+    """Checks the words around the plot, and that nothing is hidden or off the page."""
+    heading, *_, footnotes = sections = page.findall("g")
+    villages = counted(sum(int(total["villages_sampled"]) for total in totals), "village")
+    districts = counted(sum(len(total["districts"].split(" & ")) for total in totals), "district")
+    assert f"from {villages} in {districts}." in words_in(heading)[1]
+    rule = f"above {max_error}%, or its column has fewer than {counted(min_villages, 'sampled village')}."
+    assert words_in(footnotes)[0].endswith(rule)
+
+    assert page.find("defs/pattern[@id='hatch']/path") is not None
+    assert page.get("viewBox") == f"0 0 {page.get('width')} {page.get('height')}"
+    width, height = size(page)
+    boxes = [extent(section) for section in sections]
+    assert all(0 < left and right < width and 0 < top and bottom < height for left, top, right, bottom in boxes)
+    assert all(upper[3] < lower[1] for upper, lower in pairwise(boxes)), boxes
+
+
+def check_picture(picture, columns, crops, estimates, min_villages, max_error):
+    """`estimates` has each tile's exact hectares. Returns whether the names are level or slanted."""
     page = read_page(picture)
-    heading, legend, provinces, plot, names, cards, footnotes = page.findall("g")
+    _, legend, provinces, plot, names, grid, _ = page.findall("g")
+    totals = [column[-1] for column in columns]
+    check_page(page, totals, min_villages, max_error)
+
     colors = read_legend(legend, crops)
     check_plot(plot, columns, estimates, colors)
-    for card, column in zip(cards.findall("g/g[@class='card']"), columns, strict=True):
+    cards = grid.findall("g/g[@class='card']")
+    check_apart([extent(card) for card in cards])
+    for card, column in zip(cards, columns, strict=True):
         check_card(card, column, colors)
+
+    spans = read_spans(plot, columns)
+    check_provinces(provinces, totals, spans)
+    return check_names(names, totals, spans)

@@ -159,9 +159,11 @@ def check(sample, min_villages, max_error, min_hectares=0):
         estimates += areas
 
     assert not unseen, unseen.keys()
-    check_picture(run(*options), list(by_column.values()), all_crops, estimates)
+    columns = list(by_column.values())
+    name_styles[check_picture(run(*options), columns, all_crops, estimates, min_villages, max_error)] += 1
 
 
+name_styles = Counter()
 for seed in range(150):
     print("seed", seed)
     rng = random.Random(seed)
@@ -173,3 +175,4 @@ for seed in range(150):
     check(sample, rng.randint(1, 3), 30, min_hectares=edge + rng.randint(0, 1))
 
 check(make_survey(random.Random(0), 160, 60, 80), 5, 30)
+assert name_styles["level"] and name_styles["slanted"], name_styles
