@@ -39,9 +39,19 @@ pub data Mosaic { crops: List<Text>, columns: List<Column>, standard: Standard }
 
 // Lists the crops that have any land, with the largest first, and then by name.
 fn crops_by_area(villages: [Village]) -> List<Text> {
+  claim lists_what_grows(result, villages)
+
   var totals = Map<Text, Int>()
-  for village in villages {
+  for at, village in villages {
+    invariant every name: Text { totals.has(name) == (growers(villages[..at], name) > 0) }
+
     for crop, amount in village.crops {
+      invariant every name: Text {
+        totals.has(name)
+          == (growers(villages[..at], name) > 0
+            or (land_under(village, name) > 0 and not _rest.has(name)))
+      }
+
       if amount > 0 { totals.get_or_insert(crop, 0) += amount }
     }
   }
@@ -53,12 +63,70 @@ fn villages_in(districts: [District]) -> List<Village> {
   districts.flat_map(district => district.villages)
 }
 
+// The claims have their own words for these, so that a slip in the code can't change them too.
+spec fn villages_of(group: Group) -> [Village] {
+  group.districts.flat_map(district => district.villages)
+}
+
+spec fn land_under(village: Village, crop: Str) -> Int { village.crops.get(crop) else 0 }
+
+spec fn land_in(village: Village) -> Int { village.crops.values().sum() }
+
 spec fn area_under(villages: [Village], crop: Str) -> Int {
-  villages.sum(village => village.area_of(crop))
+  villages.sum(village => land_under(village, crop))
 }
 
 spec fn growers(villages: [Village], crop: Str) -> Int {
-  villages.count(village => village.area_of(crop) > 0)
+  villages.count(village => land_under(village, crop) > 0)
+}
+
+// Each crop that any of the villages grows is listed once, and no other is.
+spec fn lists_what_grows(crops: [Text], villages: [Village]) -> Bool {
+  every crop: Text {
+    crops.count_of(crop) == if growers(villages, crop) > 0 { 1 } else { 0 }
+  }
+}
+
+proof fn crops_cover_village(crops: [Text], village: Village) {
+  require every crop, amount in village.crops { amount == 0 or crops.count_of(crop) == 1 }
+  claim crops.sum(crop => land_under(village, crop)) == land_in(village)
+
+  entries = village.crops.entry_list()
+  prove every crop in crops {
+    land_under(village, crop)
+      == entries.sum(entry => if entry.key == crop { entry.value } else { 0 })
+  }
+
+  prove every entry in entries {
+    crops.sum(crop => if entry.key == crop { entry.value } else { 0 }) == entry.value
+  }
+
+  sum_by_rows_or_columns(
+    entries,
+    crops,
+    (entry, crop) => if entry.key == crop { entry.value } else { 0 },
+    entry => entry.value,
+    crop => land_under(village, crop),
+  )
+}
+
+proof fn crops_cover_farmland(crops: [Text], villages: [Village]) {
+  require lists_what_grows(crops, villages)
+  claim crops.sum(crop => area_under(villages, crop)) == villages.sum(village => land_in(village))
+
+  prove every village in villages {
+    land_in(village) == crops.sum(crop => land_under(village, crop))
+  } by {
+    crops_cover_village(crops, village)
+  }
+
+  sum_by_rows_or_columns(
+    villages,
+    crops,
+    (village, crop) => land_under(village, crop),
+    village => land_in(village),
+    crop => area_under(villages, crop),
+  )
 }
 
 fn estimate_of(villages: [Village], crop: Str, standard: Standard) -> Estimate {
@@ -67,21 +135,18 @@ fn estimate_of(villages: [Village], crop: Str, standard: Standard) -> Estimate {
   Estimate.of(villages.map(village => village.area_of(crop)), standard)
 }
 
-fn total_of(villages: [Village], crops: [Text], standard: Standard) -> Estimate {
-  claim result.area == crops.sum(crop => area_under(villages, crop))
+// This doesn't go by the column's list of crops, so the tiles can only add up to it if that's
+// right.
+fn total_of(villages: [Village], standard: Standard) -> Estimate {
+  claim result.area == villages.sum(village => land_in(village))
+  claim result.found_in == villages.count(village => land_in(village) > 0)
 
-  proof sum_by_rows_or_columns(
-    villages,
-    crops,
-    (village, crop) => village.area_of(crop),
-    village => crops.sum(crop => village.area_of(crop)),
-    crop => area_under(villages, crop),
-  )
-  Estimate.of(villages.map(village => crops.sum(crop => village.area_of(crop))), standard)
+  Estimate.of(villages.map(village => village.farmland()), standard)
 }
 
 fn tiles_of(villages: [Village], crops: [Text], standard: Standard) -> List<Tile> {
   spec whole = crops.sum(crop => area_under(villages, crop))
+  claim result.map(tile => tile.crop) == crops
   claim result.sum(tile => tile.estimate.area) == whole
   claim -hectare < 2 * (result.sum(tile => tile.hectares) * hectare - whole) <= hectare
   claim every tile in result {
@@ -110,18 +175,20 @@ fn tiles_of(villages: [Village], crops: [Text], standard: Standard) -> List<Tile
 fn Column.of(group: Group, crop_ranks: Map<Text, Int>, standard: Standard) -> Column {
   claim result.province == group.province
   claim result.districts == group.districts.map(district => district.name)
-  claim every tile in result.tiles {
-    tile.estimate.area == area_under(villages_in(group.districts), tile.crop)
-  }
+  spec sample = villages_of(group)
+  claim lists_what_grows(result.tiles.map(tile => tile.crop), sample)
+  claim result.total.area == sample.sum(village => land_in(village))
+  claim every tile in result.tiles { tile.estimate.area == area_under(sample, tile.crop) }
 
   // A crop that only one of the column's villages grows is unreliable.
   claim every tile in result.tiles {
-    if growers(villages_in(group.districts), tile.crop) <= 1 { tile.estimate.doubt is not none }
+    if growers(sample, tile.crop) <= 1 { tile.estimate.doubt is not none }
   }
 
   villages = villages_in(group.districts)
   crops = crops_by_area(villages).sorted_by(crop => crop_ranks[crop])
-  total = total_of(villages, crops, standard)
+  total = total_of(villages, standard)
+  proof crops_cover_farmland(crops, villages)
   Column {
     province: group.province,
     districts: group.districts.map(district => district.name),
