@@ -24,6 +24,22 @@ pub type Estimate {
   // An estimate that rests on a single village is always unreliable.
   claim if @found_in <= 1 { @doubt is not none }
 
+// The estimate is `total`, from the `found_in` of `sampled` villages that have any. It's reliable
+// if they're enough for the standard, and only then.
+pub spec fn Estimate.rests_on(
+  self,
+  total: Int,
+  found_in: Int,
+  sampled: Int,
+  standard: Standard,
+) -> Bool {
+  is_reliable = found_in >= 2
+    and sampled >= standard.min_villages
+    and @standard_error is some(error)
+    and error * 100 <= standard.max_error * total
+  @area == total and @found_in == found_in and (@doubt is none) == is_reliable
+}
+
 // The usual estimator for villages drawn with replacement. For n villages, the variance of their
 // total is (n Σy² - (Σy)²) / (n - 1). It's worked out exactly, since floats would cancel, and
 // could put an error that's just at the limit on either side of it.
@@ -41,13 +57,7 @@ fn square(amount: Int) -> big.Integer { big.Integer.from_i128(i128(amount) * amo
 
 // `amounts` has the expanded area from each sampled village, with a 0 where there was none.
 pub fn Estimate.of(amounts: [Area], standard: Standard) -> Estimate {
-  claim result.area == amounts.sum()
-  claim result.found_in == amounts.count(amount => amount > 0)
-  claim (result.doubt is none)
-    == (result.found_in >= 2
-      and amounts.size >= standard.min_villages
-      and result.standard_error is some(error)
-      and error * 100 <= standard.max_error * result.area)
+  claim result.rests_on(amounts.sum(), amounts.count(amount => amount > 0), amounts.size, standard)
 
   total = amounts.sum()
   found_in = amounts.count(amount => amount > 0)

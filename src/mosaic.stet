@@ -1,4 +1,6 @@
 // Works out every figure that's drawn or printed.
+part proofs/mosaic
+
 import ./area { hectare }
 import ./combine { Group, Minimum }
 import ./estimate { Estimate, Percent, Standard }
@@ -80,6 +82,8 @@ spec fn growers(villages: [Village], crop: Str) -> Int {
   villages.count(village => land_under(village, crop) > 0)
 }
 
+spec fn farmers(villages: [Village]) -> Int { villages.count(village => land_in(village) > 0) }
+
 // Each crop that any of the villages grows is listed once, and no other is.
 spec fn lists_what_grows(crops: [Text], villages: [Village]) -> Bool {
   every crop: Text {
@@ -87,50 +91,35 @@ spec fn lists_what_grows(crops: [Text], villages: [Village]) -> Bool {
   }
 }
 
-proof fn crops_cover_village(crops: [Text], village: Village) {
-  require every crop, amount in village.crops { amount == 0 or crops.count_of(crop) == 1 }
-  claim crops.sum(crop => land_under(village, crop)) == land_in(village)
-
-  entries = village.crops.entry_list()
-  prove every crop in crops {
-    land_under(village, crop)
-      == entries.sum(entry => if entry.key == crop { entry.value } else { 0 })
-  }
-
-  prove every entry in entries {
-    crops.sum(crop => if entry.key == crop { entry.value } else { 0 }) == entry.value
-  }
-
-  sum_by_rows_or_columns(
-    entries,
-    crops,
-    (entry, crop) => if entry.key == crop { entry.value } else { 0 },
-    entry => entry.value,
-    crop => land_under(village, crop),
-  )
+spec fn is_crop_estimate(
+  estimate: Estimate,
+  villages: [Village],
+  crop: Str,
+  standard: Standard,
+) -> Bool {
+  estimate.rests_on(area_under(villages, crop), growers(villages, crop), villages.size, standard)
 }
 
-proof fn crops_cover_farmland(crops: [Text], villages: [Village]) {
-  require lists_what_grows(crops, villages)
-  claim crops.sum(crop => area_under(villages, crop)) == villages.sum(village => land_in(village))
+spec fn is_total_estimate(estimate: Estimate, villages: [Village], standard: Standard) -> Bool {
+  farmland = villages.sum(village => land_in(village))
+  estimate.rests_on(farmland, farmers(villages), villages.size, standard)
+}
 
-  prove every village in villages {
-    land_in(village) == crops.sum(crop => land_under(village, crop))
-  } by {
-    crops_cover_village(crops, village)
-  }
-
-  sum_by_rows_or_columns(
-    villages,
-    crops,
-    (village, crop) => land_under(village, crop),
-    village => land_in(village),
-    crop => area_under(villages, crop),
-  )
+// All that a column says is true of the group's districts and their villages.
+spec fn Column.describes(self, group: Group, standard: Standard) -> Bool {
+  villages = villages_of(group)
+  @province == group.province
+    and @districts == group.districts.map(district => district.name)
+    and @sample_size == villages.size
+    and lists_what_grows(@tiles.map(tile => tile.crop), villages)
+    and is_total_estimate(@total, villages, standard)
+    and every tile in @tiles {
+      is_crop_estimate(tile.estimate, villages, tile.crop, standard)
+    }
 }
 
 fn estimate_of(villages: [Village], crop: Str, standard: Standard) -> Estimate {
-  claim result.area == area_under(villages, crop) and result.found_in == growers(villages, crop)
+  claim is_crop_estimate(result, villages, crop, standard)
 
   Estimate.of(villages.map(village => village.area_of(crop)), standard)
 }
@@ -138,8 +127,7 @@ fn estimate_of(villages: [Village], crop: Str, standard: Standard) -> Estimate {
 // This doesn't go by the column's list of crops, so the tiles can only add up to it if that's
 // right.
 fn total_of(villages: [Village], standard: Standard) -> Estimate {
-  claim result.area == villages.sum(village => land_in(village))
-  claim result.found_in == villages.count(village => land_in(village) > 0)
+  claim is_total_estimate(result, villages, standard)
 
   Estimate.of(villages.map(village => village.farmland()), standard)
 }
@@ -151,8 +139,7 @@ fn tiles_of(villages: [Village], crops: [Text], standard: Standard) -> List<Tile
   claim -hectare < 2 * (result.sum(tile => tile.hectares) * hectare - whole) <= hectare
   claim every tile in result {
     -hectare < tile.hectares * hectare - tile.estimate.area < hectare
-      and tile.estimate.area == area_under(villages, tile.crop)
-      and tile.estimate.found_in == growers(villages, tile.crop)
+      and is_crop_estimate(tile.estimate, villages, tile.crop, standard)
   }
 
   estimates = crops.map(crop => estimate_of(villages, crop, standard))
@@ -173,17 +160,7 @@ fn tiles_of(villages: [Village], crops: [Text], standard: Standard) -> List<Tile
 // The villages of combined districts are treated as one sample, since a thin district has too few
 // to show how they vary.
 fn Column.of(group: Group, crop_ranks: Map<Text, Int>, standard: Standard) -> Column {
-  claim result.province == group.province
-  claim result.districts == group.districts.map(district => district.name)
-  spec sample = villages_of(group)
-  claim lists_what_grows(result.tiles.map(tile => tile.crop), sample)
-  claim result.total.area == sample.sum(village => land_in(village))
-  claim every tile in result.tiles { tile.estimate.area == area_under(sample, tile.crop) }
-
-  // A crop that only one of the column's villages grows is unreliable.
-  claim every tile in result.tiles {
-    if growers(sample, tile.crop) <= 1 { tile.estimate.doubt is not none }
-  }
+  claim result.describes(group, standard)
 
   villages = villages_in(group.districts)
   crops = crops_by_area(villages).sorted_by(crop => crop_ranks[crop])
@@ -200,11 +177,24 @@ fn Column.of(group: Group, crop_ranks: Map<Text, Int>, standard: Standard) -> Co
 }
 
 pub fn Mosaic.of(districts: [District], minimum: Minimum, max_error: Percent) -> Mosaic {
+  claim result.standard == Standard { min_villages: minimum.villages, max_error }
+  claim lists_what_grows(result.crops, districts.flat_map(district => district.villages))
+
   // Each group of districts becomes one column.
   claim result.columns.size == combine.into_groups(districts, minimum).size
   claim every at, group in combine.into_groups(districts, minimum) {
-    result.columns[at].province == group.province
-      and result.columns[at].districts == group.districts.map(district => district.name)
+    result.columns[at].describes(group, result.standard)
+  }
+
+  // Whatever the options, no figure that comes from just one village passes as reliable.
+  claim every at, group in combine.into_groups(districts, minimum) {
+    result.columns[at].total.doubt is not none or farmers(villages_of(group)) > 1
+  }
+
+  claim every at, group in combine.into_groups(districts, minimum) {
+    every tile in result.columns[at].tiles {
+      tile.estimate.doubt is not none or growers(villages_of(group), tile.crop) > 1
+    }
   }
 
   crops = crops_by_area(villages_in(districts))
