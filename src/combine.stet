@@ -1,11 +1,20 @@
 // Decides which districts share a column, and the order of the columns.
 import ./area { Area }
-import ./survey { District }
+import ./survey { District, land_in }
 
 // What a district needs in order to have a column to itself.
 pub data Minimum { villages: Int, farmland: Area }
 
+spec fn is_thin(districts: [District], minimum: Minimum) -> Bool {
+  opaque
+  farmland = districts.sum(district => district.villages.sum(village => land_in(village)))
+  districts.sum(district => district.villages.size) < minimum.villages
+    or farmland < minimum.farmland
+}
+
 pub fn Minimum.is_met(self, districts: [District]) -> Bool {
+  claim result == not is_thin(districts, self)
+
   districts.sum(district => district.villages.size) >= @villages
     and districts.sum(district => district.farmland()) >= @farmland
 }
@@ -24,12 +33,66 @@ spec fn times_grouped(groups: [Group], wanted: District) -> Int {
   groups.sum(group => times_listed(group.districts, wanted))
 }
 
+// The districts that share a column are thin. The first needn't be, if the rest are thin without
+// it.
+spec fn is_needed(members: [District], minimum: Minimum) -> Bool {
+  members.size <= 1
+    or ((every at in 1..members.size { is_thin([members[at]], minimum) })
+      and (is_thin([members[0]], minimum) or is_thin(members[1..], minimum)))
+}
+
+// A column is only left thin if it's the whole of its province.
+spec fn are_thin_only_alone(groups: [Group], minimum: Minimum) -> Bool {
+  every at, group in groups {
+    every other in 0..groups.size {
+      other == at
+        or groups[other].province != group.province
+        or not is_thin(group.districts, minimum)
+    }
+  }
+}
+
+proof fn no_thinner_with_more(host: District, others: [District], minimum: Minimum) {
+  claim if is_thin([host] + others, minimum) { is_thin([host], minimum) }
+}
+
+fn one_each(province: Str, districts: [District]) -> List<Group> {
+  proved require every district in districts { district.province == province }
+  claim result.size == districts.size
+  claim every at, group in result {
+    group.province == province and identical(group.districts, [districts[at]])
+  }
+
+  claim every district: District {
+    times_grouped(result, district) == times_listed(districts, district)
+  }
+
+  var groups = List<Group>()
+  for at, district in districts {
+    invariant every wanted: District {
+      times_grouped(groups, wanted) == times_listed(districts[..at], wanted)
+    }
+
+    groups.push(Group { province, districts: [district] })
+  }
+
+  groups
+}
+
 // The thin districts are pooled in the last group. If they're thin even together, they're joined by
 // the last of the others.
 fn combine_province(province: Str, districts: [District], minimum: Minimum) -> List<Group> {
   proved require every district in districts { district.province == province }
   claim every district: District {
     times_grouped(result, district) == times_listed(districts, district)
+  }
+
+  claim every group in result {
+    group.province == province and is_needed(group.districts, minimum)
+  }
+
+  claim every group in result {
+    if is_thin(group.districts, minimum) { result.size == 1 }
   }
 
   var alone = List<District>(), pool = List<District>()
@@ -39,26 +102,32 @@ fn combine_province(province: Str, districts: [District], minimum: Minimum) -> L
         == times_listed(districts[..at], wanted)
     }
 
+    invariant every member in alone { not is_thin([member], minimum) }
+    invariant every member in pool { is_thin([member], minimum) }
+
     if minimum.is_met([district]) { alone.push(district) } else { pool.push(district) }
   }
 
+  spec thin = pool
   if not pool.is_empty() and not minimum.is_met(pool) and alone.pop() is some(host) {
+    proof no_thinner_with_more(host, thin, minimum)
+    spec joined = [host] + thin
     pool.insert(0, host)
+    prove identical(pool[1..], thin)
+    prove identical(pool, joined)
   }
+
+  prove every member in alone { member.province == province }
+  prove every member in pool { member.province == province }
+  prove is_needed(pool, minimum)
+  prove pool.is_empty() or alone.is_empty() or not is_thin(pool, minimum)
+  prove every member in alone { not is_thin([member], minimum) }
 
   prove every wanted: District {
     times_listed(alone, wanted) + times_listed(pool, wanted) == times_listed(districts, wanted)
   }
 
-  var groups = List<Group>()
-  for at, district in alone {
-    invariant every wanted: District {
-      times_grouped(groups, wanted) == times_listed(alone[..at], wanted)
-    }
-
-    groups.push(Group { province, districts: [district] })
-  }
-
+  var groups = one_each(province, alone)
   if not pool.is_empty() { groups.push(Group { province, districts: pool }) }
   groups
 }
@@ -83,6 +152,11 @@ pub fn into_groups(districts: [District], minimum: Minimum) -> List<Group> {
     times_grouped(result, district) == times_listed(districts, district)
   }
 
+  claim are_thin_only_alone(result, minimum)
+
+  // No district loses its own column without need.
+  claim every group in result { is_needed(group.districts, minimum) }
+
   ordered = largest_first(districts)
   by_province = ordered.group_by(district => district.province)
   provinces = by_province.entry_list()
@@ -91,6 +165,12 @@ pub fn into_groups(districts: [District], minimum: Minimum) -> List<Group> {
     invariant every wanted: District {
       times_grouped(groups, wanted) == provinces[..at].sum(done => times_listed(done.value, wanted))
     }
+
+    invariant every group in groups {
+      every later in at..provinces.size { provinces[later].key != group.province }
+    }
+
+    invariant are_thin_only_alone(groups, minimum)
 
     groups.append(combine_province(province.key, province.value, minimum))
   }

@@ -4,7 +4,7 @@ part proofs/mosaic
 import ./area { hectare }
 import ./combine { Group, Minimum }
 import ./estimate { Estimate, Percent, Standard }
-import ./survey { District, Village }
+import ./survey { District, Village, land_in }
 
 // `hectares` is the estimate as it's printed.
 pub data Tile { crop: Text, estimate: Estimate, hectares: Int }
@@ -71,8 +71,6 @@ spec fn villages_of(group: Group) -> [Village] {
 }
 
 spec fn land_under(village: Village, crop: Str) -> Int { village.crops.get(crop) else 0 }
-
-spec fn land_in(village: Village) -> Int { village.crops.values().sum() }
 
 spec fn area_under(villages: [Village], crop: Str) -> Int {
   villages.sum(village => land_under(village, crop))

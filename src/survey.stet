@@ -10,9 +10,19 @@ pub data District { province: Text, name: Text, villages: List<Village> }
 
 pub fn Village.area_of(self, crop: Str) -> Area { @crops.get(crop) else 0 }
 
-pub fn Village.farmland(self) -> Area { @crops.values().sum() }
+pub spec fn land_in(village: Village) -> Int { village.crops.values().sum() }
 
-pub fn District.farmland(self) -> Area { @villages.sum(village => village.farmland()) }
+pub fn Village.farmland(self) -> Area {
+  claim result == land_in(self)
+
+  @crops.values().sum()
+}
+
+pub fn District.farmland(self) -> Area {
+  claim result == @villages.sum(village => land_in(village))
+
+  @villages.sum(village => village.farmland())
+}
 
 // A row of the villages file, and the fields that have been found for it.
 data Visit {
