@@ -24,9 +24,21 @@ spec fn is_share(size: Pixels, length: Pixels, part: Int, whole: Int) -> Bool {
   -whole < size.units * whole - length.units * part < whole
 }
 
+// Whether the rectangles are piled from the bottom of the frame to its top, with no gap or overlap.
+spec fn is_piled_in(rects: [Rect], frame: Rect) -> Bool {
+  every i, rect in rects {
+    floor = if i == 0 { frame.y.units + frame.height.units } else { rects[i - 1].y.units }
+    rect.x == frame.x
+      and rect.width == frame.width
+      and rect.y.units + rect.height.units == floor
+      and (i < rects.size - 1 or rect.y == frame.y)
+  }
+}
+
 // The first tile is at the bottom.
 fn stack_tiles(column: Column, frame: Rect) -> List<Rect> {
   claim result.size == column.tiles.size
+  claim is_piled_in(result, frame)
   claim every i, rect in result {
     rect.x == frame.x
       and rect.width == frame.width
@@ -37,7 +49,16 @@ fn stack_tiles(column: Column, frame: Rect) -> List<Rect> {
   heights = frame.height.split_by_weights(column.tiles.map(tile => tile.estimate.area))
     else panic("a tile has some area")
   var rects = List<Rect>(), y = frame.bottom()
-  for height in heights {
+  for at, height in heights {
+    invariant rects.size == at
+    invariant y.units + heights[..at].sum(done => done.units) == frame.y.units + frame.height.units
+    invariant y.units
+      == if at == 0 { frame.y.units + frame.height.units } else { rects[at - 1].y.units }
+    invariant every i, rect in rects {
+      rect.y.units + rect.height.units
+        == if i == 0 { frame.y.units + frame.height.units } else { rects[i - 1].y.units }
+    }
+
     y -= height
     rects.push(Rect { ..frame, y, height })
   }
@@ -63,10 +84,22 @@ pub fn place(columns: [Column], width: Pixels, height: Pixels) -> List<Stack> {
     }
   }
 
+  // No tile hides another: the columns stand side by side, and each is filled by its own tiles.
+  claim every stack in result {
+    stack.frame.y == 0 and stack.frame.height == height and is_piled_in(stack.tiles, stack.frame)
+  }
+
+  claim every c in 1..result.size {
+    result[c].frame.x.units > result[c - 1].frame.x.units + result[c - 1].frame.width.units
+  }
+
   widths = width.split_by_weights(columns.map(column => column.total.area))
     else panic("a column has some area")
   var stacks = List<Stack>(), x: Pixels = 0
   for at, column in columns {
+    invariant stacks.size == at
+    invariant at == 0 or x.units == stacks[at - 1].frame.x.units + stacks[at - 1].frame.width.units
+
     if at > 0 {
       x += if column.province == columns[at - 1].province { district_gap } else { province_gap }
     }
