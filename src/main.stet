@@ -12,6 +12,10 @@ import ./sheet { Problem }
 import ./survey { Survey }
 import ./units { Units }
 
+// The result is the only file that's written. It's saved all at once, and never over an input.
+claim never uses files except [files.read, io.save_or_print]
+claim never uses io.save_or_print except [run]
+
 type Format = svg | csv
 type VillageCount = Int where it >= 1
 type Hectares = Int where 0 <= it <= area.earth_surface / hectare
@@ -84,6 +88,16 @@ fn refuse_to_overwrite_inputs(options: Options) fails Failure {
 }
 
 fn run(options: Options) fails Failure {
+  claim before io.save_or_print(target, _) {
+    if target is some(out) {
+      every input in [options.fields, options.villages, options.units] {
+        any io.is_same_file(first, second) returned is_same {
+          not is_same and identical(first, out) and identical(second, input.path())
+        }
+      }
+    }
+  }
+
   refuse_to_overwrite_inputs(options)
   minimum = Minimum { villages: options.min_villages, farmland: options.min_hectares * hectare }
   mosaic = Mosaic.of(read_survey(options).districts(), minimum, options.max_error)

@@ -147,6 +147,17 @@ test "an input is never overwritten" with scenarios {
   out = each("fields", "./villages", "units")
   with_tool(() => {
     expect run_command("{inputs} -o {out}") == refusal(2, "--out is one of the inputs")
+    expect read_file("fields") == fields_file and read_file("villages") == villages_file
+    expect read_file("units") == units_file
+  })
+}
+
+test "a refused survey leaves the saved file as it was" with scenarios {
+  with_tool(() => {
+    write_file("saved", "last year's")
+    write_file("fields", "{fields_file}\nE,Maize,two,acre\n")
+    expect run_command("{inputs} -o saved").exit_code == 1
+    expect read_file("saved") == "last year's"
   })
 }
 

@@ -30,6 +30,17 @@ expect_text mosaic.svg '<title>Wheat in Faisalabad: 240,715 ha ±14%</title>'
 expect_exit 0 run_example --format csv
 expect_text out 'Punjab,Chakwal & Jhelum,6,total'
 
+# An input is safe under any of its names.
+cp "$example/fields.csv" fields.csv
+ln fields.csv hard-link.csv
+ln -s fields.csv soft-link.csv
+for name in fields.csv "$PWD/fields.csv" hard-link.csv soft-link.csv; do
+  expect_exit 2 "$PROGRAM" --fields fields.csv --villages "$example/villages.csv" \
+    --units "$example/units.csv" -o "$name"
+  expect_text err 'is one of the inputs'
+  cmp "$name" "$example/fields.csv"
+done
+
 expect_exit 2 "$PROGRAM" --fields missing --villages missing --units missing
 expect_text err 'no such file or folder'
 
