@@ -89,10 +89,47 @@ pub fn Survey.add_fields(edit self, text: Str, units: Units) fails Problem {
   })
 }
 
+spec fn place_of(visit: Visit) -> (Text, Text) { (visit.province.key, visit.district.key) }
+
+spec fn villages_at(visits: [Visit], place: (Text, Text)) -> [Village] {
+  visits.filter(visit => place_of(visit) == place).map(visit => visit.village)
+}
+
 // A village with no fields is still part of its district's sample.
 pub fn Survey.districts(self) -> List<District> {
+  spec sampled = @visits.values()
+
+  // No village is dropped or counted twice.
+  claim result.sum(district => district.villages.size) == sampled.size
+  claim every visit in sampled {
+    any district in result {
+      identical(district.villages, villages_at(sampled, place_of(visit)))
+    }
+  }
+
+  // Each district has just the villages of one place in one province.
+  claim every district in result {
+    any first in sampled {
+      district.name == first.district.text
+        and identical(district.villages, villages_at(sampled, place_of(first)))
+    }
+  }
+
   var districts = Map<(Text, Text), District>(), provinces = Spellings {}
-  for _, visit in @visits {
+  for at in 0..@visits.size {
+    invariant districts.values().sum(known => known.villages.size) == at
+    invariant every done in sampled[..at] { districts.has(place_of(done)) }
+    invariant every place, known in districts {
+      identical(known.villages, villages_at(sampled[..at], place))
+    }
+
+    invariant every place, known in districts {
+      any first in sampled {
+        place_of(first) == place and known.name == first.district.text
+      }
+    }
+
+    visit = @visits.value_at(at)
     edit district = districts.get_or_insert((visit.province.key, visit.district.key), District {
       province: provinces.first(visit.province),
       name: visit.district.text,
