@@ -23,6 +23,11 @@ test "a smaller part is never printed as more than a larger one" (amounts: List<
   }
 }
 
+test "an area is rounded to the nearest square centimetre" {
+  expect from_hectares(1.4e-8) == 1 and from_hectares(1.6e-8) == 2
+  expect from_hectares(0.29) == 29_000_000  // As floats, 0.29 × 1e8 falls just short.
+}
+
 test "an area has to fit on the Earth" {
   expect from_hectares(0.1 + 0.2) == 30_000_000
   expect from_hectares(51e9) == earth_surface

@@ -27,6 +27,16 @@ test "districts of the same name in two provinces stay apart" {
   expect districts.map(district => district.province) == ["Punjab", "Sindh"]
 }
 
+test "a province that's typed in two ways is one province, so its districts can be combined" {
+  districts = survey_of("A,Dadu,Sindh,1\nB,Badin, SINDH ,1\n", "").districts()
+  expect districts.map(district => district.province) == ["Sindh", "Sindh"]
+}
+
+test "two equal rows are two fields" {
+  districts = survey_of("A,Okara,Punjab,10\n", "A,Rice,2,ha\nA,Rice,2,ha\n").districts()
+  expect districts[0].farmland() == 40 * hectare
+}
+
 test "a village is listed once, with a weight above zero" {
   expect survey_of("A,Okara,Punjab,1\na,Dadu,Sindh,1\n", "") fails Problem { line: 3, .. }
   expect survey_of("A,Okara,Punjab,{each("0", "-2", "")}\n", "") fails Problem { line: 2, .. }

@@ -215,7 +215,9 @@ def check_page(page, totals, min_villages, max_error):
     rule = f"above {max_error}%, or its column has fewer than {counted(min_villages, 'sampled village')}."
     assert words_in(footnotes)[0].endswith(rule)
 
-    assert page.find("defs/pattern[@id='hatch']/path") is not None
+    stripe = page.find("defs/pattern[@id='hatch']/path")
+    assert stripe.get("stroke") == heading.find("text").get("fill")  # It's as dark as the title.
+    assert float(stripe.get("stroke-opacity")) >= 0.5 and float(stripe.get("stroke-width")) >= 1
     assert page.get("viewBox") == f"0 0 {page.get('width')} {page.get('height')}"
     width, height = size(page)
     boxes = [extent(section) for section in sections]
