@@ -38,9 +38,21 @@ fn Row.cell(self, heading: Str) -> Str {
   unicode.trim(@reader.get(heading) else panic("each_row has checked the headings"))
 }
 
+// A space is only kept between two digits, since Chak 11 2 and Chak 1 12 are different villages.
+fn key_of(words: [Str]) -> Text {
+  if words is [only] { return unicode.name_key(only) }
+  var joined = ""
+  for word in words {
+    if joined.bytes.last() is some('0'..='9') and word[0].is_digit() { joined.push(' ') }
+    joined.add(word)
+  }
+
+  unicode.name_key(joined)
+}
+
 pub fn Row.optional_name(self, heading: Str) -> Name? {
-  text = unicode.words(@cell(heading)).join(" ")
-  if text.is_empty() { none } else { Name { text, key: unicode.name_key(text) } }
+  words = unicode.words(@cell(heading))
+  if words.is_empty() { none } else { Name { text: words.join(" "), key: key_of(words) } }
 }
 
 pub fn Row.name(self, heading: Str) -> Name {

@@ -32,6 +32,22 @@ test "a province that's typed in two ways is one province, so its districts can 
   expect districts.map(district => district.province) == ["Sindh", "Sindh"]
 }
 
+test "names that differ only in spacing are the same" {
+  districts = survey_of(
+    "Chak 5,Rahim Yar Khan,Punjab,1\nB,Rahimyar  khan,Punjab,1\n",
+    "chak5,Sugar cane,1,ha\nChak 5,Sugarcane,2,ha\n",
+  ).districts()
+  chak = Village { crops: Map.of_pairs([("Sugar cane", 3 * hectare)]) }
+  expect districts
+    == [District { province: "Punjab", name: "Rahim Yar Khan", villages: [chak, Village {}] }]
+}
+
+test "a space between two digits tells villages apart" {
+  villages = "Chak 11 2,Okara,Punjab,1\nChak 1 12,Okara,Punjab,1\nChak 112,Okara,Punjab,1\n"
+  districts = survey_of(villages, "Chak 1  12,Rice,1,ha\n").districts()
+  expect districts[0].villages.map(village => village.farmland()) == [0, hectare, 0]
+}
+
 test "two equal rows are two fields" {
   districts = survey_of("A,Okara,Punjab,10\n", "A,Rice,2,ha\nA,Rice,2,ha\n").districts()
   expect districts[0].farmland() == 40 * hectare
