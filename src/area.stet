@@ -40,6 +40,8 @@ pub fn whole_hectares(parts: [Area]) -> List<Int> {
   total = nearest_hectares(parts.sum())
   for printed in wholes.sum()..total {
     invariant wholes.sum() == printed
+
+    // While the printed total falls short, some part has a fraction left to round up.
     invariant wholes.sum() * hectare + unprinted.sum() == parts.sum()
     invariant every i, part in parts { wholes[i] * hectare + unprinted[i] == part }
 

@@ -68,13 +68,7 @@ fn one_each(province: Str, districts: [District]) -> List<Group> {
   }
 
   var groups = List<Group>()
-  for at, district in districts {
-    invariant every wanted: District {
-      times_grouped(groups, wanted) == times_listed(districts[..at], wanted)
-    }
-
-    groups.push(Group { province, districts: [district] })
-  }
+  for district in districts { groups.push(Group { province, districts: [district] }) }
 
   groups
 }
@@ -102,6 +96,7 @@ fn combine_province(province: Str, districts: [District], minimum: Minimum) -> L
         == times_listed(districts[..at], wanted)
     }
 
+    // Only the thin districts are pooled, and all of them are.
     invariant every member in alone { not is_thin([member], minimum) }
     invariant every member in pool { is_thin([member], minimum) }
 
@@ -111,21 +106,10 @@ fn combine_province(province: Str, districts: [District], minimum: Minimum) -> L
   spec thin = pool
   if not pool.is_empty() and not minimum.is_met(pool) and alone.pop() is some(host) {
     proof no_thinner_with_more(host, thin, minimum)
-    spec joined = [host] + thin
     pool.insert(0, host)
-    prove identical(pool[1..], thin)
-    prove identical(pool, joined)
   }
 
-  prove every member in alone { member.province == province }
   prove every member in pool { member.province == province }
-  prove is_needed(pool, minimum)
-  prove pool.is_empty() or alone.is_empty() or not is_thin(pool, minimum)
-  prove every member in alone { not is_thin([member], minimum) }
-
-  prove every wanted: District {
-    times_listed(alone, wanted) + times_listed(pool, wanted) == times_listed(districts, wanted)
-  }
 
   var groups = one_each(province, alone)
   if not pool.is_empty() { groups.push(Group { province, districts: pool }) }
@@ -166,11 +150,10 @@ pub fn into_groups(districts: [District], minimum: Minimum) -> List<Group> {
       times_grouped(groups, wanted) == provinces[..at].sum(done => times_listed(done.value, wanted))
     }
 
+    // No province comes up twice, so a group that's alone in its province stays alone.
     invariant every group in groups {
       every later in at..provinces.size { provinces[later].key != group.province }
     }
-
-    invariant are_thin_only_alone(groups, minimum)
 
     groups.append(combine_province(province.key, province.value, minimum))
   }

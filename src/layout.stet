@@ -50,14 +50,8 @@ fn stack_tiles(column: Column, frame: Rect) -> List<Rect> {
     else panic("a tile has some area")
   var rects = List<Rect>(), y = frame.bottom()
   for at, height in heights {
-    invariant rects.size == at
-    invariant y.units + heights[..at].sum(done => done.units) == frame.y.units + frame.height.units
     invariant y.units
       == if at == 0 { frame.y.units + frame.height.units } else { rects[at - 1].y.units }
-    invariant every i, rect in rects {
-      rect.y.units + rect.height.units
-        == if i == 0 { frame.y.units + frame.height.units } else { rects[i - 1].y.units }
-    }
 
     y -= height
     rects.push(Rect { ..frame, y, height })
@@ -97,7 +91,6 @@ pub fn place(columns: [Column], width: Pixels, height: Pixels) -> List<Stack> {
     else panic("a column has some area")
   var stacks = List<Stack>(), x: Pixels = 0
   for at, column in columns {
-    invariant stacks.size == at
     invariant at == 0 or x.units == stacks[at - 1].frame.x.units + stacks[at - 1].frame.width.units
 
     if at > 0 {

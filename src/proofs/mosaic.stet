@@ -6,15 +6,6 @@ proof fn crops_cover_village(crops: [Text], village: Village) {
   claim crops.sum(crop => land_under(village, crop)) == land_in(village)
 
   entries = village.crops.entry_list()
-  prove every crop in crops {
-    land_under(village, crop)
-      == entries.sum(entry => if entry.key == crop { entry.value } else { 0 })
-  }
-
-  prove every entry in entries {
-    crops.sum(crop => if entry.key == crop { entry.value } else { 0 }) == entry.value
-  }
-
   sum_by_rows_or_columns(
     entries,
     crops,
