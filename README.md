@@ -46,17 +46,37 @@ An estimate is unreliable if it rests on one village or none, if its standard er
 
 ## What's proved, and what's only tested
 
-These are proved of the figures and rectangles, before they're written out:
+The proofs of the figures start from each village's expanded area by crop, and stop at the figures
+and rectangles, before they're written out. In any run that finishes:
+- Each village is in just one district's sample, with the others of the same district and province.
+- Districts from different provinces never share a column, and combining loses or repeats none.
+- A column is only left thin if it's the whole of its province. At most one district in a shared
+  column isn't thin, and it's only there if the others are still thin together.
+- A column has one tile for each crop that its villages grow, and no others. A tile's estimate is
+  the sum of that crop over those villages, and the column's total is all of their farmland.
 - A column's whole hectares add up to its total. The total is the nearest whole number to its
   estimate, and each crop's figure is less than a hectare from its own.
-- A crop's estimate is the sum over its column's villages, and it's unreliable if only one of them
-  grows that crop, whatever the options.
-- Districts from different provinces never share a column, and combining loses or repeats none.
+- A tile or a total that comes from only one village is unreliable, whatever the options. One that
+  comes from more is reliable exactly when its column has enough villages and its standard error is
+  within the limit. Working out that error is only tested.
 - A tile's width is its column's share of all farmland, and its height is its crop's share of the
-  column, each to within a thousandth of a pixel.
+  column, each to within a thousandth of a pixel. The tiles fill their column, and never overlap.
 
-The rest is only tested: reading the files, applying units and weights, gathering a column's
-villages and crops, the standard errors, the choice of which districts to combine, the tiles'
-positions, saving, and writing the figures, hatching and stars into the SVG and CSV.
-test/reference.py, which needs Python 3, compares both outputs with exact fractions on random
-surveys.
+It's also proved that the result is the only file that a run writes, and that it's only saved once
+the system has said that its path isn't any of the three inputs. That a crash or a failing disk
+leaves the old file or the new one is tested in a simulation.
+
+That areas fit on the Earth is checked as the fields are read. The guards on arithmetic and indexes
+that the compiler can't prove are checked at run time, and would stop the run.
+
+The rest is only tested:
+- Reading the options and the files, matching names, and applying units and weights. That includes
+  giving each district its province's name, which is what combining goes by.
+- The standard errors, and which reason is given for an unreliable figure.
+- That a province's thin districts all share one column, which district joins them, the order of
+  the columns and crops, and which crops are rounded up.
+- Writing the CSV and the SVG, with its figures, hatching, stars, colors and labels.
+
+test/reference.py, which needs Python 3.10 or later, compares both outputs with exact fractions on
+random surveys. It reads the SVG as a person would: a color by the legend, and a name by the line
+that leads to it. Nothing checks that words fit in the viewer's font.
