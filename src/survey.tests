@@ -48,6 +48,15 @@ test "a space between two digits tells villages apart" {
   expect districts[0].villages.map(village => village.farmland()) == [0, hectare, 0]
 }
 
+test "a right-to-left mark after a name doesn't make a second district or crop" {
+  districts = survey_of(
+    "A,Dadu,Sindh,1\nB,Dadu\u{200f},Sindh\u{200f},1\n",
+    "A,Wheat,100,bigha\nB,Wheat\u{200f},100,bigha\n",
+  ).districts()
+  village = Village { crops: Map.of_pairs([("Wheat", 25 * hectare)]) }
+  expect districts == [District { province: "Sindh", name: "Dadu", villages: [village, village] }]
+}
+
 test "two equal rows are two fields" {
   districts = survey_of("A,Okara,Punjab,10\n", "A,Rice,2,ha\nA,Rice,2,ha\n").districts()
   expect districts[0].farmland() == 40 * hectare
