@@ -86,3 +86,41 @@ test "a survey has to fit on the Earth" {
     ..,
   }
 }
+
+// Every number has one digit, since a mark inside a number is refused.
+const plain_files: List<Text> = [
+  "unit,hectares,province,district\nbigha,2,,\n,,,\nbigha,3,Sindh,\nbigha,4,Sindh,Dadu",
+  "village,district,province,weight\nChak 11 2,Dadu,Sindh,5\nB,Dadu,Sindh,6\nC,Badin,Sindh,7",
+  "village,crop,area,unit\nChak 11 2,Sugar cane,1,bigha\nB,Sugar cane,8,bigha\nC,Rice,9,bigha",
+]
+
+// A soft hyphen, marks of direction, joiners, a space of no width and a byte-order mark.
+const invisible_marks =
+  "\u{ad}\u{61c}\u{200b}\u{200c}\u{200d}\u{200e}\u{200f}\u{202b}\u{202c}\u{2060}\u{2067}\u{feff}"
+
+// Lists each village's areas and the warnings, as they look to someone who can't see `mark`.
+fn as_seen(files: [Text], mark: Str) -> Text {
+  units = Units.read(files[0])
+  var survey = Survey.read_villages(files[1])
+  survey.add_fields(files[2], units)
+  var seen = "{units.warnings(survey.places())} {survey.warnings()}"
+  for district in survey.districts() {
+    seen.add("\n{district.province}, {district.name}")
+    for village in district.villages {
+      for crop, amount in village.crops { seen.add(", {crop} {amount}") }
+    }
+  }
+
+  seen.replace(mark, "")
+}
+
+test "a character that can't be seen changes nothing, wherever it is in the inputs" {
+  mark = "{each(invisible_marks.char_list())}"
+  for file, text in plain_files {
+    for at in 0..=text.size {
+      var marked = copy plain_files
+      marked[file].insert(at, mark)
+      expect as_seen(marked, mark) == as_seen(plain_files, mark)
+    }
+  }
+}
