@@ -5,7 +5,7 @@ import unicode
 // A mistake in an input, or a warning about one.
 pub data Problem { line: Int, message: Text }
 
-// `key` is the same for two names that differ only in case or spacing.
+// `key` is the same for two names that differ only in case, spacing or invisible characters.
 pub data Name { text: Text, key: Text }
 
 pub type Row { reader: read csv.Reader }
@@ -14,7 +14,7 @@ pub type Row { reader: read csv.Reader }
 pub fn each_row(text: Str, headings: [Str], handle: fn(Row) fails Problem) fails Problem {
   {
     var reader = csv.named_reader(text, ',')
-    reader.rename_columns(heading => unicode.name_key(heading))
+    reader.rename_columns(heading => key_of(heading))
     for heading in headings {
       if not reader.names.any(name => name == heading) {
         fail Problem { line: reader.line, message: "there's no column headed \"{heading}\"" }
@@ -23,7 +23,7 @@ pub fn each_row(text: Str, headings: [Str], handle: fn(Row) fails Problem) fails
 
     while reader.next() {
       // A spreadsheet saves an empty row as a line of commas.
-      if not reader.row.all(cell => cell.is_blank()) { handle(Row { reader }) }
+      if not reader.row.all(cell => trim(cell).is_empty()) { handle(Row { reader }) }
     }
   } catch csv.ParseError(e) {
     fail Problem { line: e.line, message: "{e.kind.message()}" }
@@ -35,24 +35,34 @@ pub fn Row.line(self) -> Int { @reader.line }
 pub fn Row.problem(self, message: Str) -> Problem { Problem { line: @line(), message } }
 
 fn Row.cell(self, heading: Str) -> Str {
-  unicode.trim(@reader.get(heading) else panic("each_row has checked the headings"))
+  @reader.get(heading) else panic("each_row has checked the headings")
+}
+
+// Urdu text often has marks of direction and joiners, which a spreadsheet doesn't show.
+fn trim(cell: Str) -> Str {
+  unicode.trim_where(cell, c => c.is_space() or unicode.is_default_ignorable(c))
 }
 
 // A space is only kept between two digits, since Chak 11 2 and Chak 1 12 are different villages.
-fn key_of(words: [Str]) -> Text {
-  if words is [only] { return unicode.name_key(only) }
-  var joined = ""
-  for word in words {
-    if joined.bytes.last() is some('0'..='9') and word[0].is_digit() { joined.push(' ') }
-    joined.add(word)
+fn key_of(name: Str) -> Text {
+  var joined = "", previous = ' ', is_after_space = false
+  for c in name.chars {
+    if c.is_space() {
+      is_after_space = true
+    } else if not unicode.is_default_ignorable(c) {
+      if is_after_space and previous.is_digit() and c.is_digit() { joined.push(' ') }
+      joined.push_char(c)
+      (previous, is_after_space) = (c, false)
+    }
   }
 
   unicode.name_key(joined)
 }
 
 pub fn Row.optional_name(self, heading: Str) -> Name? {
-  words = unicode.words(@cell(heading))
-  if words.is_empty() { none } else { Name { text: words.join(" "), key: key_of(words) } }
+  cell = @cell(heading)
+  key = key_of(cell)
+  if key.is_empty() { none } else { Name { text: unicode.words(cell).join(" "), key } }
 }
 
 pub fn Row.name(self, heading: Str) -> Name {
@@ -60,11 +70,13 @@ pub fn Row.name(self, heading: Str) -> Name {
 }
 
 pub fn Row.zero_or_more(self, heading: Str) -> F64 {
-  if @cell(heading).to_float() is some(number) and 0 <= number <= F64.max_value() { return number }
-  fail @problem("{heading} must be a number that's 0 or more, not \"{@cell(heading)}\"")
+  cell = trim(@cell(heading))
+  if cell.to_float() is some(number) and 0 <= number <= F64.max_value() { return number }
+  fail @problem("{heading} must be a number that's 0 or more, not \"{cell}\"")
 }
 
 pub fn Row.above_zero(self, heading: Str) -> F64 {
-  if @cell(heading).to_float() is some(number) and 0 < number <= F64.max_value() { return number }
-  fail @problem("{heading} must be a number above 0, not \"{@cell(heading)}\"")
+  cell = trim(@cell(heading))
+  if cell.to_float() is some(number) and 0 < number <= F64.max_value() { return number }
+  fail @problem("{heading} must be a number above 0, not \"{cell}\"")
 }
