@@ -48,6 +48,13 @@ test "a space between two digits tells villages apart" {
   expect districts[0].villages.map(village => village.farmland()) == [0, hectare, 0]
 }
 
+test "a space between two Urdu digits tells villages apart too" {
+  expect survey_of("چک ۱۱ ۲,Okara,Punjab,1\n", "چک ۱ ۱۲,Rice,1,ha\n") fails Problem { line: 2, .. }
+  villages = "چک ۱۱ ۲,Okara,Punjab,1\nچک ۱ ۱۲,Okara,Punjab,1\n"
+  districts = survey_of(villages, "چک ۱ ۱۲,Rice,1,ha\n").districts()
+  expect districts[0].villages.map(village => village.farmland()) == [0, hectare]
+}
+
 test "a right-to-left mark after a name doesn't make a second district or crop" {
   districts = survey_of(
     "A,Dadu,Sindh,1\nB,Dadu\u{200f},Sindh\u{200f},1\n",
