@@ -23,3 +23,16 @@ test "an amount has to be a finite number that isn't negative" {
   cell = each("", "-1", "two", "inf", "nan", "1e999", "3 kanal")
   expect crops("crop,area\nrice,{cell}\n") fails Problem { line: 2, .. }
 }
+
+test "in every script, names match only if they have the same numbers" {
+  ranges = unicode.category_ranges("Nd") else panic("Nd is the category of digits")
+  for range in ranges.chunks(2) {
+    for code in range[0]..=range[1] {
+      digit = Char.of(u32(code)) else panic("a digit is a character")
+      expect key_of("Chak {digit} {digit}") != key_of("Chak {digit}{digit}")
+      expect key_of("Chak {digit} 1") != key_of("Chak {digit}1")
+      expect key_of("Chak 1 {digit}") != key_of("Chak 1{digit}")
+      expect key_of("Chak {digit}  {digit} A") == key_of("chak{digit} {digit}a")
+    }
+  }
+}
