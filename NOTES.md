@@ -25,7 +25,8 @@
 
 ## Other rules
 - Names that differ only in case, spacing or invisible characters are the same, and the first
-  spelling is shown. A space between two digits does count, so Chak 11 2 isn't Chak 1 12.
+  spelling is shown. A space between two digits does count, in any script, so Chak 11 2 isn't
+  Chak 1 12.
 - Districts of the same name in two provinces are different districts.
 - No unit is built in, not even the hectare, and a unit has only one row for each place.
 - Weights and unit sizes are above 0. A field's area may be 0, and then its village doesn't count as

@@ -50,7 +50,7 @@ fn key_of(name: Str) -> Text {
     if c.is_space() {
       is_after_space = true
     } else if not unicode.is_default_ignorable(c) {
-      if is_after_space and previous.is_digit() and c.is_digit() { joined.push(' ') }
+      if is_after_space and unicode.is_digit(previous) and unicode.is_digit(c) { joined.push(' ') }
       joined.push_char(c)
       (previous, is_after_space) = (c, false)
     }
