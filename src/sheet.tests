@@ -12,6 +12,14 @@ test "a file that a spreadsheet saved is read" {
   expect crops(text) == [("Sugar cane", 1.5), ("گندم", 0.0)]
 }
 
+test "columns that aren't used may share a heading" {
+  expect crops("code,crop,code,area,Remarks,remarks\n7,rice,2,1.5,,late\n") == [("rice", 1.5)]
+}
+
+test "an empty row above the headings is skipped like any other" {
+  expect crops(",\ncrop,area\nrice,1.5\n") == [("rice", 1.5)]
+}
+
 test "a mistake is reported with its line" {
   expect crops("") fails Problem { line: 1, message: "there's no column headed \"crop\"" }
   expect crops("crop,area\nrice,1\n ,2\n") fails Problem { line: 3, message: "the crop is blank" }
