@@ -44,3 +44,33 @@ test "in every script, names match only if they have the same numbers" {
     }
   }
 }
+
+type Heading = blank | space | code | upper_code | remarks
+
+table heading_text(heading: Heading) -> Str {
+  :blank      => ""
+  :space      => " "
+  :code       => "code"
+  :upper_code => "CODE"
+  :remarks    => "remarks"
+}
+
+test "other columns and empty rows change nothing, wherever they are" (
+  columns: List<(u8, Heading, Text)>,
+  empty_rows: List<u8>,
+) {
+  var rows: List<List<Text>> = [["crop", "area"], ["rice", "1.5"], ["gram", "2"]]
+  for (position, heading, cell) in columns {
+    at = Int(position) % (rows[0].size + 1)
+    rows[0].insert(at, heading_text(heading))
+    for edit row in rows[1..] { row.insert(at, cell) }
+  }
+
+  for position in empty_rows {
+    rows.insert(Int(position) % (rows.size + 1), List.filled(rows[0].size, Text("")))
+  }
+
+  var text = ""
+  for row in rows { csv.add_exact_row(edit text, row, ',') }
+  expect crops(text) == [("rice", 1.5), ("gram", 2.0)]
+}
