@@ -8,35 +8,50 @@ pub data Problem { line: Int, message: Text }
 // `key` is the same for two names that differ only in case, spacing or invisible characters.
 pub data Name { text: Text, key: Text }
 
-pub type Row { reader: read csv.Reader }
+// `positions` says which cell is under each heading.
+pub type Row { pub readonly line: Int, cells: [Text], positions: read Map<Text, Int> }
 
 // Headings may be in any order and any case, and columns that aren't in `headings` are ignored.
+// Those may share a heading, which `csv.named_reader` would refuse.
 pub fn each_row(text: Str, headings: [Str], handle: fn(Row) fails Problem) fails Problem {
-  {
-    var reader = csv.named_reader(text, ',')
-    reader.rename_columns(heading => key_of(heading))
-    for heading in headings {
-      if not reader.names.any(name => name == heading) {
-        fail Problem { line: reader.line, message: "there's no column headed \"{heading}\"" }
-      }
+  var reader = csv.reader(text, ',')
+  header = if next_row(edit reader) { reader.row.map(cell => key_of(cell)) } else { [] }
+  var positions = Map<Text, Int>()
+  for heading in headings {
+    positions[heading] = position_of(heading, header, reader.line)
+  }
+
+  while next_row(edit reader) {
+    row = Row { line: reader.line, cells: reader.row, positions }
+    if row.cells.size != header.size {
+      fail row.problem("a row has a different number of cells than the header")
     }
 
-    while reader.next() {
-      // A spreadsheet saves an empty row as a line of commas.
-      if not reader.row.all(cell => trim(cell).is_empty()) { handle(Row { reader }) }
-    }
-  } catch csv.ParseError(e) {
-    fail Problem { line: e.line, message: "{e.kind.message()}" }
+    handle(row)
   }
 }
 
-pub fn Row.line(self) -> Int { @reader.line }
-
-pub fn Row.problem(self, message: Str) -> Problem { Problem { line: @line(), message } }
-
-fn Row.cell(self, heading: Str) -> Str {
-  @reader.get(heading) else panic("each_row has checked the headings")
+// Skips empty rows, which a spreadsheet saves as lines of commas. Returns false at the end.
+fn next_row(edit reader: csv.Reader) -> Bool fails Problem {
+  loop {
+    has_row = reader.next() catch e { fail Problem { line: e.line, message: "{e.kind.message()}" } }
+    if not has_row { return false }
+    if reader.row.any(cell => not trim(cell).is_empty()) { return true }
+  }
 }
+
+fn position_of(heading: Str, header: [Text], line: Int) -> Int fails Problem {
+  if header.count(key => key == heading) > 1 {
+    fail Problem { line, message: "two columns are headed \"{heading}\"" }
+  }
+
+  header.find_where(key => key == heading)
+    else fail Problem { line, message: "there's no column headed \"{heading}\"" }
+}
+
+pub fn Row.problem(self, message: Str) -> Problem { Problem { line: @line, message } }
+
+fn Row.cell(self, heading: Str) -> Str { @cells[@positions[heading]] }
 
 // Urdu text often has marks of direction and joiners, which a spreadsheet doesn't show.
 fn trim(cell: Str) -> Str {

@@ -24,7 +24,13 @@ test "a mistake is reported with its line" {
   expect crops("") fails Problem { line: 1, message: "there's no column headed \"crop\"" }
   expect crops("crop,area\nrice,1\n ,2\n") fails Problem { line: 3, message: "the crop is blank" }
   expect crops("crop,area\nrice,1,200\n") fails Problem { line: 2, .. }
+  expect crops("crop,area,note\n,,\nrice,1\n") fails Problem { line: 3, .. }
+  expect crops("crop,area\nrice,1\n\"gram,2\n") fails Problem { line: 3, .. }
   expect crops("crop,area,Area\n") fails Problem { line: 1, .. }
+  expect crops(",,\narea,crop,area\n") fails Problem {
+    line: 2,
+    message: "two columns are headed \"area\"",
+  }
 }
 
 test "an amount has to be a finite number that isn't negative" {

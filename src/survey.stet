@@ -60,7 +60,7 @@ pub fn Survey.read_villages(text: Str) -> Survey fails Problem {
       province: row.name("province"),
       district: row.name("district"),
       weight: row.above_zero("weight"),
-      line: row.line(),
+      line: row.line,
     }
   })
 

@@ -28,7 +28,7 @@ pub fn Units.read(text: Str) -> Units fails Problem {
       fail row.problem("line {earlier.line} already gives \"{unit.text}\" for this place")
     }
 
-    conversions[key] = Conversion { hectares: row.above_zero("hectares"), line: row.line() }
+    conversions[key] = Conversion { hectares: row.above_zero("hectares"), line: row.line }
   })
 
   Units { conversions }
