@@ -72,6 +72,14 @@ test "a name can't break the picture" {
   expect picture.contains("&lt;script&gt;&amp;\u{fffd}") and not picture.contains("<script")
 }
 
+// Without the marks that isolate it, a viewer draws the number on the far side of the name.
+test "a name in Urdu doesn't pull a number away from its word or its star" {
+  villages: List<Village> = [village([("Wheat", 950), ("گندم", 50)]), village([("Wheat", 1)])]
+  picture = draw([District { province: "پنجاب", name: "Okara", villages }])
+  expect picture.contains(">\u{2068}پنجاب\u{2069}, 2 villages<")
+  expect picture.contains(">\u{2068}گندم\u{2069}: 50*<")
+}
+
 test "every province and column is named, however narrow it is" {
   count = each(1, 80)
   var districts: List<District> = [okara()]
