@@ -3,6 +3,7 @@
 A color means whatever the legend says. Each column is a list of rows, which ends with its total.
 """
 import re
+import unicodedata
 import xml.etree.ElementTree as xml
 from decimal import Decimal
 from fractions import Fraction
@@ -31,6 +32,15 @@ def read_page(picture):
     page = xml.fromstring(picture)
     place(page, 0, 0)
     return page
+
+
+def check_reading_order(page, names):
+    """Checks that no name can reorder the rest of its line, and removes the marks that see to it."""
+    for line in [*page.iter("text"), *page.iter("title")]:
+        if line.text not in names:
+            outside = re.sub("\u2068[^\u2066-\u2069]*\u2069", "", line.text)
+            assert not any(unicodedata.bidirectional(c) in ("R", "AL", "AN") for c in outside), line.text
+            line.text = re.sub("[\u2068\u2069]", "", line.text)
 
 
 def size(element):
@@ -230,6 +240,8 @@ def check_picture(picture, columns, crops, estimates, min_villages, max_error):
     page = read_page(picture)
     _, legend, provinces, plot, names, grid, _ = page.findall("g")
     totals = [column[-1] for column in columns]
+    places = {name for total in totals for name in [total["province"], *total["districts"].split(" & ")]}
+    check_reading_order(page, places | set(crops))
     check_page(page, totals, min_villages, max_error)
 
     colors = read_legend(legend, crops)

@@ -15,7 +15,7 @@ from fractions import Fraction
 from picture_checks import check_picture
 
 PROVINCES = ["Punjab", "Sindh", "خیبر پختونخوا"]
-CROPS = ["Wheat", "Rice, basmati", "<Gram> & peas"] + [f"Crop {n}" for n in range(20)]
+CROPS = ["Wheat", "چاول", "Rice, basmati", "<Gram> & peas"] + [f"Crop {n}" for n in range(20)]
 # The most local come first. No field expands to a fraction of a square centimetre, so the program
 # has nothing to round before it adds them up, and even its ties have to be broken as they are here.
 UNITS = [
@@ -31,12 +31,16 @@ def save(name, headings, rows):
         csv.writer(file).writerows([headings.split(), *rows])
 
 
+def district_name(number):
+    return f"ضلع {number}" if number % 2 else f"d{number}"
+
+
 def make_survey(rng, districts, most_villages, most_fields):
     """Saves a survey, and returns each district's villages as their expanded hectares by crop."""
     sample, villages, fields = defaultdict(list), [], []
     for number in range(districts):
         # Each district's name is used in several provinces.
-        province, district = PROVINCES[number % 3], f"d{number // 3}"
+        province, district = PROVINCES[number % 3], district_name(number // 3)
         for _ in range(rng.randint(1, most_villages)):
             name, weight, land = f"v{len(villages)}", str(rng.randint(1, 900) / 10), Counter()
             villages.append((name, district, province, weight))
