@@ -1,6 +1,7 @@
 // Lists every figure below the plot, in a card for each column, since a small tile has no room for
 // its own.
 import markup
+import ./direction { isolate }
 import ./estimate { Estimate }
 import ./layout { Pixels, Rect }
 import ./mosaic { Column }
@@ -14,13 +15,13 @@ const swatch_room: Pixels = 17
 const error_room: Pixels = 52  // for the mark and the standard error, to the right of the hectares
 
 fn subtitle(column: Column) -> Text {
-  "{column.province}, {column.sample_size.with_noun("village", "villages")}"
+  "{isolate(column.province)}, {column.sample_size.with_noun("village", "villages")}"
 }
 
 // A combined column's districts are all listed, one to a line.
 fn name_lines(column: Column) -> List<Text> {
   List.filled_by(column.districts.size, at => {
-    if at == 0 { column.districts[at] } else { "& {column.districts[at]}" }
+    if at == 0 { column.districts[at] } else { "& {isolate(column.districts[at])}" }
   })
 }
 

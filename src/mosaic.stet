@@ -3,6 +3,7 @@ part proofs/mosaic
 
 import ./area { hectare }
 import ./combine { Group, Minimum }
+import ./direction { isolate }
 import ./estimate { Estimate, Percent, Standard }
 import ./survey { District, Village, land_in }
 
@@ -28,9 +29,9 @@ pub type Column {
 // A short name for the column, in one or two lines. It lists at most two of its districts.
 pub fn Column.title_lines(self) -> List<Text> {
   match @districts {
-    [only] => [only]
-    [first, second] => [first, "& {second}"]
-    else => [@districts[0], "& {@districts.size - 1} others"]
+    [only] => [isolate(only)]
+    [first, second] => [isolate(first), "& {isolate(second)}"]
+    else => [isolate(@districts[0]), "& {@districts.size - 1} others"]
   }
 }
 

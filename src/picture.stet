@@ -1,6 +1,7 @@
 // Draws a mosaic as SVG.
 import markup
 import ./cards
+import ./direction { isolate }
 import ./estimate { Standard }
 import ./labels
 import ./layout { Pixels, Rect, Stack }
@@ -53,7 +54,7 @@ fn tile_label(tile: Tile, rect: Rect) -> Html {
     ])
   }
 
-  for words in ["{tile.crop}: {figure}", figure] {
+  for words in ["{isolate(tile.crop)}: {figure}", figure] {
     if rect.height >= 16 and Style.plain.width_of(words) + 4 <= rect.width {
       return svg.text(words, :plain, x, y, :middle)
     }
@@ -63,7 +64,7 @@ fn tile_label(tile: Tile, rect: Rect) -> Html {
 }
 
 fn tooltip(column: Column, tile: Tile) -> Text {
-  var words = "{tile.crop} in {column.title()}: {tile.hectares.with_commas()} ha"
+  var words = "{isolate(tile.crop)} in {column.title()}: {tile.hectares.with_commas()} ha"
   if tile.estimate.error_percent() is some(percent) { words.add(" ±{percent}%") }
   if tile.estimate.doubt is some(doubt) { words.add(" (unreliable: {doubt.reason})") }
   words
