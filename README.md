@@ -62,9 +62,9 @@ and rectangles, before they're written out. In any run that finishes:
 - A tile's width is its column's share of all farmland, and its height is its crop's share of the
   column, each to within a thousandth of a pixel. The tiles fill their column, and never overlap.
 
-It's also proved that the result is the only file that a run writes, and that it's only saved once
-the system has said that its path isn't any of the three inputs. That a crash or a failing disk
-leaves the old file or the new one is tested in a simulation.
+It's also proved that a run writes no file but `--out`, and only saves that once the system has said
+that it isn't any of the three inputs. That a crash or a failing disk leaves the old file or the new
+one is tested in a simulation.
 
 That areas fit on the Earth is checked as the fields are read. The guards on arithmetic and indexes
 that the compiler can't prove are checked at run time, and would stop the run.

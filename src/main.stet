@@ -88,6 +88,9 @@ fn refuse_to_overwrite_inputs(options: Options) fails Failure {
 }
 
 fn run(options: Options) fails Failure {
+  claim io.save_or_print.calls.size <= 1
+  claim if succeeds { io.save_or_print returned _ }
+  claim before io.save_or_print(target, _) { identical(target, options.out?.path()) }
   claim before io.save_or_print(target, _) {
     if target is some(out) {
       every input in [options.fields, options.villages, options.units] {
