@@ -12,6 +12,20 @@
   sampling with replacement. It's too large where most of a district's villages were visited.
 - **What is farmland?** Here it's the sum of the listed fields. Fallow land counts only if it's
   listed as a crop, and a field that's listed for two seasons counts twice.
+- **Are the Arabic and Urdu forms of a letter the same?** Here ي isn't ی and ك isn't ک, though they
+  can look alike, since Pashto tells the first two apart. So a crop or a district that's typed on
+  two keyboards is split in two, with no warning.
+- **Should data that's valid but suspect get a warning?** Each of these changes the figures, and
+  gets none:
+  - A district's row for a unit that's spelled differently in the fields, as with beegha and bigha.
+    The more general row is used.
+  - A weight below 1, as when a sampling fraction is given in its place.
+  - A village's fields pasted twice, or a subtotal row, which counts as a crop called Total.
+  - A bare `"` as a ditto mark in a file that's typed by hand. CSV reads everything up to the next
+    one as one cell, so the rows between them are lost. A spreadsheet saves it safely.
+- **How many crops need their own color?** From the 34th crop on, a color looks the same as an
+  earlier one, and from the 373rd it is the same. The lists and tooltips still name each crop. The
+  smallest could be drawn as one tile instead.
 
 ## Rules that must always hold
 1. Every field is counted once, by its own village's weight and its own district's units. A row
@@ -32,6 +46,7 @@
 - Weights and unit sizes are above 0. A field's area may be 0, and then its village doesn't count as
   growing that crop.
 - Two equal rows in the fields file are two fields.
+- Empty rows are skipped. A heading that's needed can only be there once, though others may repeat.
 - A village with no fields stays in the sample with no farmland, and gets a warning.
 - A unit's row for a place with no sampled village gets a warning, since it may be misspelled.
 - A district with no farmland has a column of no width. A survey with none at all is refused, and

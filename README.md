@@ -75,7 +75,8 @@ The rest is only tested:
 - The standard errors, and which reason is given for an unreliable figure.
 - That a province's thin districts all share one column, which district joins them, the order of
   the columns and crops, and which crops are rounded up.
-- Writing the CSV and the SVG, with its figures, hatching, stars, colors and labels.
+- Writing the CSV and the SVG, with its figures, hatching, stars, colors and labels, and that a
+  name in Urdu doesn't reorder the words beside it.
 
 test/reference.py, which needs Python 3.10 or later, compares both outputs with exact fractions on
 random surveys. It reads the SVG as a person would: a color by the legend, and a name by the line
