@@ -204,3 +204,34 @@ test "a damaged input is drawn or refused" (input: Input, position: u8, new_byte
     }
   })
 }
+
+const dadu_villages = "village,district,province,weight\nA,Dadu,Sindh,10\nB,Dadu,Sindh,10\n"
+const national_units = "unit,hectares,province,district\nha,1,,\nbigha,0.2,,\n"
+
+// Asks for the table of a survey that has two villages in Dadu.
+fn run_in_dadu(
+  fields: Str,
+  villages: Str = dadu_villages,
+  units: Str = national_units,
+) -> CommandResult {
+  write_file("fields", fields)
+  write_file("villages", villages)
+  write_file("units", units)
+  run_command("{inputs} --format csv --min-villages 2")
+}
+
+test "a subtotal row is refused" with scenarios {
+  fields = """
+    village,crop,area,unit
+    A,Wheat,10,ha
+    A,Rice,5,ha
+    A,TOTAL,15,ha
+    B,Wheat,12,ha
+    B,Rice,6,ha
+    B,TOTAL,18,ha
+    """
+  with_tool(() => {
+    expect run_in_dadu(fields)
+      == refusal(1, "fields, line 4: \"TOTAL\" is a sum of other rows, not a crop. Remove the row")
+  })
+}
