@@ -131,3 +131,33 @@ test "a character that can't be seen changes nothing, wherever it is in the inpu
     }
   }
 }
+
+// Ways to type a name that leave it the same name.
+fn typings_of(name: Str) -> List<Text> {
+  [
+    name,
+    name.upper_ascii(),
+    name.replace(" ", ""),
+    " {name}\u{200f}",
+    name.char_list().map(c => "{c} ").join(""),
+  ]
+}
+
+const total_names: List<Text> = [
+  "Total", "Subtotal", "Sub-total", "Grand total", "کل", "میزان", "ٹوٹل",
+]
+
+test "a total is never counted, however it's typed and wherever it is" {
+  crop = each(total_names.flat_map(name => typings_of(name)))
+  var rows: List<Text> = ["A,Wheat,10,ha", "A,Rice,5,ha"]
+  at = each(0..=rows.size)
+  rows.insert(at, "A,{crop},{each(0, 15)},ha")
+  expect survey_of("A,Okara,Punjab,1\n", rows.join("\n")) fails Problem { line: at + 2, .. }
+}
+
+test "only a crop's whole name makes a row a total" {
+  name = each(total_names)
+  crop = each("{name} fodder", "Fodder {name}", "{name}ونجی")
+  districts = survey_of("{name},{name},Punjab,1\n", "{name},{crop},2,ha\n").districts()
+  expect districts[0].villages == [Village { crops: Map.of_pairs([(crop, 2 * hectare)]) }]
+}
