@@ -33,6 +33,16 @@ Each is CSV in UTF-8, with these headings in any order. Other columns are ignore
 | villages | `village,district,province,weight` | A sampled village, with a name or code that no other has. Its weight is the number of villages that it stands for. |
 | units | `unit,hectares,province,district` | The size of one unit. Leave the district blank to cover a province, or both blank to cover the country. The most local row is used. |
 
+## Slips in the inputs
+
+These are refused, with the file and line, and nothing is printed or saved:
+- **A subtotal row:** a field whose whole crop name is Total, Subtotal, Sub-total, Grand total, کل,
+  میزان or ٹوٹل.
+
+These aren't noticed, and do change the figures:
+- Any other word for a total, such as Sum or Wheat total. It counts as a crop.
+- Fields that are pasted twice. They count twice.
+
 ## The method
 
 An estimate is the sum of area × unit × weight. Its variance is n/(n − 1) × Σ(y − ȳ)², over the

@@ -59,7 +59,7 @@ fn trim(cell: Str) -> Str {
 }
 
 // A space is only kept between two digits, since Chak 11 2 and Chak 1 12 are different villages.
-fn key_of(name: Str) -> Text {
+pub fn key_of(name: Str) -> Text {
   var joined = "", previous = ' ', is_after_space = false
   for c in name.chars {
     if c.is_space() {

@@ -1,6 +1,6 @@
 // Reads the sampled villages, and expands their fields by their weights.
 import ./area { Area }
-import ./sheet { Name, Problem }
+import ./sheet { Name, Problem, Row }
 import ./units { Units }
 
 // The land under each crop in all the villages that this sampled one stands for.
@@ -67,6 +67,20 @@ pub fn Survey.read_villages(text: Str) -> Survey fails Problem {
   Survey { visits }
 }
 
+const total_keys: List<Text> = [
+  "Total", "Subtotal", "Sub-total", "Grand total", "کل", "میزان", "ٹوٹل",
+].map(name => sheet.key_of(name))
+
+// A row that adds up others would count their land a second time.
+fn read_crop(row: Row) -> Name {
+  crop = row.name("crop")
+  if total_keys.has(crop.key) {
+    fail row.problem("\"{crop.text}\" is a sum of other rows, not a crop. Remove the row")
+  }
+
+  crop
+}
+
 const too_large = "the fields so far expand to more than the surface of the Earth"
 
 pub fn Survey.add_fields(edit self, text: Str, units: Units) fails Problem {
@@ -80,7 +94,7 @@ pub fn Survey.add_fields(edit self, text: Str, units: Units) fails Problem {
       fail row.problem("the units file has no \"{unit.text}\" for {place}")
     }
 
-    crop = @crops.first(row.name("crop"))
+    crop = @crops.first(read_crop(row))
     expanded = area.from_hectares(row.zero_or_more("area") * unit_hectares * visit.weight)
       else fail row.problem(too_large)
     if expanded > area.earth_surface - @farmland { fail row.problem(too_large) }
