@@ -235,3 +235,29 @@ test "a subtotal row is refused" with scenarios {
       == refusal(1, "fields, line 4: \"TOTAL\" is a sum of other rows, not a crop. Remove the row")
   })
 }
+
+const ditto_message = "a quoted cell runs over several lines, and may have swallowed the rows "
+  + "between two ditto marks (\"). Write out what each mark stands for"
+
+test "ditto marks are refused, in the fields or the units" with scenarios {
+  fields = """
+    village,crop,area,unit,remarks
+    A,Wheat,10,ha,canal
+    A,Rice,5,ha,"
+    B,Wheat,12,ha,"
+    B,Rice,6,ha,well
+    """
+  units = """
+    unit,source,hectares,province,district
+    bigha,gazette,0.2,,
+    ha,",1,,
+    bigha,",0.25,Sindh,Dadu
+    """
+  with_tool(() => {
+    expect run_in_dadu(fields) == refusal(1, "fields, line 3: {ditto_message}")
+    expect run_in_dadu(
+      "village,crop,area,unit\nA,Wheat,100,bigha\nB,Wheat,120,bigha\n",
+      units: units,
+    ) == refusal(1, "units, line 3: {ditto_message}")
+  })
+}
