@@ -80,3 +80,48 @@ test "other columns and empty rows change nothing, wherever they are" (
   for row in rows { csv.add_exact_row(edit text, row, ',') }
   expect crops(text) == [("rice", 1.5), ("gram", 2.0)]
 }
+
+fn is_about_dittos(problem: Problem) -> Bool { problem.message.contains("ditto marks") }
+
+test "no row is lost to ditto marks, whichever cells have them" {
+  mark = each("\"", "\" ", " \"")
+  line_end = each("\n", "\r\n")
+  var text = ""
+  for (crop, area) in [("crop", "area"), ("rice", "1.5"), ("gram", "2")] {
+    text.add("{each("x", mark)},{crop},{each("x", mark)},{area},{each("x", mark)}{line_end}")
+  }
+
+  if text.has('"') {
+    expect crops(text) fails Problem { .. }
+  } else {
+    expect crops(text) == [("rice", 1.5), ("gram", 2.0)]
+  }
+}
+
+// The rule in README.md: several lines, with a comma or a line break at each end, spaces aside.
+fn could_be_between_dittos(cell: Str) -> Bool {
+  seen = cell.char_list()
+    .filter(c => c is '\r' | '\n' or not (c.is_space() or unicode.is_default_ignorable(c)))
+  cell.has('\n') and seen[0] is ',' | '\r' | '\n' and seen[seen.size - 1] is ',' | '\r' | '\n'
+}
+
+test "a cell is refused just when it could be what lies between two ditto marks" {
+  var cell = ""
+  for _ in 0..each(0..=4) { cell.add(each(",", "\n", "\r\n", " \t\u{a0}\u{200f}", "x")) }
+
+  // It's a heading, a remark, all that a row has, or in a row that's too short.
+  (line, text) = each(
+    (1, "crop,area,\"{cell}\"\nrice,1.5,\n"),
+    (2, "crop,area,note\nrice,1.5,\"{cell}\"\n"),
+    (3, "crop,area,note\nrice,1.5,\n,,\"{cell}\"\n"),
+    (3, "crop,area,note\nrice,1.5,\n\"{cell}\",gram\n"),
+  )
+
+  found = crops(text) catch problem {
+    expect problem.line == line and is_about_dittos(problem) == could_be_between_dittos(cell)
+    expect is_about_dittos(problem) or line == 3  // That row has no crop, or too few cells.
+    return
+  }
+
+  expect not could_be_between_dittos(cell) and found == [("rice", 1.5)]
+}
