@@ -20,8 +20,6 @@
   - A district's row for a unit that's spelled differently in the fields, as with beegha and bigha.
     The more general row is used.
   - A weight below 1, as when a sampling fraction is given in its place.
-  - A bare `"` as a ditto mark in a file that's typed by hand. CSV reads everything up to the next
-    one as one cell, so the rows between them are lost. A spreadsheet saves it safely.
 - **How many crops need their own color?** From the 34th crop on, a color looks the same as an
   earlier one, and from the 373rd it is the same. The lists and tooltips still name each crop. The
   smallest could be drawn as one tile instead.

@@ -38,10 +38,16 @@ Each is CSV in UTF-8, with these headings in any order. Other columns are ignore
 These are refused, with the file and line, and nothing is printed or saved:
 - **A subtotal row:** a field whose whole crop name is Total, Subtotal, Sub-total, Grand total, کل,
   میزان or ٹوٹل.
+- **Ditto marks:** CSV reads everything between two bare `"` as one cell, rows and all. So no column
+  of any input may have a quoted cell of several lines that both begins and ends with a comma or a
+  line break, spaces aside. Other cells of several lines are fine, and so is a ditto mark that a
+  spreadsheet saved in a column that's ignored.
 
 These aren't noticed, and do change the figures:
 - Any other word for a total, such as Sum or Wheat total. It counts as a crop.
 - Fields that are pasted twice. They count twice.
+- Two bare ditto marks, if the first has words after it in its cell or the second has words before
+  it. They look like a remark of several lines, and the rows between them are lost.
 
 ## The method
 

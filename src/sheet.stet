@@ -36,9 +36,26 @@ fn next_row(edit reader: csv.Reader) -> Bool fails Problem {
   loop {
     has_row = reader.next() catch e { fail Problem { line: e.line, message: "{e.kind.message()}" } }
     if not has_row { return false }
+    if reader.row.any(cell => may_hide_rows(cell)) {
+      fail Problem { line: reader.line, message: ditto_marks }
+    }
+
     if reader.row.any(cell => not trim(cell).is_empty()) { return true }
   }
 }
+
+const ditto_marks = "a quoted cell runs over several lines, and may have swallowed the rows "
+  + "between two ditto marks (\"). Write out what each mark stands for"
+
+// CSV reads all that's between two bare ditto marks as one cell. Each mark was meant as a cell of
+// its own, so what's between them begins and ends with a separator.
+fn may_hide_rows(cell: Str) -> Bool {
+  if not cell.has('\n') { return false }
+  between = unicode.trim_where(cell, c => is_unseen(c) and c is not '\r' | '\n')
+  separators.has(between[0]) and separators.has(between[between.size - 1])
+}
+
+const separators = ascii_set(",\r\n")
 
 fn position_of(heading: Str, header: [Text], line: Int) -> Int fails Problem {
   if header.count(key => key == heading) > 1 {
@@ -54,9 +71,9 @@ pub fn Row.problem(self, message: Str) -> Problem { Problem { line: @line, messa
 fn Row.cell(self, heading: Str) -> Str { @cells[@positions[heading]] }
 
 // Urdu text often has marks of direction and joiners, which a spreadsheet doesn't show.
-fn trim(cell: Str) -> Str {
-  unicode.trim_where(cell, c => c.is_space() or unicode.is_default_ignorable(c))
-}
+fn is_unseen(c: Char) -> Bool { c.is_space() or unicode.is_default_ignorable(c) }
+
+fn trim(cell: Str) -> Str { unicode.trim_where(cell, c => is_unseen(c)) }
 
 // A space is only kept between two digits, since Chak 11 2 and Chak 1 12 are different villages.
 pub fn key_of(name: Str) -> Text {

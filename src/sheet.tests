@@ -78,7 +78,11 @@ test "other columns and empty rows change nothing, wherever they are" (
 
   var text = ""
   for row in rows { csv.add_exact_row(edit text, row, ',') }
-  expect crops(text) == [("rice", 1.5), ("gram", 2.0)]
+  if columns.any(((_, _, cell)) => could_be_between_dittos(cell)) {
+    expect crops(text) fails Problem { message: ditto_marks, .. }
+  } else {
+    expect crops(text) == [("rice", 1.5), ("gram", 2.0)]
+  }
 }
 
 fn is_about_dittos(problem: Problem) -> Bool { problem.message.contains("ditto marks") }
