@@ -261,3 +261,33 @@ test "ditto marks are refused, in the fields or the units" with scenarios {
     ) == refusal(1, "units, line 3: {ditto_message}")
   })
 }
+
+// The table for Dadu. Each row has a crop, or is the total, and has its hectares and their errors.
+fn dadu_table(rows: [Str]) -> Text {
+  headings = "province,districts,villages_sampled,row,crop,hectares,standard_error,error_percent,"
+    + "villages_found_in,unreliable\n"
+  headings + rows.map(row => "Sindh,Dadu,2,{row},2,\n").join("")
+}
+
+test "a field from another district is refused" with scenarios {
+  fields = """
+    village,crop,area,unit,district
+    A,Wheat,10,ha,Dadu
+    B,Wheat,12,ha,Dadu
+    B,Wheat,50,ha,Multan
+    """
+  message = "the district is \"Multan\", but the villages file has \"B\" in \"Dadu\""
+  with_tool(() => {
+    expect run_in_dadu(fields) == refusal(1, "fields, line 4: {message}")
+  })
+}
+
+test "what only looks like a slip is read without a word" with scenarios {
+  fields = "village,crop,area,unit,District,province,remarks\n"
+    + "A,Wheat,10,ha,DADU,Sindh,\"\nflooded,\nthen resown\"\n"
+    + "A,کلونجی,5,ha,,sindh,\"\"\"\"\n"
+    + "B,Wheat,12,ha,Dadu,,\"\"\"\"\n"
+    + "B,کلونجی,6,ha,,,\n"
+  stdout = dadu_table(["crop,Wheat,220,20,10", "crop,کلونجی,110,10,10", "total,,330,30,10"])
+  with_tool(() => { expect run_in_dadu(fields) == CommandResult { stdout } })
+}
