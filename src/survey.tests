@@ -161,3 +161,50 @@ test "only a crop's whole name makes a row a total" {
   districts = survey_of("{name},{name},Punjab,1\n", "{name},{crop},2,ha\n").districts()
   expect districts[0].villages == [Village { crops: Map.of_pairs([(crop, 2 * hectare)]) }]
 }
+
+table Heading    | text: Str   | right_place: Str? {
+  district       | "district"  | "Dadu"
+  upper_district | " DISTRICT" | "Dadu"
+  province       | "Province"  | "Sindh"
+  born_in        | "born in"   | none
+}
+
+table Cell   | text: Str   | place: Str? {
+  blank      | ""          | none
+  unseen     | " \u{200f}" | none
+  dadu       | "Dadu"      | "Dadu"
+  upper_dadu | "DA DU"     | "Dadu"
+  sindh      | "sindh"     | "Sindh"
+  okara      | "Okara"     | "Okara"
+  punjab     | "Punjab"    | "Punjab"
+}
+
+test "a field is counted just when every place that its row gives is its village's" (
+  columns: List<(u8, Heading, Cell)>,
+) {
+  var header: List<Str> = ["village", "crop", "area", "unit"]
+  var row: List<Str> = ["B", "Rice", "4", "bigha"]
+  var mismatches = List<(Str, Str)>()
+  for (position, heading, cell) in columns {
+    at = Int(position) % (row.size + 1)
+    header.insert(at, heading.text)
+    row.insert(at, cell.text)
+    if heading.right_place is some(right) and cell.place is some(given) and given != right {
+      mismatches.push((cell.text, right))
+    }
+  }
+
+  var survey =
+    Survey.read_villages("village,district,province,weight\nA,Okara,Punjab,1\nB,Dadu,Sindh,1\n")
+  survey.add_fields("{header.join(",")}\n{row.join(",")}\n", Units.read(unit_sizes)) catch problem {
+    expect problem.line == 2
+    expect mismatches.any(((given, right)) => {
+      problem.message.contains(given) and problem.message.contains(right)
+    })
+
+    return
+  }
+
+  expect mismatches.is_empty()
+  expect survey.districts().map(district => district.farmland()) == [0, hectare]
+}
