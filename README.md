@@ -25,7 +25,8 @@ and with 3 if the result can't be saved.
 
 ## The inputs
 
-Each is CSV in UTF-8, with these headings in any order. Other columns are ignored.
+Each is CSV in UTF-8, with these headings in any order. Other columns are ignored, except that
+the fields file may have `district` and `province` columns, which are checked.
 
 | File | Headings | A row is |
 |-|-|-|
@@ -42,10 +43,14 @@ These are refused, with the file and line, and nothing is printed or saved:
   of any input may have a quoted cell of several lines that both begins and ends with a comma or a
   line break, spaces aside. Other cells of several lines are fine, and so is a ditto mark that a
   spreadsheet saved in a column that's ignored.
+- **Another district's field:** a row of the fields file with a `district` or a `province` that
+  isn't its village's in the villages file. Every column with such a heading is checked, and blank
+  cells pass.
 
 These aren't noticed, and do change the figures:
 - Any other word for a total, such as Sum or Wheat total. It counts as a crop.
 - Fields that are pasted twice. They count twice.
+- A field from another village of the same name, unless its row gives a different place.
 - Two bare ditto marks, if the first has words after it in its cell or the second has words before
   it. They look like a remark of several lines, and the rows between them are lost.
 

@@ -8,11 +8,16 @@ pub data Problem { line: Int, message: Text }
 // `key` is the same for two names that differ only in case, spacing or invisible characters.
 pub data Name { text: Text, key: Text }
 
-// `positions` says which cell is under each heading.
-pub type Row { pub readonly line: Int, cells: [Text], positions: read Map<Text, Int> }
+// `header` has the key of every heading, and `positions` says where the needed ones are.
+pub type Row {
+  pub readonly line: Int,
+  cells: [Text],
+  header: [Text],
+  positions: read Map<Text, Int>,
+}
 
-// Headings may be in any order and any case, and columns that aren't in `headings` are ignored.
-// Those may share a heading, which `csv.named_reader` would refuse.
+// Headings may be in any order and any case, and each of `headings` is needed just once. Other
+// columns may share a heading, which `csv.named_reader` would refuse.
 pub fn each_row(text: Str, headings: [Str], handle: fn(Row) fails Problem) fails Problem {
   var reader = csv.reader(text, ',')
   header = if next_row(edit reader) { reader.row.map(cell => key_of(cell)) } else { [] }
@@ -22,7 +27,7 @@ pub fn each_row(text: Str, headings: [Str], handle: fn(Row) fails Problem) fails
   }
 
   while next_row(edit reader) {
-    row = Row { line: reader.line, cells: reader.row, positions }
+    row = Row { line: reader.line, cells: reader.row, header, positions }
     if row.cells.size != header.size {
       fail row.problem("a row has a different number of cells than the header")
     }
@@ -91,10 +96,21 @@ pub fn key_of(name: Str) -> Text {
   unicode.name_key(joined)
 }
 
-pub fn Row.optional_name(self, heading: Str) -> Name? {
-  cell = @cell(heading)
+fn name_in(cell: Str) -> Name? {
   key = key_of(cell)
   if key.is_empty() { none } else { Name { text: unicode.words(cell).join(" "), key } }
+}
+
+pub fn Row.optional_name(self, heading: Str) -> Name? { name_in(@cell(heading)) }
+
+// Finds a name other than `expected` under `heading`, which any number of columns may have.
+pub fn Row.other_name(self, heading: Str, expected: Name) -> Name? {
+  for at, key in @header {
+    if key != heading or @cells[at] == expected.text { continue }
+    if name_in(@cells[at]) is some(name) and name.key != expected.key { return name }
+  }
+
+  none
 }
 
 pub fn Row.name(self, heading: Str) -> Name {

@@ -81,6 +81,14 @@ fn read_crop(row: Row) -> Name {
   crop
 }
 
+// A village's name may be used in other districts too, whose fields aren't this village's.
+fn check_place(row: Row, village: Str, heading: Str, place: Name) {
+  if row.other_name(heading, place) is some(other) {
+    listed = "the villages file has \"{village}\" in \"{place.text}\""
+    fail row.problem("the {heading} is \"{other.text}\", but {listed}")
+  }
+}
+
 const too_large = "the fields so far expand to more than the surface of the Earth"
 
 pub fn Survey.add_fields(edit self, text: Str, units: Units) fails Problem {
@@ -88,6 +96,8 @@ pub fn Survey.add_fields(edit self, text: Str, units: Units) fails Problem {
     name = row.name("village")
     edit visit =
       @visits.get(name.key) else fail row.problem("\"{name.text}\" isn't in the villages file")
+    check_place(row, visit.name, "district", visit.district)
+    check_place(row, visit.name, "province", visit.province)
     unit = row.name("unit")
     unit_hectares = units.hectares(unit, visit.province, visit.district) else {
       place = "{visit.district.text}, {visit.province.text}"
