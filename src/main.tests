@@ -291,3 +291,10 @@ test "what only looks like a slip is read without a word" with scenarios {
   stdout = dadu_table(["crop,Wheat,220,20,10", "crop,کلونجی,110,10,10", "total,,330,30,10"])
   with_tool(() => { expect run_in_dadu(fields) == CommandResult { stdout } })
 }
+
+test "a crop that's typed on two keyboards is one crop" with scenarios {
+  with_tool(() => {
+    expect run_in_dadu("village,crop,area,unit\nA,مکئی,10,ha\nB,مكئي,12,ha\n")
+      == CommandResult { stdout: dadu_table(["crop,مکئی,220,20,10", "total,,220,20,10"]) }
+  })
+}
