@@ -129,3 +129,27 @@ test "a cell is refused just when it could be what lies between two ditto marks"
 
   expect not could_be_between_dittos(cell) and found == [("rice", 1.5)]
 }
+
+// Urdu's kaf and yeh for Arabic's kaf, yeh and alef maksura.
+table urdu_form(letter: Char) -> Char {
+  '\u{643}'              => '\u{6a9}'
+  '\u{64a}' or '\u{649}' => '\u{6cc}'
+  else                   => letter
+}
+
+test "no two letters of the Arabic script match, except the forms of kaf and of yeh" {
+  var letter_by_key = Map<Text, Char>()
+  for code in 0x620..=0x77f {
+    letter = Char.of(u32(code)) else panic("it's below the surrogates")
+    expect key_of("{letter}") == key_of("{urdu_form(letter)}")
+    expect letter_by_key.get_or_insert(key_of("{letter}"), urdu_form(letter)) == urdu_form(letter)
+  }
+}
+
+// Unicode defines U+0626 as Arabic's yeh with a hamza above it.
+test "a yeh with a hamza is the same in one character or two, whichever yeh it has" {
+  yeh = each("\u{64a}", "\u{649}", "\u{6cc}")
+  vowel = each("", "\u{64e}", "\u{650}")
+  expect key_of("{yeh}{vowel}\u{654}") == key_of("\u{626}{vowel}")
+  expect key_of("{yeh}\u{654}{vowel}") == key_of("\u{626}{vowel}")
+}

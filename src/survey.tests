@@ -140,6 +140,7 @@ fn typings_of(name: Str) -> List<Text> {
     name.replace(" ", ""),
     " {name}\u{200f}",
     name.char_list().map(c => "{c} ").join(""),
+    name.replace("\u{6a9}", "\u{643}").replace("\u{6cc}", "\u{64a}"),
   ]
 }
 
@@ -207,4 +208,46 @@ test "a field is counted just when every place that its row gives is its village
 
   expect mismatches.is_empty()
   expect survey.districts().map(district => district.farmland()) == [0, hectare]
+}
+
+// Every name has a kaf or a yeh.
+const urdu_files: List<Text> = [
+  "unit,hectares,province,district\nبیگھہ,2,,\nبیگھہ,3,خیبر,\nبیگھہ,4,خیبر,کرک",
+  "village,district,province,weight\nکوٹ,کرک,خیبر,5\nگلی,کرک,خیبر,6\nچک,دیر,خیبر,7",
+  "village,crop,area,unit,district,province\nکوٹ,مکئی,1,بیگھہ,کرک,خیبر\nگلی,مکئی,8,بیگھہ,کرک,\n"
+    + "چک,مکئی,9,بیگھہ,,خیبر",
+]
+
+// Each is Urdu's letter, and an Arabic keyboard's.
+const keyboard_pairs: List<(Text, Text)> = [
+  ("\u{6a9}", "\u{643}"),
+  ("\u{6cc}", "\u{64a}"),
+  ("\u{6cc}", "\u{649}"),
+]
+
+test "a letter from an Arabic keyboard changes nothing, wherever it is in the inputs" {
+  (urdu, arabic) = each(keyboard_pairs)
+  for file, text in urdu_files {
+    parts = text.split_text(urdu)
+    for at in 1..parts.size {
+      var retyped = copy urdu_files
+      retyped[file] = parts[..at].join(urdu) + arabic + parts[at..].join(urdu)
+      expect as_seen(retyped, "\u{200f}").replace(arabic, urdu) == as_seen(urdu_files, "\u{200f}")
+    }
+  }
+}
+
+test "of two keyboards' spellings the first is shown, and two such villages are duplicates" {
+  (urdu, arabic) = each(keyboard_pairs)
+  (first, second) = each((urdu, arabic), (arabic, urdu))
+  districts = survey_of(
+    "A,{first},{first},1\nB,{second},{second},1\n",
+    "A,{first},5,bigha\nB,{second},5,bigha\n",
+  ).districts()
+  village = Village { crops: Map.of_pairs([(first, hectare)]) }
+  expect districts == [District { province: first, name: first, villages: [village, village] }]
+  expect survey_of("{first},Dadu,Sindh,1\n{second},Dadu,Sindh,1\n", "") fails Problem {
+    line: 3,
+    ..,
+  }
 }
