@@ -12,9 +12,6 @@
   sampling with replacement. It's too large where most of a district's villages were visited.
 - **What is farmland?** Here it's the sum of the listed fields. Fallow land counts only if it's
   listed as a crop, and a field that's listed for two seasons counts twice.
-- **Are the Arabic and Urdu forms of a letter the same?** Here ي isn't ی and ك isn't ک, though they
-  can look alike, since Pashto tells the first two apart. So a crop or a district that's typed on
-  two keyboards is split in two, with no warning.
 - **Should data that's valid but suspect get a warning?** Each of these changes the figures, and
   gets none:
   - A district's row for a unit that's spelled differently in the fields, as with beegha and bigha.
@@ -37,7 +34,8 @@
 ## Other rules
 - Names that differ only in case, spacing or invisible characters are the same, and the first
   spelling is shown. A space between two digits does count, in any script, so Chak 11 2 isn't
-  Chak 1 12.
+  Chak 1 12. Sugar cane is Sugarcane.
+- A yeh followed by a separate hamza (U+0654) is the same as ئ (U+0626), whichever yeh it is.
 - Districts of the same name in two provinces are different districts.
 - No unit is built in, not even the hectare, and a unit has only one row for each place.
 - Weights and unit sizes are above 0. A field's area may be 0, and then its village doesn't count as

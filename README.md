@@ -47,10 +47,15 @@ These are refused, with the file and line, and nothing is printed or saved:
   isn't its village's in the villages file. Every column with such a heading is checked, and blank
   cells pass.
 
+Names from **two keyboards** match: ك (U+0643) counts as ک (U+06A9), and ي (U+064A) and ى (U+0649)
+count as ی (U+06CC). The first spelling is shown. Two villages that differ only so are refused as
+duplicates, even in Pashto, and so are two rows for a unit in one place.
+
 These aren't noticed, and do change the figures:
 - Any other word for a total, such as Sum or Wheat total. It counts as a crop.
 - Fields that are pasted twice. They count twice.
 - A field from another village of the same name, unless its row gives a different place.
+- A crop or a district that's spelled in two ways, with any other letters. It's split in two.
 - Two bare ditto marks, if the first has words after it in its cell or the second has words before
   it. They look like a remark of several lines, and the rows between them are lost.
 

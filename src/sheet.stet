@@ -5,7 +5,8 @@ import unicode
 // A mistake in an input, or a warning about one.
 pub data Problem { line: Int, message: Text }
 
-// `key` is the same for two names that differ only in case, spacing or invisible characters.
+// `key` is the same for two names that differ only in case, spacing, invisible characters or the
+// keyboard that they were typed on.
 pub data Name { text: Text, key: Text }
 
 // `header` has the key of every heading, and `positions` says where the needed ones are.
@@ -80,6 +81,17 @@ fn is_unseen(c: Char) -> Bool { c.is_space() or unicode.is_default_ignorable(c) 
 
 fn trim(cell: Str) -> Str { unicode.trim_where(cell, c => is_unseen(c)) }
 
+// An Arabic keyboard has its own kaf and yeh, which look like Urdu's.
+fn add_as_urdu(edit key: Text, c: Char) {
+  match c {
+    '\u{643}' => key.push_char('\u{6a9}')
+    '\u{649}' | '\u{64a}' => key.push_char('\u{6cc}')
+    // This is the same as U+064A and a hamza, so the two have to get the same key.
+    '\u{626}' => key.add("\u{6cc}\u{654}")
+    else => key.push_char(c)
+  }
+}
+
 // A space is only kept between two digits, since Chak 11 2 and Chak 1 12 are different villages.
 pub fn key_of(name: Str) -> Text {
   var joined = "", previous = ' ', is_after_space = false
@@ -88,7 +100,7 @@ pub fn key_of(name: Str) -> Text {
       is_after_space = true
     } else if not unicode.is_default_ignorable(c) {
       if is_after_space and unicode.is_digit(previous) and unicode.is_digit(c) { joined.push(' ') }
-      joined.push_char(c)
+      add_as_urdu(edit joined, c)
       (previous, is_after_space) = (c, false)
     }
   }
