@@ -298,3 +298,19 @@ test "a crop that's typed on two keyboards is one crop" with scenarios {
       == CommandResult { stdout: dadu_table(["crop,مکئی,220,20,10", "total,,220,20,10"]) }
   })
 }
+
+fn warning(message: Str) -> Text { "crop-mosaic: warning: {message}\n" }
+
+fn unused_unit(line: Int, unit: Str) -> Text {
+  warning("units, line {line}: no field is measured in \"{unit}\", so the row isn't used")
+}
+
+test "a district's unit that the fields spell differently gets a warning" with scenarios {
+  fields = "village,crop,area,unit\nA,Wheat,100,bigha\nB,Wheat,120,bigha\n"
+  with_tool(() => {
+    expect run_in_dadu(fields, units: "{national_units}beegha,0.25,Sindh,Dadu\n") == CommandResult {
+      stdout: dadu_table(["crop,Wheat,440,40,10", "total,,440,40,10"]),
+      stderr: unused_unit(4, "beegha"),
+    }
+  })
+}
