@@ -314,3 +314,52 @@ test "a district's unit that the fields spell differently gets a warning" with s
     }
   })
 }
+
+type LocalUnit = bigha | beegha | jarib
+
+table Place | cells: Str     | is_sampled: Bool {
+  punjab    | "Punjab,"      | true
+  sindh     | "Sindh,"       | true
+  dadu      | "Sindh,Dadu"   | true
+  thatta    | "Sindh,Thatta" | false
+  kashmir   | "Kashmir,"     | false
+}
+
+type SampledVillage = a | c | e
+
+test "a local row gets one warning if its place or its unit is never used, and changes nothing" (
+  local_rows: List<(LocalUnit, Place)>,
+  fields: List<(SampledVillage, LocalUnit, Bool)>,
+) with scenarios {
+  var field_rows = fields_file.replace("bigha", "acre")
+  for (village, unit, has_area) in fields {
+    field_rows.add("\n{village.name},Gram,{if has_area { 7 } else { 0 }},{unit.name.upper_ascii()}")
+  }
+
+  var all_rows =
+    "unit,hectares,province,district\nacre,0.4,,\nbigha,0.1,,\nbeegha,0.2,,\njarib,0.3,,\n"
+  var quiet_rows = copy all_rows, warnings = ""
+  for at, (unit, place) in Set.of(local_rows).keys() {
+    line = at + 6
+    row = "{unit.name},{line},{place.cells}\n"
+    all_rows.add(row)
+    if not place.is_sampled {
+      warnings.add(
+        warning("units, line {line}: no sampled village is in this place, so the row isn't used")
+      )
+    } else if fields.all(((_, used, _)) => used != unit) {
+      warnings.add(unused_unit(line, unit.name))
+    } else {
+      quiet_rows.add(row)
+    }
+  }
+
+  with_tool(() => {
+    write_file("fields", field_rows)
+    write_file("units", quiet_rows)
+    quiet = run_command("{inputs} --format csv")
+    expect quiet.exit_code == 0 and quiet.stderr == ""
+    write_file("units", all_rows)
+    expect run_command("{inputs} --format csv") == CommandResult { ..quiet, stderr: warnings }
+  })
+}
