@@ -14,8 +14,6 @@
   listed as a crop, and a field that's listed for two seasons counts twice.
 - **Should data that's valid but suspect get a warning?** Each of these changes the figures, and
   gets none:
-  - A district's row for a unit that's spelled differently in the fields, as with beegha and bigha.
-    The more general row is used.
   - A weight below 1, as when a sampling fraction is given in its place.
 - **How many crops need their own color?** From the 34th crop on, a color looks the same as an
   earlier one, and from the 373rd it is the same. The lists and tooltips still name each crop. The
@@ -30,6 +28,7 @@
 4. An estimate that rests on a single village is marked unreliable, whatever the options.
 5. Districts from different provinces are never combined, and every district is in just one column.
 6. A run never writes over its inputs, or leaves half a picture in a file.
+7. A warning never changes the result or the exit code.
 
 ## Other rules
 - Names that differ only in case, spacing or invisible characters are the same, and the first
@@ -43,7 +42,7 @@
 - Two equal rows in the fields file are two fields.
 - Empty rows are skipped. A heading that's needed can only be there once, though others may repeat.
 - A village with no fields stays in the sample with no farmland, and gets a warning.
-- A unit's row for a place with no sampled village gets a warning, since it may be misspelled.
+- A field of no area still counts as using its unit, so that unit's rows get no warning.
 - A district with no farmland has a column of no width. A survey with none at all is refused, and
   so is one that expands to more than the Earth's surface.
 - Each expanded field is rounded to a square centimetre.

@@ -47,6 +47,11 @@ These are refused, with the file and line, and nothing is printed or saved:
   isn't its village's in the villages file. Every column with such a heading is checked, and blank
   cells pass.
 
+These get a warning, with the file and line, which never changes the result or the exit code:
+- **A unit's row that isn't used,** since its place or its unit may be misspelled. Either no sampled
+  village is in its place, or else it's for a province or a district, and no field anywhere is in
+  that unit, as when it says beegha and the fields say bigha. A row gets one warning at most.
+
 Names from **two keyboards** match: ك (U+0643) counts as ک (U+06A9), and ي (U+064A) and ى (U+0649)
 count as ی (U+06CC). The first spelling is shown. Two villages that differ only so are refused as
 duplicates, even in Pashto, and so are two rows for a unit in one place.
@@ -56,6 +61,8 @@ These aren't noticed, and do change the figures:
 - Fields that are pasted twice. They count twice.
 - A field from another village of the same name, unless its row gives a different place.
 - A crop or a district that's spelled in two ways, with any other letters. It's split in two.
+- A local unit that's spelled differently from its own district's fields, if any other field is
+  spelled that way. The more general row is used.
 - Two bare ditto marks, if the first has words after it in its cell or the second has words before
   it. They look like a remark of several lines, and the rows between them are lost.
 

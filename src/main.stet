@@ -69,7 +69,7 @@ fn read_survey(options: Options) -> Survey fails Failure {
   units = read_with(options.units, text => Units.read(text))
   var survey = read_with(options.villages, text => Survey.read_villages(text))
   read_with(options.fields, text => survey.add_fields(text, units))
-  warn(options.units, units.warnings(survey.places()))
+  warn(options.units, units.warnings(survey.places(), survey.units_used))
   warn(options.villages, survey.warnings())
   survey
 }

@@ -114,7 +114,9 @@ test "a mistake in the data exits with 1, and says where it is" with scenarios {
       == refusal(1, "fields, line 8: the units file has no \"jarib\" for Swat, Khyber Pakhtunkhwa")
     no_land = ["A", "B", "C", "D", "E"].map(village => "{village},Wheat,0,acre\n").join("")
     write_file("fields", "village,crop,area,unit\n{no_land}")
-    expect run_command(inputs) == refusal(1, "fields: no field has any area")
+    refused = refusal(1, "fields: no field has any area")
+    expect run_command(inputs)
+      == CommandResult { ..refused, stderr: unused_unit(4, "bigha") + refused.stderr }
     write_file("fields", [u8(0xff)])
     expect run_command(inputs).exit_code == 1
   })

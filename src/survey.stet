@@ -43,6 +43,7 @@ pub type Survey {
   visits: Map<Text, Visit>,  // by the key of the village's name
   crops: Spellings = Spellings {},
   farmland: Area = 0,
+  pub readonly units_used: Set<Text> = Set(),  // the keys of the fields' units
 }
 
 pub fn Survey.read_villages(text: Str) -> Survey fails Problem {
@@ -104,6 +105,7 @@ pub fn Survey.add_fields(edit self, text: Str, units: Units) fails Problem {
       fail row.problem("the units file has no \"{unit.text}\" for {place}")
     }
 
+    @units_used.add(unit.key)
     crop = @crops.first(read_crop(row))
     expanded = area.from_hectares(row.zero_or_more("area") * unit_hectares * visit.weight)
       else fail row.problem(too_large)

@@ -110,7 +110,7 @@ fn as_seen(files: [Text], mark: Str) -> Text {
   units = Units.read(files[0])
   var survey = Survey.read_villages(files[1])
   survey.add_fields(files[2], units)
-  var seen = "{units.warnings(survey.places())} {survey.warnings()}"
+  var seen = "{units.warnings(survey.places(), survey.units_used)} {survey.warnings()}"
   for district in survey.districts() {
     seen.add("\n{district.province}, {district.name}")
     for village in district.villages {

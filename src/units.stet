@@ -5,7 +5,7 @@ import ./sheet { Name, Problem, Row }
 // covers the country.
 data Scope { province: Text? = none, district: Text? = none }
 
-data Conversion { hectares: F64, line: Int }
+data Conversion { unit: Text, hectares: F64, line: Int }
 
 pub type Units { conversions: Map<(Text, Scope), Conversion> }
 
@@ -28,7 +28,11 @@ pub fn Units.read(text: Str) -> Units fails Problem {
       fail row.problem("line {earlier.line} already gives \"{unit.text}\" for this place")
     }
 
-    conversions[key] = Conversion { hectares: row.above_zero("hectares"), line: row.line }
+    conversions[key] = Conversion {
+      unit: unit.text,
+      hectares: row.above_zero("hectares"),
+      line: row.line,
+    }
   })
 
   Units { conversions }
@@ -52,14 +56,18 @@ pub fn Units.hectares(self, unit: Name, province: Name, district: Name) -> F64? 
   none
 }
 
-// A row whose place is misspelled would never be used, and a more general one would apply instead.
-// `sampled` has the province and district of each village.
-pub fn Units.warnings(self, sampled: [(Name, Name)]) -> List<Problem> {
+// A local row whose place or unit is misspelled would never be used, and a more general one would
+// apply instead. `sampled` has the province and district of each village, and `used` has the key of
+// each unit that a field is in.
+pub fn Units.warnings(self, sampled: [(Name, Name)], used: Set<Text>) -> List<Problem> {
   scopes = Set.of(sampled.flat_map(((province, district)) => scopes_of(province, district)))
   var warnings = List<Problem>()
-  for (_, scope), conversion in @conversions {
+  for (unit_key, scope), conversion in @conversions {
     if not scopes.has(scope) {
       message = "no sampled village is in this place, so the row isn't used"
+      warnings.push(Problem { line: conversion.line, message })
+    } else if scope.province is not none and not used.has(unit_key) {
+      message = "no field is measured in \"{conversion.unit}\", so the row isn't used"
       warnings.push(Problem { line: conversion.line, message })
     }
   }
