@@ -365,3 +365,19 @@ test "a local row gets one warning if its place or its unit is never used, and c
     expect run_command("{inputs} --format csv") == CommandResult { ..quiet, stderr: warnings }
   })
 }
+
+fn small_weights(line: Int, count: Str) -> Text {
+  advice = "A weight is the number of villages that one stands for, not the fraction sampled"
+  warning("villages, line {line}: the file has {count} below 1, starting here. {advice}")
+}
+
+test "a weight below 1 gets a warning" with scenarios {
+  fields = "village,crop,area,unit\nA,Wheat,100,ha\nB,Wheat,240,ha\n"
+  villages = "village,district,province,weight\nA,Dadu,Sindh,1\nB,Dadu,Sindh,0.5\n"
+  with_tool(() => {
+    expect run_in_dadu(fields, villages) == CommandResult {
+      stdout: dadu_table(["crop,Wheat,220,20,10", "total,,220,20,10"]),
+      stderr: small_weights(3, "1 weight"),
+    }
+  })
+}
