@@ -251,3 +251,41 @@ test "of two keyboards' spellings the first is shown, and two such villages are 
     ..,
   }
 }
+
+// `expanded` is what a field of one hectare counts for.
+table Weight | text: Str    | expanded: Area | is_below_one: Bool {
+  tiny       | "1e-8"       | 1              | true
+  tenth      | "0.1"        | hectare / 10   | true
+  almost_one | "0.99999999" | hectare - 1    | true
+  one        | "1.0"        | hectare        | false
+  just_over  | "1.00000001" | hectare + 1    | false
+  ten        | "10"         | 10 * hectare   | false
+}
+
+test "weights below 1 are used as they are, with one warning that's at the first and counts them" (
+  sample: List<(Weight, Bool)>,
+) {
+  var villages = "", fields = "", lines_without_fields = List<Int>(), expected = List<Area>()
+  for at, (weight, has_field) in sample {
+    villages.add("v{at},Okara,Punjab,{weight.text}\n")
+    if has_field { fields.add("v{at},Rice,1,ha\n") } else { lines_without_fields.push(at + 2) }
+    expected.push(if has_field { weight.expanded } else { 0 })
+  }
+
+  survey = survey_of(villages, fields)
+  expect survey.districts()
+      .flat_map(district => district.villages.map(village => village.farmland()))
+    == expected
+
+  warnings = survey.warnings()
+  about_fields = warnings.filter(warning => warning.message.contains("no fields"))
+  expect about_fields.map(warning => warning.line) == lines_without_fields
+  others = warnings.filter(warning => not about_fields.has(warning))
+  if sample.find_where(((weight, _)) => weight.is_below_one) is some(first) {
+    count = sample.count(((weight, _)) => weight.is_below_one)
+    expect others.size == 1 and others[0].line == first + 2
+    expect others[0].message.contains(" {count} weight")
+  } else {
+    expect others.is_empty()
+  }
+}
