@@ -12,9 +12,6 @@
   sampling with replacement. It's too large where most of a district's villages were visited.
 - **What is farmland?** Here it's the sum of the listed fields. Fallow land counts only if it's
   listed as a crop, and a field that's listed for two seasons counts twice.
-- **Should data that's valid but suspect get a warning?** Each of these changes the figures, and
-  gets none:
-  - A weight below 1, as when a sampling fraction is given in its place.
 - **How many crops need their own color?** From the 34th crop on, a color looks the same as an
   earlier one, and from the 373rd it is the same. The lists and tooltips still name each crop. The
   smallest could be drawn as one tile instead.

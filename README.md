@@ -51,6 +51,9 @@ These get a warning, with the file and line, which never changes the result or t
 - **A unit's row that isn't used,** since its place or its unit may be misspelled. Either no sampled
   village is in its place, or else it's for a province or a district, and no field anywhere is in
   that unit, as when it says beegha and the fields say bigha. A row gets one warning at most.
+- **A weight below 1,** which may be a sampling fraction, as with 0.1 for 10. The file gets one
+  warning, at the first, that says how many there are. An adjusted weight can be below 1, so each is
+  used as it's given.
 
 Names from **two keyboards** match: ك (U+0643) counts as ک (U+06A9), and ي (U+064A) and ى (U+0649)
 count as ی (U+06CC). The first spelling is shown. Two villages that differ only so are refused as

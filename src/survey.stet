@@ -173,9 +173,22 @@ pub fn Survey.places(self) -> List<(Name, Name)> {
   @visits.map((_, visit) => (visit.province, visit.district))
 }
 
-// A village whose fields were left out by mistake would make its district's estimates too small.
+// A weight can be below 1 once it's adjusted, but is more likely to be a sampling fraction.
+fn Survey.weight_warning(self) -> Problem? {
+  lines = @visits.filter_map((_, visit) => if visit.weight < 1 { visit.line } else { none })
+  count = lines.size.with_noun("weight", "weights")
+  advice = "A weight is the number of villages that one stands for, not the fraction sampled"
+  Problem {
+    line: try lines.first(),
+    message: "the file has {count} below 1, starting here. {advice}",
+  }
+}
+
+// A weight that's too small, or a village whose fields were left out by mistake, would make its
+// district's estimates too small.
 pub fn Survey.warnings(self) -> List<Problem> {
   var warnings = List<Problem>()
+  if @weight_warning() is some(warning) { warnings.push(warning) }
   for _, visit in @visits {
     if visit.village.crops.is_empty() {
       message = "\"{visit.name}\" has no fields, so it counts as having no farmland"
