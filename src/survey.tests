@@ -284,7 +284,7 @@ test "weights below 1 are used as they are, with one warning that's at the first
   if sample.find_where(((weight, _)) => weight.is_below_one) is some(first) {
     count = sample.count(((weight, _)) => weight.is_below_one)
     expect others.size == 1 and others[0].line == first + 2
-    expect others[0].message.contains(" {count} weight")
+    expect others[0].message.contains(" {count.with_commas()} weight")
   } else {
     expect others.is_empty()
   }

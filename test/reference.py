@@ -1,5 +1,5 @@
 #!/usr/bin/env python3
-"""Checks the built program's SVG and CSV against exact fractions, on random surveys.
+"""Checks the built program's SVG and CSV against exact fractions, and its warnings, on random surveys.
 
 It ends with a national survey, of 160 districts and about 200,000 fields.
 """
@@ -53,18 +53,46 @@ def make_survey(rng, districts, most_villages, most_fields):
                     size for known, size, p, d in UNITS
                     if known == unit and p in ("", province) and d in ("", district)
                 )
-                fields.append((name, crop, area, unit))
+                place = rng.choice([("", ""), (district.upper(), province.replace("\u06cc", "\u064a"))])
+                fields.append((name, crop, area, unit, *place))
                 land[crop] += Fraction(area) * Fraction(size) * Fraction(weight)
 
     save("units", "unit hectares province district", rng.sample(UNITS, len(UNITS)))
     save("villages", "village district province weight", rng.sample(villages, len(villages)))
-    save("fields", "village crop area unit", rng.sample(fields, len(fields)))
+    save("fields", "village crop area unit district province", rng.sample(fields, len(fields)))
     return sample
+
+
+def load(name):
+    with open(name, newline="", encoding="utf-8") as file:
+        return list(enumerate(csv.DictReader(file), start=2))
+
+
+def expected_warnings():
+    """Lists each warning's file, its line and some of its words, for the survey that's saved."""
+    units, villages, fields = load("units"), load("villages"), load("fields")
+    places = {(row["province"], district) for _, row in villages for district in ("", row["district"])}
+    for line, row in units:
+        if row["province"] and (row["province"], row["district"]) not in places:
+            yield "units", line, "no sampled village"
+        elif row["province"] and all(field["unit"] != row["unit"] for _, field in fields):
+            yield "units", line, row["unit"]
+
+    small = [line for line, row in villages if Fraction(row["weight"]) < 1]
+    if small:
+        yield "villages", small[0], f" {len(small):,} weight"
+
+    with_fields = {field["village"] for _, field in fields}
+    yield from (("villages", line, "no fields") for line, row in villages if row["village"] not in with_fields)
 
 
 def run(*options):
     command = [os.environ["PROGRAM"], "--fields", "fields", "--villages", "villages", "--units", "units"]
-    return subprocess.run([*command, *options], check=True, capture_output=True, encoding="utf-8").stdout
+    result = subprocess.run([*command, *options], check=True, capture_output=True, encoding="utf-8")
+    for warning, (file, line, words) in zip(result.stderr.splitlines(), expected_warnings(), strict=True):
+        assert f"warning: {file}, line {line}: " in warning and words in warning, warning
+
+    return result.stdout
 
 
 def farmland(villages):
