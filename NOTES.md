@@ -1,20 +1,10 @@
 # Notes
 
 ## Open questions about the spec
-- **What makes a district thin?** Here it's thin evidence: fewer than 5 sampled villages. If the
-  spec means a narrow column, `--min-hectares` combines those too, but it's off by default.
-- **What does a thin district combine with?** The inputs don't say which districts are neighbours.
-  So a province's thin districts share one column, and if that's still thin, it takes in the
-  province's smallest other district, which then has no figures of its own.
-- **What is shaky?** The spec only names the single village. Here it's also a standard error above
-  30% of the estimate, or a column that has too few villages even after combining.
-- **How were the villages drawn?** The inputs give only weights, so the standard error assumes
-  sampling with replacement. It's too large where most of a district's villages were visited.
-- **What is farmland?** Here it's the sum of the listed fields. Fallow land counts only if it's
-  listed as a crop, and a field that's listed for two seasons counts twice.
-- **How many crops need their own color?** From the 34th crop on, a color looks the same as an
-  earlier one, and from the 373rd it is the same. The lists and tooltips still name each crop. The
-  smallest could be drawn as one tile instead.
+- **Should a ditto mark with words beside it be refused too?** If one row's remark is `" late` and a
+  later row's is `"`, they make a cell that begins with a word. It's read as a remark of several
+  lines, so the rows between them are lost with no warning, in spite of rule 1 below. Refusing a
+  cell that has a line with a whole row's commas would catch it, but also some real remarks.
 
 ## Rules that must always hold
 1. Every field is counted once, by its own village's weight and its own district's units. A row
@@ -28,6 +18,18 @@
 7. A warning never changes the result or the exit code.
 
 ## Other rules
+- A district is thin if its evidence is: fewer than 5 sampled villages, by default. A narrow column
+  is only thin if `--min-hectares` asks for that.
+- A province's thin districts share one column, whether or not they're neighbours. If that's still
+  thin, it takes in the province's smallest other district, which then has no figures of its own.
+- An estimate is shaky if it rests on one village or none, if its standard error is above 30% of it
+  by default, or if its column has too few villages even after combining.
+- The standard error assumes sampling with replacement, so it's too large where most of a district's
+  villages were visited.
+- Farmland is the sum of the listed fields. Fallow land counts only if it's listed as a crop, and a
+  field that's listed for two seasons counts twice.
+- Every crop has its own tile, however small. From the 34th crop on, a color looks the same as an
+  earlier one, and from the 373rd it is the same. The lists and tooltips still name each crop.
 - Names that differ only in case, spacing or invisible characters are the same, and the first
   spelling is shown. A space between two digits does count, in any script, so Chak 11 2 isn't
   Chak 1 12. Sugar cane is Sugarcane.
@@ -37,8 +39,9 @@
 - Weights and unit sizes are above 0. A field's area may be 0, and then its village doesn't count as
   growing that crop.
 - Two equal rows in the fields file are two fields.
+- In the check for ditto marks, tabs and invisible characters count as spaces. A ditto mark that
+  leaves the file as invalid CSV is refused for that, and the message doesn't mention ditto marks.
 - Empty rows are skipped. A heading that's needed can only be there once, though others may repeat.
-- A village with no fields stays in the sample with no farmland, and gets a warning.
 - A field of no area still counts as using its unit, so that unit's rows get no warning.
 - A district with no farmland has a column of no width. A survey with none at all is refused, and
   so is one that expands to more than the Earth's surface.

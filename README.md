@@ -38,7 +38,7 @@ the fields file may have `district` and `province` columns, which are checked.
 
 These are refused, with the file and line, and nothing is printed or saved:
 - **A subtotal row:** a field whose whole crop name is Total, Subtotal, Sub-total, Grand total, کل,
-  میزان or ٹوٹل.
+  میزان or ٹوٹل, in any case or spacing.
 - **Ditto marks:** CSV reads everything between two bare `"` as one cell, rows and all. So no column
   of any input may have a quoted cell of several lines that both begins and ends with a comma or a
   line break, spaces aside. Other cells of several lines are fine, and so is a ditto mark that a
@@ -54,6 +54,7 @@ These get a warning, with the file and line, which never changes the result or t
 - **A weight below 1,** which may be a sampling fraction, as with 0.1 for 10. The file gets one
   warning, at the first, that says how many there are. An adjusted weight can be below 1, so each is
   used as it's given.
+- **A village with no fields,** which stays in the sample with no farmland.
 
 Names from **two keyboards** match: ك (U+0643) counts as ک (U+06A9), and ي (U+064A) and ى (U+0649)
 count as ی (U+06CC). The first spelling is shown. Two villages that differ only so are refused as
@@ -108,6 +109,7 @@ that the compiler can't prove are checked at run time, and would stop the run.
 The rest is only tested:
 - Reading the options and the files, matching names, and applying units and weights. That includes
   giving each district its province's name, which is what combining goes by.
+- Refusing slips in the inputs, the warnings, and that a warning doesn't change the result.
 - The standard errors, and which reason is given for an unreliable figure.
 - That a province's thin districts all share one column, which district joins them, the order of
   the columns and crops, and which crops are rounded up.
