@@ -18,8 +18,8 @@
 7. A warning never changes the result or the exit code.
 
 ## Other rules
-- A district is thin if its evidence is: fewer than 5 sampled villages, by default. A narrow column
-  is only thin if `--min-hectares` asks for that.
+- A thin district is one with little evidence: by default, fewer than 5 sampled villages. One with
+  little farmland is only thin if `--min-hectares` asks for that.
 - A province's thin districts share one column, whether or not they're neighbours. If that's still
   thin, it takes in the province's smallest other district, which then has no figures of its own.
 - An estimate is shaky if it rests on one village or none, if its standard error is above 30% of it

@@ -41,8 +41,8 @@ These are refused, with the file and line, and nothing is printed or saved:
   میزان or ٹوٹل, in any case or spacing.
 - **Ditto marks:** CSV reads everything between two bare `"` as one cell, rows and all. So no column
   of any input may have a quoted cell of several lines that both begins and ends with a comma or a
-  line break, spaces aside. Other cells of several lines are fine, and so is a ditto mark that a
-  spreadsheet saved in a column that's ignored.
+  line break, spaces aside. Any other cell may have several lines, and a column that's ignored may
+  have ditto marks that a spreadsheet saved.
 - **Another district's field:** a row of the fields file with a `district` or a `province` that
   isn't its village's in the villages file. Every column with such a heading is checked, and blank
   cells pass.
