@@ -1,8 +1,7 @@
 // Works out every figure that's drawn or printed.
-part proofs/mosaic
-
 import ./area { hectare }
 import ./combine { Group, Minimum }
+import ./cropland { area_under, crops_by_area, crops_cover_farmland, growers, lists_what_grows }
 import ./direction { isolate }
 import ./estimate { Estimate, Percent, Standard }
 import ./survey { District, Village, land_in }
@@ -40,28 +39,6 @@ pub fn Column.title(self) -> Text { @title_lines().join(" ") }
 // `crops` has the largest first, and each column's tiles are in that order.
 pub data Mosaic { crops: List<Text>, columns: List<Column>, standard: Standard }
 
-// Lists the crops that have any land, with the largest first, and then by name.
-fn crops_by_area(villages: [Village]) -> List<Text> {
-  claim lists_what_grows(result, villages)
-
-  var totals = Map<Text, Int>()
-  for at, village in villages {
-    invariant every name: Text { totals.has(name) == (growers(villages[..at], name) > 0) }
-
-    for crop, amount in village.crops {
-      invariant every name: Text {
-        totals.has(name)
-          == (growers(villages[..at], name) > 0
-            or (land_under(village, name) > 0 and not _rest.has(name)))
-      }
-
-      if amount > 0 { totals.get_or_insert(crop, 0) += amount }
-    }
-  }
-
-  totals.keys().sorted_by(crop => (-totals[crop], crop))
-}
-
 fn villages_in(districts: [District]) -> List<Village> {
   districts.flat_map(district => district.villages)
 }
@@ -71,24 +48,7 @@ spec fn villages_of(group: Group) -> [Village] {
   group.districts.flat_map(district => district.villages)
 }
 
-spec fn land_under(village: Village, crop: Str) -> Int { village.crops.get(crop) else 0 }
-
-spec fn area_under(villages: [Village], crop: Str) -> Int {
-  villages.sum(village => land_under(village, crop))
-}
-
-spec fn growers(villages: [Village], crop: Str) -> Int {
-  villages.count(village => land_under(village, crop) > 0)
-}
-
 spec fn farmers(villages: [Village]) -> Int { villages.count(village => land_in(village) > 0) }
-
-// Each crop that any of the villages grows is listed once, and no other is.
-spec fn lists_what_grows(crops: [Text], villages: [Village]) -> Bool {
-  every crop: Text {
-    crops.count_of(crop) == if growers(villages, crop) > 0 { 1 } else { 0 }
-  }
-}
 
 spec fn is_crop_estimate(
   estimate: Estimate,

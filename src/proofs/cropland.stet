@@ -1,4 +1,4 @@
-part of mosaic
+part of cropland
 
 // A list that has each of a village's crops once accounts for all of its land.
 proof fn crops_cover_village(crops: [Text], village: Village) {
@@ -16,7 +16,7 @@ proof fn crops_cover_village(crops: [Text], village: Village) {
 }
 
 // So a column's tiles add up to its villages' farmland.
-proof fn crops_cover_farmland(crops: [Text], villages: [Village]) {
+pub proof fn crops_cover_farmland(crops: [Text], villages: [Village]) {
   require lists_what_grows(crops, villages)
   claim crops.sum(crop => area_under(villages, crop)) == villages.sum(village => land_in(village))
 
