@@ -6,7 +6,12 @@ import ./units { Units }
 // The land under each crop in all the villages that this sampled one stands for.
 pub data Village { crops: Map<Text, Area> = Map() }
 
-pub data District { province: Text, name: Text, villages: List<Village> }
+pub data District {
+  province: Text,
+  name: Text,
+  villages: List<Village>,
+  unscaled_farmland: Area? = none,  // what the villages came to, if they've been scaled to a record
+}
 
 pub fn Village.area_of(self, crop: Str) -> Area { @crops.get(crop) else 0 }
 
