@@ -5,11 +5,12 @@ import system
 import ./area { hectare }
 import ./combine { Minimum }
 import ./estimate { Percent }
+import ./farmland { Records }
 import ./figures
 import ./mosaic { Mosaic }
 import ./picture
 import ./sheet { Problem }
-import ./survey { Survey }
+import ./survey { District, Survey }
 import ./units { Units }
 
 // The result is the only file that's written. It's saved all at once, and never over an input.
@@ -22,14 +23,15 @@ type Hectares = Int where 0 <= it <= area.earth_surface / hectare
 
 // Estimates each district's crop areas from a sample of villages, and draws them as a mosaic.
 data Options {
-  fields: cli.File,                // CSV with village, crop, area and unit
-  villages: cli.File,              // CSV with village, district, province and weight
-  units: cli.File,                 // CSV with unit, hectares, province and district
-  out: cli.File?,                  // save to this file instead of printing
-  format: Format = :svg,           // the picture, or its figures
+  fields: cli.File,  // CSV with village, crop, area and unit
+  villages: cli.File,  // CSV with village, district, province and weight
+  units: cli.File,  // CSV with unit, hectares, province and district
+  farmland: cli.File?,  // CSV with district, province, area and unit, to scale districts to
+  out: cli.File?,  // save to this file instead of printing
+  format: Format = :svg,  // the picture, or its figures
   min_villages: VillageCount = 5,  // combine districts with fewer sampled villages
-  min_hectares: Hectares = 0,      // combine districts with less farmland
-  max_error: Percent = 30,         // mark estimates whose standard error is a larger percentage
+  min_hectares: Hectares = 0,  // combine districts with less farmland
+  max_error: Percent = 30,  // mark estimates whose standard error is a larger percentage
 }
 
 Options is cli.Cli { out as "-o --out", format as "--format" }
@@ -65,18 +67,26 @@ fn warn(file: cli.File, warnings: [Problem]) {
   }
 }
 
-fn read_survey(options: Options) -> Survey fails Failure {
+fn read_districts(options: Options) -> List<District> fails Failure {
   units = read_with(options.units, text => Units.read(text))
   var survey = read_with(options.villages, text => Survey.read_villages(text))
   read_with(options.fields, text => survey.add_fields(text, units))
-  warn(options.units, units.warnings(survey.places(), survey.units_used))
+  var districts = survey.districts(), units_used = copy survey.units_used
+  if options.farmland is some(file) {
+    records = read_with(file, text => farmland.scale(edit districts, text, units))
+    units_used.add_all(records.units_used)
+  }
+
+  warn(options.units, units.warnings(survey.places(), units_used))
   warn(options.villages, survey.warnings())
-  survey
+  districts
 }
 
 fn refuse_to_overwrite_inputs(options: Options) fails Failure {
   out = options.out else return
-  for input in [options.fields, options.villages, options.units] {
+  var inputs: List<cli.File> = [options.fields, options.villages, options.units]
+  if options.farmland is some(file) { inputs.push(file) }
+  for input in inputs {
     is_input = io.is_same_file(out.path(), input.path()) catch e {
       fail Failure { fault: :bad_command, message: "{e}" }
     }
@@ -101,9 +111,17 @@ fn run(options: Options) fails Failure {
     }
   }
 
+  claim before io.save_or_print(target, _) {
+    if target is some(out) and options.farmland is some(input) {
+      any io.is_same_file(first, second) returned is_same {
+        not is_same and identical(first, out) and identical(second, input.path())
+      }
+    }
+  }
+
   refuse_to_overwrite_inputs(options)
   minimum = Minimum { villages: options.min_villages, farmland: options.min_hectares * hectare }
-  mosaic = Mosaic.of(read_survey(options).districts(), minimum, options.max_error)
+  mosaic = Mosaic.of(read_districts(options), minimum, options.max_error)
   if mosaic.crops.is_empty() {
     fail Failure { fault: :bad_data, message: "{options.fields.text()}: no field has any area" }
   }

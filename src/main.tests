@@ -30,8 +30,21 @@ const fields_file = """
   E,Maize,2,acre
   """
 
+const farmland_file = """
+  district,province,area,unit
+  Okara,Punjab,3000,acre
+  Dadu,Sindh,100,bigha
+  Badin,Sindh,500,bigha
+  Swat,Khyber Pakhtunkhwa,10,acre
+  """
+
 fn with_tool(scene: fn()) {
-  files = [("fields", fields_file), ("villages", villages_file), ("units", units_file)]
+  files = [
+    ("fields", fields_file),
+    ("villages", villages_file),
+    ("units", units_file),
+    ("farmland", farmland_file),
+  ]
   scenarios.run(
     main,
     autostart: false,
@@ -379,5 +392,86 @@ test "a weight below 1 gets a warning" with scenarios {
       stdout: dadu_table(["crop,Wheat,220,20,10", "total,,220,20,10"]),
       stderr: small_weights(3, "1 weight"),
     }
+  })
+}
+
+test "--min-hectares and the order go by the records, but a record doesn't make up for villages"
+    with scenarios {
+  with_tool(() => {
+    // The sample gives Badin 80 hectares and Dadu 20.
+    write_file(
+      "farmland",
+      "district,province,area,unit\nDadu,Sindh,8000,bigha\nBadin,Sindh,50,acre",
+    )
+    options = "--farmland farmland --min-villages"
+    expect total_rows("{options} 1 --min-hectares 20").map(cells => "{cells[1]} {cells[5]}")
+      == ["Dadu 2000", "Badin 20", "Okara 1061", "Swat 2"]
+    expect columns_with("{options} 1 --min-hectares 21") == ["Dadu & Badin", "Okara", "Swat"]
+    expect columns_with("{options} 2") == ["Dadu & Badin", "Okara", "Swat"]
+  })
+}
+
+test "the farmland file is never overwritten, and has to be there" with scenarios {
+  with_tool(() => {
+    expect run_command("{inputs} --farmland farmland -o {each("farmland", "./farmland", "units")}")
+      == refusal(2, "--out is one of the inputs")
+    expect read_file("farmland") == farmland_file and read_file("units") == units_file
+    expect run_command("{inputs} --farmland x") == refusal(2, "\"x\": no such file or folder")
+  })
+}
+
+test "a local unit that only a record is in counts as used" with scenarios {
+  with_tool(() => {
+    write_file("units", "{units_file}\njarib,0.3,Sindh,\n")
+    expect run_command("{inputs} --farmland farmland").stderr == unused_unit(5, "jarib")
+    write_file("farmland", farmland_file.replace("100,bigha", "100,jarib"))
+    expect run_command("{inputs} --farmland farmland").stderr == ""
+  })
+}
+
+test "a damaged farmland file is used or refused" (position: u8, new_byte: u8?) with scenarios {
+  var damaged = copy farmland_file.bytes
+  at = Int(position) % damaged.size
+  if new_byte is some(byte) { damaged[at] = byte } else { damaged.truncate(at) }
+  with_tool(() => {
+    write_file("farmland", damaged)
+    result = run_command("{inputs} --farmland farmland")
+    if result.exit_code == 0 {
+      expect result.stdout.ends_with("</svg>\n")
+    } else {
+      expect result.exit_code == 1 and result.stdout == "" and result.stderr.contains("farmland")
+    }
+  })
+}
+
+// Asks for the table of a survey with records. Each argument is a file's rows, without its
+// headings.
+fn run_with_records(fields: Str, villages: Str, records: Str, options: Str = "") -> CommandResult {
+  write_file("fields", "village,crop,area,unit\n{fields}")
+  write_file("villages", "village,district,province,weight\n{villages}")
+  write_file("units", national_units)
+  write_file("farmland", "district,province,area,unit\n{records}")
+  run_command("{inputs} --farmland farmland --format csv {options}")
+}
+
+const three_in_dadu = "A,Dadu,Sindh,10\nB,Dadu,Sindh,10\nC,Dadu,Sindh,10\n"
+
+const fields_in_dadu =
+  "A,Wheat,10,ha\nA,Rice,5,ha\nB,Wheat,40,ha\nB,Rice,10,ha\nC,Wheat,22,ha\nC,Rice,13,ha\n"
+
+test "a record is refused if it has no farmland to scale, or is its district's second"
+    with scenarios {
+  with_tool(() => {
+    no_land = "the villages of \"Badin\" in \"Sindh\" have no farmland to scale to its record"
+    expect run_with_records(
+      "{fields_in_dadu}D,Wheat,0,ha\n",
+      "{three_in_dadu}D,Badin,Sindh,10\n",
+      "Dadu,Sindh,1200,ha\nBadin,Sindh,500,ha\n",
+    ) == refusal(1, "farmland, line 3: {no_land}")
+    expect run_with_records(
+      fields_in_dadu,
+      three_in_dadu,
+      "Dadu,Sindh,1200,ha\nThatta,Sindh,900,ha\nDADU,Sindh,1200,ha\n",
+    ) == refusal(1, "farmland, line 4: line 2 already gives the farmland of \"DADU\" in \"Sindh\"")
   })
 }

@@ -13,6 +13,11 @@ pub data District {
   unscaled_farmland: Area? = none,  // what the villages came to, if they've been scaled to a record
 }
 
+// The keys of a province's name and a district's.
+pub type Place = (Text, Text)
+
+pub fn District.place(self) -> Place { (sheet.key_of(@province), sheet.key_of(@name)) }
+
 pub fn Village.area_of(self, crop: Str) -> Area { @crops.get(crop) else 0 }
 
 pub spec fn land_in(village: Village) -> Int { village.crops.values().sum() }
@@ -105,11 +110,7 @@ pub fn Survey.add_fields(edit self, text: Str, units: Units) fails Problem {
     check_place(row, visit.name, "district", visit.district)
     check_place(row, visit.name, "province", visit.province)
     unit = row.name("unit")
-    unit_hectares = units.hectares(unit, visit.province, visit.district) else {
-      place = "{visit.district.text}, {visit.province.text}"
-      fail row.problem("the units file has no \"{unit.text}\" for {place}")
-    }
-
+    unit_hectares = units.hectares_for_row(row, unit, visit.province, visit.district)
     @units_used.add(unit.key)
     crop = @crops.first(read_crop(row))
     expanded = area.from_hectares(row.zero_or_more("area") * unit_hectares * visit.weight)

@@ -56,9 +56,17 @@ pub fn Units.hectares(self, unit: Name, province: Name, district: Name) -> F64? 
   none
 }
 
+// Refuses `row` if its unit has no size in this district.
+pub fn Units.hectares_for_row(self, row: Row, unit: Name, province: Name, district: Name) -> F64 {
+  @hectares(unit, province, district) else {
+    place = "{district.text}, {province.text}"
+    fail row.problem("the units file has no \"{unit.text}\" for {place}")
+  }
+}
+
 // A local row whose place or unit is misspelled would never be used, and a more general one would
 // apply instead. `sampled` has the province and district of each village, and `used` has the key of
-// each unit that a field is in.
+// each unit that a field or a record is in.
 pub fn Units.warnings(self, sampled: [(Name, Name)], used: Set<Text>) -> List<Problem> {
   scopes = Set.of(sampled.flat_map(((province, district)) => scopes_of(province, district)))
   var warnings = List<Problem>()

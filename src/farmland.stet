@@ -1,0 +1,75 @@
+// Reads the districts' recorded farmland, and scales the sampled ones to it.
+import ./area { Area }
+import ./scaling
+import ./sheet { Problem, Row }
+import ./survey { District, Place }
+import ./units { Units }
+
+// A sampled district's row. `at` is the district's position in the sample.
+data Record { at: Int, area: Area, line: Int }
+
+pub type Records {
+  sampled: List<Record> = [],
+  pub readonly units_used: Set<Text> = Set(),  // the keys of the rows' units
+}
+
+fn full_name(district: Str, province: Str) -> Text { "\"{district}\" in \"{province}\"" }
+
+const too_large = "the records so far take the survey past the surface of the Earth"
+
+fn area_of_record(row: Row, hectares: F64) -> Area {
+  recorded = area.from_hectares(hectares) else fail row.problem(too_large)
+  if recorded == 0 { fail row.problem("the area rounds to 0 square centimetres") }
+  recorded
+}
+
+fn Records.read(text: Str, units: Units, districts: [District]) -> Records fails Problem {
+  var positions = Map<Place, Int>()
+  for at, district in districts { positions[district.place()] = at }
+
+  var records = Records {}, lines = Map<Place, Int>()
+  sheet.each_row(text, ["district", "province", "area", "unit"], row => {
+    (district, province, unit) = (row.name("district"), row.name("province"), row.name("unit"))
+    hectares = row.above_zero("area") * units.hectares_for_row(row, unit, province, district)
+    records.units_used.add(unit.key)
+    name = full_name(district.text, province.text)
+    place = (province.key, district.key)
+    if lines.put(place, row.line) is some(earlier) {
+      fail row.problem("line {earlier} already gives the farmland of {name}")
+    }
+
+    at = positions.get(place) else return
+    if districts[at].farmland() == 0 {
+      fail row.problem("the villages of {name} have no farmland to scale to its record")
+    }
+
+    records.sampled.push(Record { at, area: area_of_record(row, hectares), line: row.line })
+  })
+
+  records
+}
+
+// Every listed district's estimate is taken out first, since a later record may make room for an
+// earlier one.
+fn Records.check_size(self, districts: [District]) fails Problem {
+  var total = districts.sum(district => district.farmland())
+    - @sampled.sum(record => districts[record.at].farmland())
+  for record in @sampled {
+    if record.area > area.earth_surface - total {
+      fail Problem { line: record.line, message: too_large }
+    }
+
+    total += record.area
+  }
+}
+
+// Scales each district that has a row in `text`, the farmland file.
+pub fn scale(edit districts: List<District>, text: Str, units: Units) -> Records fails Problem {
+  records = Records.read(text, units, districts)
+  records.check_size(districts)
+  for record in records.sampled {
+    districts[record.at] = scaling.to_record(districts[record.at], record.area)
+  }
+
+  records
+}
