@@ -11,7 +11,10 @@ data Record { at: Int, area: Area, line: Int }
 pub type Records {
   sampled: List<Record> = [],
   pub readonly units_used: Set<Text> = Set(),  // the keys of the rows' units
+  pub readonly warnings: List<Problem> = [],
 }
+
+pub fn Records.empty() -> Records { Records {} }
 
 fn full_name(district: Str, province: Str) -> Text { "\"{district}\" in \"{province}\"" }
 
@@ -23,11 +26,27 @@ fn area_of_record(row: Row, hectares: F64) -> Area {
   recorded
 }
 
+// A record that's far from its sample's estimate may be in the wrong unit.
+fn mismatch(name: Str, recorded: Area, estimate: Area) -> Text? {
+  comparison = if recorded - estimate > estimate {
+    "more than twice"
+  } else if recorded < estimate - recorded {
+    "less than half"
+  } else {
+    return none
+  }
+
+  "the record for {name} is {in_hectares(recorded)}, {comparison} its sample's estimate of "
+    + "{in_hectares(estimate)}. It's used, but may be in the wrong unit"
+}
+
+fn in_hectares(amount: Area) -> Text { "{area.nearest_hectares(amount).with_commas()} ha" }
+
 fn Records.read(text: Str, units: Units, districts: [District]) -> Records fails Problem {
   var positions = Map<Place, Int>()
   for at, district in districts { positions[district.place()] = at }
 
-  var records = Records {}, lines = Map<Place, Int>()
+  var records = Records.empty(), lines = Map<Place, Int>()
   sheet.each_row(text, ["district", "province", "area", "unit"], row => {
     (district, province, unit) = (row.name("district"), row.name("province"), row.name("unit"))
     hectares = row.above_zero("area") * units.hectares_for_row(row, unit, province, district)
@@ -38,12 +57,21 @@ fn Records.read(text: Str, units: Units, districts: [District]) -> Records fails
       fail row.problem("line {earlier} already gives the farmland of {name}")
     }
 
-    at = positions.get(place) else return
-    if districts[at].farmland() == 0 {
+    at = positions.get(place) else {
+      records.warnings.push(row.problem("{name} has no sampled village, so it's left out"))
+      return
+    }
+
+    estimate = districts[at].farmland()
+    if estimate == 0 {
       fail row.problem("the villages of {name} have no farmland to scale to its record")
     }
 
-    records.sampled.push(Record { at, area: area_of_record(row, hectares), line: row.line })
+    recorded = area_of_record(row, hectares)
+    records.sampled.push(Record { at, area: recorded, line: row.line })
+    if mismatch(name, recorded, estimate) is some(message) {
+      records.warnings.push(row.problem(message))
+    }
   })
 
   records
@@ -72,4 +100,15 @@ pub fn scale(edit districts: List<District>, text: Str, units: Units) -> Records
   }
 
   records
+}
+
+// These warnings are about the villages file, where `first_lines` has each district's first line.
+pub fn unlisted(districts: [District], first_lines: Map<Place, Int>) -> List<Problem> {
+  districts.filter(district => not district.is_scaled()).map(district => {
+    name = full_name(district.name, district.province)
+    Problem {
+      line: first_lines[district.place()],
+      message: "{name} has no row in the farmland file, so it isn't scaled",
+    }
+  })
 }

@@ -97,3 +97,24 @@ test "a row is matched to its district whatever the names are" (district: Text, 
   _ = scale(edit districts, "district,province,area,unit\n{place},2,ha\n", Units.read(unit_sizes))
   expect districts[0].farmland() == 2 * hectare
 }
+
+test "a record gets a warning only if it's more than twice its estimate, or less than half" {
+  (amount, words) = each(
+    ("49.99999999", "50 ha, less than half"),
+    ("50", ""),
+    ("200", ""),
+    ("200.00000001", "200 ha, more than twice"),
+    ("5e10", "50,000,000,000 ha, more than twice"),
+  )
+  message = "the record for \"Dadu\" in \"Sindh\" is {words} its sample's estimate of 100 ha. "
+    + "It's used, but may be in the wrong unit"
+  expected: List<Problem> = if words == "" { [] } else { [Problem { line: 2, message }] }
+  expect scaled_by("Dadu,Sindh,{amount},ha\n").1.warnings == expected
+}
+
+test "each sampled district with no row gets one warning, at its first village" {
+  lines = sample().first_lines()
+  expect unlisted(scaled_by("").0, lines).map(warning => warning.line) == [2, 3, 4, 5]
+  expect unlisted(scaled_by("Dadu,Punjab,1,ha\n").0, lines).map(warning => warning.line)
+    == [2, 3, 5]
+}

@@ -71,14 +71,18 @@ fn read_districts(options: Options) -> List<District> fails Failure {
   units = read_with(options.units, text => Units.read(text))
   var survey = read_with(options.villages, text => Survey.read_villages(text))
   read_with(options.fields, text => survey.add_fields(text, units))
-  var districts = survey.districts(), units_used = copy survey.units_used
+  var districts = survey.districts(), records = Records.empty()
   if options.farmland is some(file) {
     records = read_with(file, text => farmland.scale(edit districts, text, units))
-    units_used.add_all(records.units_used)
   }
 
-  warn(options.units, units.warnings(survey.places(), units_used))
+  warn(options.units, units.warnings(survey.places(), survey.units_used.union(records.units_used)))
   warn(options.villages, survey.warnings())
+  if options.farmland is some(file) {
+    warn(options.villages, farmland.unlisted(districts, survey.first_lines()))
+    warn(file, records.warnings)
+  }
+
   districts
 }
 

@@ -475,3 +475,21 @@ test "a record is refused if it has no farmland to scale, or is its district's s
     ) == refusal(1, "farmland, line 4: line 2 already gives the farmland of \"DADU\" in \"Sindh\"")
   })
 }
+
+test "a misspelled district is left out and unscaled, and a record in the wrong unit is used"
+    with scenarios {
+  with_tool(() => {
+    write_file("farmland", farmland_file.replace("Badin", "Baddin").replace("3000,", "30000,"))
+    result = run_command("{inputs} --farmland farmland")
+    expect result.exit_code == 0 and result.stdout.contains(">12,000")
+    expect result.stderr
+      == [
+        "villages, line 5: \"Badin\" in \"Sindh\" has no row in the farmland file, so it isn't scaled",
+        "farmland, line 2: the record for \"Okara\" in \"Punjab\" is 12,000 ha, more than twice its "
+          + "sample's estimate of 1,061 ha. It's used, but may be in the wrong unit",
+        "farmland, line 4: \"Baddin\" in \"Sindh\" has no sampled village, so it's left out",
+      ]
+        .map(message => warning(message))
+        .join("")
+  })
+}

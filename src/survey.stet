@@ -18,6 +18,8 @@ pub type Place = (Text, Text)
 
 pub fn District.place(self) -> Place { (sheet.key_of(@province), sheet.key_of(@name)) }
 
+pub fn District.is_scaled(self) -> Bool { @unscaled_farmland is not none }
+
 pub fn Village.area_of(self, crop: Str) -> Area { @crops.get(crop) else 0 }
 
 pub spec fn land_in(village: Village) -> Int { village.crops.values().sum() }
@@ -177,6 +179,17 @@ pub fn Survey.districts(self) -> List<District> {
 // The province and district of each village.
 pub fn Survey.places(self) -> List<(Name, Name)> {
   @visits.map((_, visit) => (visit.province, visit.district))
+}
+
+// The line of the villages file that first names each district.
+pub fn Survey.first_lines(self) -> Map<Place, Int> {
+  var lines = Map<Place, Int>()
+  for _, visit in @visits {
+    place = (visit.province.key, visit.district.key)
+    if not lines.has(place) { lines[place] = visit.line }
+  }
+
+  lines
 }
 
 // A weight can be below 1 once it's adjusted, but is more likely to be a sampling fraction.
