@@ -20,9 +20,11 @@ pub type Estimate {
   pub readonly found_in: Size,  // the number of villages that add anything to the area
   pub readonly standard_error: Area?,
   pub readonly doubt: Doubt?,
+  pub readonly is_record: Bool = false,  // if so, the area doesn't rest on the villages
 }
   // An estimate that rests on a single village is always unreliable.
-  claim if @found_in <= 1 { @doubt is not none }
+  claim if @found_in <= 1 and not @is_record { @doubt is not none }
+  claim if @is_record { @standard_error == 0 and @doubt is none }
 
 // The estimate is `total`, from the `found_in` of `sampled` villages that have any. It's reliable
 // if they're enough for the standard, and only then.
@@ -37,7 +39,7 @@ pub spec fn Estimate.rests_on(
     and sampled >= standard.min_villages
     and @standard_error is some(error)
     and error * 100 <= standard.max_error * total
-  @area == total and @found_in == found_in and (@doubt is none) == is_reliable
+  @area == total and @found_in == found_in and (@doubt is none) == is_reliable and not @is_record
 }
 
 // The usual estimator for villages drawn with replacement. For n villages, the variance of their
@@ -48,20 +50,48 @@ fn standard_error_of(amounts: [Area]) -> Area? {
   var squares = big.Integer.from_int(0)
   for amount in amounts { squares = squares.add(square(amount)) }
   spread = squares.mul_int(amounts.size).sub(square(amounts.sum()))
-  variance = spread.div_rounded(big.Integer.from_int(amounts.size - 1), :floor)
-    else panic("there are at least two villages")
-  variance.magnitude.sqrt().to_integer().to_int() else panic("the error is at most the total")
+  root_of_quotient(spread, big.Integer.from_int(amounts.size - 1))
+}
+
+// The ratio estimator, for when the villages' farmland x has been scaled to a known total, so that
+// only the crop's share r = Σy / Σx is in doubt. The variance is n / (n - 1) × Σ(y - r x)², which
+// in whole numbers is n Σ(y Σx - x Σy)² / ((n - 1) (Σx)²).
+fn ratio_error_of(amounts: [Area], farmland: [Area]) -> Area? {
+  if amounts.size < 2 { return none }
+  (total, all_farmland) = (amounts.sum(), farmland.sum())
+  var squares = big.Integer.from_int(0)
+  for at, amount in amounts {
+    residual = big.Integer.from_i128(i128(amount) * all_farmland - i128(farmland[at]) * total)
+    squares = squares.add(residual.mul(residual))
+  }
+
+  root_of_quotient(squares.mul_int(amounts.size), square(all_farmland).mul_int(amounts.size - 1))
 }
 
 fn square(amount: Int) -> big.Integer { big.Integer.from_i128(i128(amount) * amount) }
 
-// `amounts` has the expanded area from each sampled village, with a 0 where there was none.
-pub fn Estimate.of(amounts: [Area], standard: Standard) -> Estimate {
+fn root_of_quotient(spread: big.Integer, divisor: big.Integer) -> Area {
+  variance = spread.div_rounded(divisor, :floor) else panic("the divisor is above 0")
+  variance.magnitude.sqrt().to_integer().to_int() else panic("the error is at most the farmland")
+}
+
+// `amounts` has the expanded area from each sampled village, with a 0 where there was none. If the
+// villages' farmland has been scaled to a record, `recorded_farmland` has each one's.
+pub fn Estimate.of(
+  amounts: [Area],
+  standard: Standard,
+  recorded_farmland: [Area]? = none,
+) -> Estimate {
   claim result.rests_on(amounts.sum(), amounts.count(amount => amount > 0), amounts.size, standard)
 
   total = amounts.sum()
   found_in = amounts.count(amount => amount > 0)
-  standard_error = standard_error_of(amounts)
+  standard_error = if recorded_farmland is some(farmland) {
+    ratio_error_of(amounts, farmland)
+  } else {
+    standard_error_of(amounts)
+  }
+
   doubt: Doubt? = if found_in == 0 {
     :no_village
   } else if found_in == 1 {
@@ -78,6 +108,20 @@ pub fn Estimate.of(amounts: [Area], standard: Standard) -> Estimate {
   Estimate { area: total, found_in, standard_error, doubt }
 }
 
-// Returns none if there's no area, or only one village was sampled. This rounds up, so an error
-// that's over the limit is never printed as the limit itself.
+// `farmland` has each sampled village's, after it's been scaled to add up to the record.
+pub fn Estimate.of_record(farmland: [Area]) -> Estimate {
+  claim result.is_record and result.area == farmland.sum()
+  claim result.found_in == farmland.count(amount => amount > 0)
+
+  Estimate {
+    area: farmland.sum(),
+    found_in: farmland.count(amount => amount > 0),
+    standard_error: 0,
+    doubt: none,
+    is_record: true,
+  }
+}
+
+// Returns none if there's no area, or no standard error. This rounds up, so an error that's over
+// the limit is never printed as the limit itself.
 pub fn Estimate.error_percent(self) -> Int? { (try @standard_error).mul_div(100, @area, :ceiling) }

@@ -49,3 +49,40 @@ test "the standard error matches the textbook's formula" (first: u16, others: Li
   error = estimate(hectares).standard_error else panic("there are at least two villages")
   expect (F64(error) / 1e8 - (n / (n - 1) * deviations).sqrt()).abs() < 1e-6
 }
+
+// Each village is given as its hectares of the crop, and of other crops.
+fn share(villages: [(Int, Int)], min_villages: Int = 1, max_error: Percent = 30) -> Estimate {
+  amounts: List<Area> = villages.map(((crop, _)) => crop * hectare)
+  farmland: List<Area> = villages.map(((crop, others)) => (crop + others) * hectare)
+  Estimate.of(amounts, Standard { min_villages, max_error }, farmland)
+}
+
+test "a share of a record only varies with the villages' mix of crops, and not with their size" {
+  expect share([(1, 3), (100, 300), (0, 0)]).standard_error == 0
+  expect share([(65, 35), (35, 65)]).standard_error == 30 * hectare
+}
+
+test "a share of a record is judged by the usual rules" {
+  expect share([(65, 35), (35, 65)]).doubt is none
+  expect share([(65, 35), (35, 65)], max_error: 29).doubt == :large_error
+  expect share([(65, 35), (35, 65)], min_villages: 3).doubt == :small_sample
+  expect share([(9, 1), (0, 0)], max_error: 100).doubt == :one_village
+  expect share([(9, 1)]).doubt == :one_village and share([(9, 1)]).standard_error is none
+}
+
+test "the largest errors of a share" {
+  expect share([(1, 0), (0, 50_999_999_999)]).error_percent() == 200
+  expect share([(25_500_000_000, 0), (0, 25_500_000_000)]).standard_error == area.earth_surface / 2
+}
+
+test "the error of a share matches the formula in README.md" (first: u16, others: List<(u16, u16)>) {
+  if others.is_empty() { return }
+  villages = [(Int(first), 1)] + others.map(((crop, rest)) => (Int(crop), Int(rest)))
+  n = F64(villages.size)
+  r = F64(villages.sum(((crop, _)) => crop)) / F64(villages.sum(((crop, rest)) => crop + rest))
+  var deviations = 0.0
+  for (crop, rest) in villages { deviations += (F64(crop) - r * F64(crop + rest)).powi(2) }
+
+  error = share(villages).standard_error else panic("there are at least two villages")
+  expect (F64(error) / 1e8 - (n / (n - 1) * deviations).sqrt()).abs() < 1e-6
+}

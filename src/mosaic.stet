@@ -1,5 +1,5 @@
 // Works out every figure that's drawn or printed.
-import ./area { hectare }
+import ./area { Area, hectare }
 import ./combine { Group, Minimum }
 import ./cropland { area_under, crops_by_area, crops_cover_farmland, growers, lists_what_grows }
 import ./direction { isolate }
@@ -9,10 +9,14 @@ import ./survey { District, Village, land_in }
 // `hectares` is the estimate as it's printed.
 pub data Tile { crop: Text, estimate: Estimate, hectares: Int }
 
+// Whether all of a column's districts were scaled to records, some of them or none.
+pub type Basis = recorded | mixed | sample
+
 pub type Column {
   pub readonly province: Text,
   pub readonly districts: List<Text>,
   pub readonly sample_size: Size,
+  pub readonly basis: Basis,
   pub readonly tiles: List<Tile>,
   pub readonly total: Estimate,
   pub readonly hectares: Int,
@@ -59,9 +63,28 @@ spec fn is_crop_estimate(
   estimate.rests_on(area_under(villages, crop), growers(villages, crop), villages.size, standard)
 }
 
-spec fn is_total_estimate(estimate: Estimate, villages: [Village], standard: Standard) -> Bool {
+spec fn is_total_estimate(
+  estimate: Estimate,
+  villages: [Village],
+  basis: Basis,
+  standard: Standard,
+) -> Bool {
   farmland = villages.sum(village => land_in(village))
-  estimate.rests_on(farmland, farmers(villages), villages.size, standard)
+  if basis is :recorded {
+    estimate.is_record and estimate.area == farmland and estimate.found_in == farmers(villages)
+  } else {
+    estimate.rests_on(farmland, farmers(villages), villages.size, standard)
+  }
+}
+
+spec fn are_all_listed(group: Group) -> Bool {
+  every district in group.districts { district.unscaled_farmland is not none }
+}
+
+spec fn is_basis_of(basis: Basis, group: Group) -> Bool {
+  (basis is :recorded) == are_all_listed(group)
+    and (basis is :sample)
+      == every district in group.districts { district.unscaled_farmland is none }
 }
 
 // All that a column says is true of the group's districts and their villages.
@@ -70,28 +93,47 @@ spec fn Column.describes(self, group: Group, standard: Standard) -> Bool {
   @province == group.province
     and @districts == group.districts.map(district => district.name)
     and @sample_size == villages.size
+    and is_basis_of(@basis, group)
     and lists_what_grows(@tiles.map(tile => tile.crop), villages)
-    and is_total_estimate(@total, villages, standard)
+    and is_total_estimate(@total, villages, @basis, standard)
     and every tile in @tiles {
       is_crop_estimate(tile.estimate, villages, tile.crop, standard)
     }
 }
 
-fn estimate_of(villages: [Village], crop: Str, standard: Standard) -> Estimate {
+fn basis_of(group: Group) -> Basis {
+  claim is_basis_of(result, group)
+
+  if group.districts.all(district => district.is_scaled()) {
+    :recorded
+  } else if group.districts.any(district => district.is_scaled()) {
+    :mixed
+  } else {
+    :sample
+  }
+}
+
+fn estimate_of(
+  villages: [Village],
+  crop: Str,
+  standard: Standard,
+  recorded_farmland: [Area]?,
+) -> Estimate {
   claim is_crop_estimate(result, villages, crop, standard)
 
-  Estimate.of(villages.map(village => village.area_of(crop)), standard)
+  Estimate.of(villages.map(village => village.area_of(crop)), standard, recorded_farmland)
 }
 
 // This doesn't go by the column's list of crops, so the tiles can only add up to it if that's
 // right.
-fn total_of(villages: [Village], standard: Standard) -> Estimate {
-  claim is_total_estimate(result, villages, standard)
+fn total_of(villages: [Village], basis: Basis, standard: Standard) -> Estimate {
+  claim is_total_estimate(result, villages, basis, standard)
 
-  Estimate.of(villages.map(village => village.farmland()), standard)
+  farmland = villages.map(village => village.farmland())
+  if basis is :recorded { Estimate.of_record(farmland) } else { Estimate.of(farmland, standard) }
 }
 
-fn tiles_of(villages: [Village], crops: [Text], standard: Standard) -> List<Tile> {
+fn tiles_of(villages: [Village], crops: [Text], basis: Basis, standard: Standard) -> List<Tile> {
   spec whole = crops.sum(crop => area_under(villages, crop))
   claim result.map(tile => tile.crop) == crops
   claim result.sum(tile => tile.estimate.area) == whole
@@ -101,7 +143,9 @@ fn tiles_of(villages: [Village], crops: [Text], standard: Standard) -> List<Tile
       and is_crop_estimate(tile.estimate, villages, tile.crop, standard)
   }
 
-  estimates = crops.map(crop => estimate_of(villages, crop, standard))
+  farmland = villages.map(village => village.farmland())
+  recorded_farmland: [Area]? = if basis is :recorded { farmland } else { none }
+  estimates = crops.map(crop => estimate_of(villages, crop, standard, recorded_farmland))
   areas = estimates.map(estimate => estimate.area)
   hectares = area.whole_hectares(areas)
   var tiles = List<Tile>()
@@ -123,13 +167,15 @@ fn Column.of(group: Group, crop_ranks: Map<Text, Int>, standard: Standard) -> Co
 
   villages = villages_in(group.districts)
   crops = crops_by_area(villages).sorted_by(crop => crop_ranks[crop])
-  total = total_of(villages, standard)
+  basis = basis_of(group)
+  total = total_of(villages, basis, standard)
   proof crops_cover_farmland(crops, villages)
   Column {
     province: group.province,
     districts: group.districts.map(district => district.name),
     sample_size: villages.size,
-    tiles: tiles_of(villages, crops, standard),
+    basis,
+    tiles: tiles_of(villages, crops, basis, standard),
     total,
     hectares: area.nearest_hectares(total.area),
   }
@@ -145,9 +191,12 @@ pub fn Mosaic.of(districts: [District], minimum: Minimum, max_error: Percent) ->
     result.columns[at].describes(group, result.standard)
   }
 
-  // Whatever the options, no figure that comes from just one village passes as reliable.
+  // Whatever the options, no figure that comes from just one village passes as reliable. A total
+  // comes from the records only if every one of its districts has one.
   claim every at, group in combine.into_groups(districts, minimum) {
-    result.columns[at].total.doubt is not none or farmers(villages_of(group)) > 1
+    result.columns[at].total.doubt is not none
+      or farmers(villages_of(group)) > 1
+      or are_all_listed(group)
   }
 
   claim every at, group in combine.into_groups(districts, minimum) {

@@ -1,3 +1,5 @@
+import ./scaling
+
 // Areas are in tenths of a hectare.
 fn village(tenths: [(Str, Int)]) -> Village {
   Village { crops: Map.of(tenths, ((crop, amount)) => (Text(crop), amount * hectare / 10)) }
@@ -41,4 +43,35 @@ test "a district with no farmland keeps its column" {
   villages = [village([]), village([])]
   column = mosaic_of([District { province: "Sindh", name: "Dadu", villages }]).columns[0]
   expect column.tiles.is_empty() and column.hectares == 0 and column.total.doubt == :no_village
+}
+
+fn in_sindh(name: Str, wheat: Int, rice: Int) -> District {
+  District { province: "Sindh", name, villages: [village([("Wheat", wheat), ("Rice", rice)])] }
+}
+
+test "a recorded total is reliable with one village, but its crops aren't" {
+  column = mosaic_of([scaling.to_record(in_sindh("Dadu", 30, 10), 8 * hectare)]).columns[0]
+  expect column.basis == :recorded and column.hectares == 8 and column.total.found_in == 1
+  expect column.total.standard_error == 0 and column.total.doubt is none
+  expect column.tiles.map(tile => tile.estimate.doubt) == [:one_village, :one_village]
+}
+
+test "only a column whose districts are all listed has the errors of a record" {
+  // The total's error and each crop's are in tenths of a hectare.
+  (listed, basis, errors) = each(
+    (0, Basis.sample, [40, 30, 10]),
+    (1, Basis.mixed, [40, 30, 10]),
+    (2, Basis.recorded, [0, 0, 0]),
+  )
+  var districts: List<District> = [in_sindh("Dadu", 30, 10), in_sindh("Badin", 60, 20)]
+  for at in 0..listed {
+    districts[at] = scaling.to_record(districts[at], districts[at].farmland())
+  }
+
+  column = mosaic_of(districts).columns[0]
+  expect column.basis == basis
+  for at, estimate in [column.total] + column.tiles.map(tile => tile.estimate) {
+    expect estimate.standard_error == errors[at] * hectare / 10
+    expect (estimate.doubt is none) == (basis == :recorded)
+  }
 }
