@@ -75,7 +75,10 @@ test "the largest errors of a share" {
   expect share([(25_500_000_000, 0), (0, 25_500_000_000)]).standard_error == area.earth_surface / 2
 }
 
-test "the error of a share matches the formula in README.md" (first: u16, others: List<(u16, u16)>) {
+test "the error of a share matches the formula in README.md" (
+  first: u16,
+  others: List<(u16, u16)>,
+) {
   if others.is_empty() { return }
   villages = [(Int(first), 1)] + others.map(((crop, rest)) => (Int(crop), Int(rest)))
   n = F64(villages.size)

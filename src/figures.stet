@@ -9,6 +9,8 @@ const headings: List<Text> = [
   "standard_error", "error_percent", "villages_found_in", "unreliable",
 ]
 
+const record_headings: List<Text> = ["basis", "sample_total"]
+
 fn number_or_blank(number: Int?) -> Text {
   if number is some(n) { "{n}" } else { "" }
 }
@@ -29,15 +31,22 @@ fn cells(column: Column, kind: Str, crop: Str, hectares: Int, estimate: Estimate
 }
 
 // Each column has a row for each of its crops, and then one for its total.
-pub fn to_csv(mosaic: Mosaic) -> Text {
+pub fn to_csv(mosaic: Mosaic, uses_records: Bool) -> Text {
   var out = csv.Writer.for_people(',', line_ending: :lf)
-  out.write_row(headings)
+  out.write_row(if uses_records { headings + record_headings } else { headings })
   for column in mosaic.columns {
     for tile in column.tiles {
-      out.write_row(cells(column, "crop", tile.crop, tile.hectares, tile.estimate))
+      var row = cells(column, "crop", tile.crop, tile.hectares, tile.estimate)
+      if uses_records { row.append([column.basis.name, ""]) }
+      out.write_row(row)
     }
 
-    out.write_row(cells(column, "total", "", column.hectares, column.total))
+    var row = cells(column, "total", "", column.hectares, column.total)
+    if uses_records {
+      row.append([column.basis.name, "{area.nearest_hectares(column.sample_total)}"])
+    }
+
+    out.write_row(row)
   }
 
   out.take_text()

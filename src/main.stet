@@ -130,9 +130,10 @@ fn run(options: Options) fails Failure {
     fail Failure { fault: :bad_data, message: "{options.fields.text()}: no field has any area" }
   }
 
+  uses_records = options.farmland is not none
   output = match options.format {
     :svg => picture.to_svg(mosaic)
-    :csv => figures.to_csv(mosaic)
+    :csv => figures.to_csv(mosaic, uses_records)
   }
 
   io.save_or_print(options.out?.path(), add => add(output)) catch e {

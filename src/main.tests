@@ -493,3 +493,123 @@ test "a misspelled district is left out and unscaled, and a record in the wrong 
         .join("")
   })
 }
+
+fn table_with_records(rows: Str) -> Text {
+  "province,districts,villages_sampled,row,crop,hectares,standard_error,error_percent,"
+    + "villages_found_in,unreliable,basis,sample_total\n{rows}"
+}
+
+test "a district is scaled to a record in its own unit" with scenarios {
+  rows = """
+    Sindh,Dadu,3,crop,Wheat,864,76,9,3,,recorded,
+    Sindh,Dadu,3,crop,Rice,336,76,23,3,,recorded,
+    Sindh,Dadu,3,total,,1200,0,0,3,,recorded,1000
+
+    """
+  with_tool(() => {
+    write_file("fields", "village,crop,area,unit\n{fields_in_dadu}")
+    write_file("villages", "village,district,province,weight\n{three_in_dadu}")
+    write_file("units", "{national_units}bigha,0.25,Sindh,Dadu\n")
+    write_file("farmland", "Unit,area,source,province,district\nbigha,4800,revenue,sindh,DADU\n")
+    expect run_command("{inputs} --farmland farmland --format csv --min-villages 3")
+      == CommandResult { stdout: table_with_records(rows) }
+  })
+}
+
+test "each district of a combined column has its own factor" with scenarios {
+  rows = """
+    Sindh,Dadu & Badin,3,crop,Wheat,838,252,31,3,varies too much between villages,recorded,
+    Sindh,Dadu & Badin,3,crop,Rice,763,252,34,3,varies too much between villages,recorded,
+    Sindh,Dadu & Badin,3,total,,1601,0,0,3,,recorded,1800
+
+    """
+  with_tool(() => {
+    result = run_with_records(
+      "A,Wheat,30,ha\nA,Rice,10,ha\nB,Wheat,25,ha\nB,Rice,15,ha\nC,Wheat,5,ha\nC,Rice,15,ha\n",
+      "A,Dadu,Sindh,10\nB,Dadu,Sindh,10\nC,Badin,Sindh,50\n",
+      "Dadu,Sindh,1000.25,ha\nBadin,Sindh,600.25,ha\n",
+      "--min-villages 3",
+    )
+    expect result == CommandResult { stdout: table_with_records(rows) }
+  })
+}
+
+test "mixed and unlisted columns keep the errors of a sample" with scenarios {
+  rows = """
+    Sindh,Dadu & Badin,2,crop,Wheat,585,165,29,2,,mixed,
+    Sindh,Dadu & Badin,2,crop,Rice,215,35,17,2,,mixed,
+    Sindh,Dadu & Badin,2,total,,800,200,25,2,,mixed,700
+    Punjab,Dadu,2,crop,Wheat,230,30,14,2,,sample,
+    Punjab,Dadu,2,total,,230,30,14,2,,sample,230
+
+    """
+  with_tool(() => {
+    result = run_with_records(
+      "A,Wheat,30,ha\nA,Rice,10,ha\nB,Wheat,21,ha\nB,Rice,9,ha\nC,Wheat,10,ha\nD,Wheat,13,ha\n",
+      "A,Dadu,Sindh,10\nB,Badin,Sindh,10\nC,Dadu,Punjab,10\nD,Dadu,Punjab,10\n",
+      "Dadu,Sindh,500,ha\nThatta,Sindh,900,ha\n",
+      "--min-villages 2",
+    )
+    expect result.exit_code == 0 and result.stdout == table_with_records(rows)
+    expect result.stderr.lines().size == 3
+    expect result.stderr.contains("villages, line 3: \"Badin")
+    expect result.stderr.contains("villages, line 4: \"Dadu")
+    expect result.stderr.contains("farmland, line 3: \"Thatta")
+  })
+}
+
+test "a recorded total is reliable even with one village" with scenarios {
+  rows = """
+    Balochistan,Pishin,1,crop,Wheat,741,,,1,rests on a single village,recorded,
+    Balochistan,Pishin,1,crop,Rice,247,,,1,rests on a single village,recorded,
+    Balochistan,Pishin,1,total,,988,0,0,1,,recorded,400
+
+    """
+  with_tool(() => {
+    result = run_with_records(
+      "A,Wheat,30,ha\nA,Rice,10,ha\n",
+      "A,Pishin,Balochistan,10\n",
+      "Pishin,Balochistan,988,ha\n",
+      "--min-villages 1 --max-error 100",
+    )
+    expect result.exit_code == 0 and result.stdout == table_with_records(rows)
+    expect result.stderr.lines().size == 1
+    expect result.stderr.contains("Pishin\" in \"Balochistan\" is 988 ha")
+  })
+}
+
+test "the records decide which district joins a thin column" with scenarios {
+  rows = """
+    Sindh,Badin,2,crop,Rice,1331,19,2,2,,recorded,
+    Sindh,Badin,2,crop,Wheat,169,19,12,2,,recorded,
+    Sindh,Badin,2,total,,1500,0,0,2,,recorded,800
+    Sindh,Dadu & Thatta,4,crop,Rice,420,172,41,4,varies too much between villages,recorded,
+    Sindh,Dadu & Thatta,4,crop,Wheat,930,172,19,4,,recorded,
+    Sindh,Dadu & Thatta,4,total,,1350,0,0,4,,recorded,1600
+
+    """
+  with_tool(() => {
+    result = run_with_records(
+      "A,Wheat,40,ha\nA,Rice,10,ha\nB,Wheat,45,ha\nB,Rice,5,ha\nC,Wheat,5,ha\nC,Rice,35,ha\n"
+        + "D,Wheat,4,ha\nD,Rice,36,ha\nE,Wheat,10,ha\nE,Rice,20,ha\nF,Wheat,12,ha\nF,Rice,18,ha\n",
+      "A,Dadu,Sindh,10\nB,Dadu,Sindh,10\nC,Badin,Sindh,10\nD,Badin,Sindh,10\n"
+        + "E,Thatta,Sindh,10\nF,Thatta,Sindh,10\n",
+      "Dadu,Sindh,900,ha\nBadin,Sindh,1500,ha\nThatta,Sindh,450,ha\n",
+      "--min-villages 2 --min-hectares 500",
+    )
+    expect result == CommandResult { stdout: table_with_records(rows) }
+  })
+}
+
+test "a farmland file with no rows still adds its columns, and half a hectare rounds up"
+    with scenarios {
+  rows = """
+    Sindh,Dadu,1,crop,Rice,3,,,1,rests on a single village,sample,
+    Sindh,Dadu,1,total,,3,,,1,rests on a single village,sample,3
+
+    """
+  with_tool(() => {
+    expect run_with_records("A,Rice,0.25,ha\n", "A,Dadu,Sindh,10\n", "").stdout
+      == table_with_records(rows)
+  })
+}

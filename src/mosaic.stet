@@ -20,6 +20,7 @@ pub type Column {
   pub readonly tiles: List<Tile>,
   pub readonly total: Estimate,
   pub readonly hectares: Int,
+  pub readonly sample_total: Area,  // the farmland before any scaling
 }
   // The printed hectares add up to the printed total, and all of them are true to the estimates.
   claim @tiles.sum(tile => tile.hectares) == @hectares
@@ -77,6 +78,14 @@ spec fn is_total_estimate(
   }
 }
 
+spec fn land_before_scaling(district: District) -> Int {
+  if district.unscaled_farmland is some(unscaled) {
+    unscaled
+  } else {
+    district.villages.sum(village => land_in(village))
+  }
+}
+
 spec fn are_all_listed(group: Group) -> Bool {
   every district in group.districts { district.unscaled_farmland is not none }
 }
@@ -94,6 +103,7 @@ spec fn Column.describes(self, group: Group, standard: Standard) -> Bool {
     and @districts == group.districts.map(district => district.name)
     and @sample_size == villages.size
     and is_basis_of(@basis, group)
+    and @sample_total == group.districts.sum(district => land_before_scaling(district))
     and lists_what_grows(@tiles.map(tile => tile.crop), villages)
     and is_total_estimate(@total, villages, @basis, standard)
     and every tile in @tiles {
@@ -178,6 +188,9 @@ fn Column.of(group: Group, crop_ranks: Map<Text, Int>, standard: Standard) -> Co
     tiles: tiles_of(villages, crops, basis, standard),
     total,
     hectares: area.nearest_hectares(total.area),
+    sample_total: group.districts.sum(
+      district => district.unscaled_farmland else district.farmland()
+    ),
   }
 }
 
