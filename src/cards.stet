@@ -12,7 +12,11 @@ const line_height: Pixels = 17
 const min_card_width: Pixels = 200
 const card_gap: Pixels = 28
 const swatch_room: Pixels = 17
-const error_room: Pixels = 52  // for the mark and the standard error, to the right of the hectares
+
+// The room to the right of the hectares, for a mark and a standard error, or for "recorded".
+fn error_room(column: Column) -> Pixels {
+  if column.total.is_record { 66 } else { 52 }
+}
 
 fn subtitle(column: Column) -> Text {
   "{isolate(column.province)}, {column.sample_size.with_noun("village", "villages")}"
@@ -26,23 +30,36 @@ fn name_lines(column: Column) -> List<Text> {
 }
 
 fn width_needed(column: Column) -> Pixels {
-  figures_room = Style.strong.width_of(column.hectares.with_commas()) + error_room + 8
+  figures_room = Style.strong.width_of(column.hectares.with_commas()) + error_room(column) + 8
   var width = max(min_card_width, Style.faint.width_of(subtitle(column)))
   for line in name_lines(column) { width = max(width, Style.heading.width_of(line)) }
   for tile in column.tiles {
     width = max(width, swatch_room + Style.plain.width_of(tile.crop) + figures_room)
   }
 
+  // The least width leaves room for any total, but not once it says "recorded".
+  if column.total.is_record {
+    width = max(width, swatch_room + Style.strong.width_of("Total") + figures_room)
+  }
+
   width
 }
 
-fn figures(hectares: Int, estimate: Estimate, style: Style, width: Pixels, y: Pixels) -> Html {
-  var line = svg.text(hectares.with_commas(), style, width - error_room, y, :end)
-  if estimate.doubt is not none {
-    line.add(svg.text(svg.mark(estimate), style, width - error_room, y))
-  }
+// The hectares end at `x`, and the error at `width`.
+fn figures(
+  hectares: Int,
+  estimate: Estimate,
+  style: Style,
+  x: Pixels,
+  width: Pixels,
+  y: Pixels,
+) -> Html {
+  var line = svg.text(hectares.with_commas(), style, x, y, :end)
+  if estimate.doubt is not none { line.add(svg.text(svg.mark(estimate), style, x, y)) }
 
-  if estimate.error_percent() is some(percent) {
+  if estimate.is_record {
+    line.add(svg.text("recorded", :faint, width, y, :end))
+  } else if estimate.error_percent() is some(percent) {
     line.add(svg.text("±{percent}%", :faint, width, y, :end))
   }
 
@@ -59,17 +76,23 @@ fn card(column: Column, palette: Palette, width: Pixels) -> Section {
 
   content.add(svg.text(subtitle(column), :faint, 0, y))
   y += line_height + 4
+  x = width - error_room(column)
   for tile in reverse column.tiles {
     swatch = Rect { x: 0, y: y - 10, width: 12, height: 12 }
     content.add(svg.patch(swatch, palette.color(tile.crop), tile.estimate))
     content.add(svg.text(tile.crop, :plain, swatch_room, y))
-    content.add(figures(tile.hectares, tile.estimate, :plain, width, y))
+    content.add(figures(tile.hectares, tile.estimate, :plain, x, width, y))
     y += line_height
   }
 
   content.add(svg.line([(0, y - 10), (width, y - 10)]))
   content.add(svg.text("Total", :strong, swatch_room, y + 4))
-  content.add(figures(column.hectares, column.total, :strong, width, y + 4))
+  content.add(figures(column.hectares, column.total, :strong, x, width, y + 4))
+  if column.basis is :mixed {
+    y += line_height
+    content.add(svg.text("partly recorded", :faint, width, y + 4, :end))
+  }
+
   Section { content: "<g class=\"card\">\n{content}</g>\n", height: y + 8 }
 }
 

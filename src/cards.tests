@@ -1,15 +1,20 @@
 import ./area { hectare }
 import ./combine { Minimum }
 import ./mosaic { Mosaic }
+import ./scaling
 import ./survey { District, Village }
 
 // Each district has one village, with 1,000.4 hectares of wheat. The first also has 0.4 of `crop`.
-fn cards_for(names: [Str], crop: Str, room: Pixels) -> Section {
+// Those in `listed` are scaled to 2,000 hectares.
+fn cards_for(names: [Str], crop: Str, room: Pixels, listed: [Str] = []) -> Section {
   var districts = List<District>()
   for at, name in names {
     var village = Village { crops: Map.of_pairs([("Wheat", 10_004 * hectare / 10)]) }
     if at == 0 { village.crops[crop] = 4 * hectare / 10 }
-    districts.push(District { province: "Sindh", name, villages: [village] })
+    district = District { province: "Sindh", name, villages: [village] }
+    districts.push(
+      if listed.has(name) { scaling.to_record(district, 2000 * hectare) } else { district }
+    )
   }
 
   mosaic = Mosaic.of(districts, Minimum { villages: 2, farmland: 0 }, max_error: 30)
@@ -38,4 +43,25 @@ test "a long name widens the picture instead of being cut" {
   crop = "Gram".repeat(60)
   cards = cards_for(["Dadu"], crop, room: 1000)
   expect words_in(cards).has(crop) and cards.width > 1500
+}
+
+test "a recorded total says so in place of its error, and has no mark" {
+  expect words_in(cards_for(["Dadu"], "Gram", room: 1000, listed: ["Dadu"])).join("|")
+    == "Dadu|Sindh, 1 village|Gram|1|*|Wheat|1,999|*|Total|2,000|recorded"
+}
+
+test "a mixed column keeps its errors, and says that it's partly recorded" {
+  expect words_in(cards_for(["Dadu", "Badin"], "Gram", room: 1000, listed: ["Badin"])).join("|")
+    == "Badin|&amp; Dadu|Sindh, 2 villages|"
+      + "Gram|0|*|±100%|Wheat|3,001|*|±34%|Total|3,001|*|±34%|partly recorded"
+}
+
+test "the largest recorded total fits between its words" {
+  village = Village { crops: Map.of_pairs([("X", hectare)]) }
+  district = District { province: "Sindh", name: "Dadu", villages: [village] }
+  scaled = scaling.to_record(district, area.earth_surface)
+  column = Mosaic.of([scaled], Minimum { villages: 1, farmland: 0 }, max_error: 30).columns[0]
+  expect Style.faint.width_of("recorded") + 8 < error_room(column)
+  expect swatch_room + Style.strong.width_of("Total 51,000,000,000") + error_room(column)
+    < width_needed(column)
 }

@@ -132,7 +132,7 @@ fn run(options: Options) fails Failure {
 
   uses_records = options.farmland is not none
   output = match options.format {
-    :svg => picture.to_svg(mosaic)
+    :svg => picture.to_svg(mosaic, uses_records)
     :csv => figures.to_csv(mosaic, uses_records)
   }
 

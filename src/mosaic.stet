@@ -42,7 +42,12 @@ pub fn Column.title_lines(self) -> List<Text> {
 pub fn Column.title(self) -> Text { @title_lines().join(" ") }
 
 // `crops` has the largest first, and each column's tiles are in that order.
-pub data Mosaic { crops: List<Text>, columns: List<Column>, standard: Standard }
+pub data Mosaic {
+  crops: List<Text>,
+  columns: List<Column>,
+  standard: Standard,
+  scaled_districts: Size,
+}
 
 fn villages_in(districts: [District]) -> List<Village> {
   districts.flat_map(district => district.villages)
@@ -224,5 +229,10 @@ pub fn Mosaic.of(districts: [District], minimum: Minimum, max_error: Percent) ->
 
   standard = Standard { min_villages: minimum.villages, max_error }
   groups = combine.into_groups(districts, minimum)
-  Mosaic { crops, columns: groups.map(group => Column.of(group, crop_ranks, standard)), standard }
+  Mosaic {
+    crops,
+    columns: groups.map(group => Column.of(group, crop_ranks, standard)),
+    standard,
+    scaled_districts: districts.count(district => district.is_scaled()),
+  }
 }

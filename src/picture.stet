@@ -15,14 +15,22 @@ const margin: Pixels = 32
 const min_plot_width: Pixels = 1100
 const min_mean_column_width: Pixels = 32
 const plot_height: Pixels = 480
+const note_height: Pixels = 17
 
-fn heading(mosaic: Mosaic) -> Section {
+fn heading(mosaic: Mosaic, uses_records: Bool) -> Section {
   villages = mosaic.columns.sum(column => column.sample_size).with_noun("village", "villages")
   districts = mosaic.columns.sum(column => column.districts.size).with_noun("district", "districts")
   summary = "Hectares, estimated from {villages} in {districts}. "
     + "A column is as wide as its farmland, and a tile's area is proportional to its estimate."
   content = Html.join([svg.text(title, :title, 0, 48), svg.text(summary, :faint, 0, 70)])
-  Section { content, height: 86 }
+  var section = Section { content, height: 86 }
+  if uses_records {
+    scaled = "Scaled to farmland records: {mosaic.scaled_districts.with_commas()} of {districts}."
+    section.content.add(svg.text(scaled, :faint, 0, 70 + note_height))
+    section.height += note_height
+  }
+
+  section
 }
 
 fn legend(crops: [Text], palette: Palette, width: Pixels) -> Section {
@@ -95,29 +103,44 @@ fn plot(columns: [Column], stacks: [Stack], palette: Palette) -> Section {
   Section { content, height: plot_height }
 }
 
-fn footnotes(standard: Standard) -> Section {
+const record_notes: List<Text> = [
+  "A total that says “recorded” is the sum of its districts' farmland records, and has no sampling "
+    + "error. Its crops' ± is for their shares of it.",
+  "A column that says “partly recorded” has some districts that were scaled to records and some that "
+    + "weren't. Its ± and marks are those of a sample.",
+]
+
+fn footnotes(standard: Standard, uses_records: Bool) -> Section {
   villages = standard.min_villages.with_noun("sampled village", "sampled villages")
   unreliable = "* Unreliable: it rests on one village or none, its standard error is above "
     + "{standard.max_error}%, or its column has fewer than {villages}."
   method = "± is one standard error, from the variation between villages. "
     + "Hectares are rounded up or down so that they add up to each total."
   content = Html.join([svg.text(unreliable, :faint, 0, 36), svg.text(method, :faint, 0, 53)])
-  Section { content, height: 53 }
+  var section = Section { content, height: 53 }
+  if uses_records {
+    for note in record_notes {
+      section.height += note_height
+      section.content.add(svg.text(note, :faint, 0, section.height))
+    }
+  }
+
+  section
 }
 
-pub fn to_svg(mosaic: Mosaic) -> Text {
+pub fn to_svg(mosaic: Mosaic, uses_records: Bool) -> Text {
   palette = Palette.of(mosaic.crops)
   plot_width = max(min_plot_width, min_mean_column_width * mosaic.columns.size)
   stacks = layout.place(mosaic.columns, plot_width, plot_height)
   right_edge = layout.right_edge(stacks)
   sections = [
-    heading(mosaic),
+    heading(mosaic, uses_records),
     legend(mosaic.crops, palette, right_edge),
     labels.provinces(mosaic.columns, stacks),
     plot(mosaic.columns, stacks, palette),
     labels.column_names(mosaic.columns, stacks),
     cards.grid(mosaic.columns, palette, right_edge),
-    footnotes(mosaic.standard),
+    footnotes(mosaic.standard, uses_records),
   ]
 
   var content: Html = "", width = right_edge, height: Pixels = 0

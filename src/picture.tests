@@ -1,13 +1,14 @@
 import ./area { hectare }
 import ./combine { Minimum }
+import ./scaling
 import ./survey { District, Village }
 
 fn village(hectares: [(Str, Int)]) -> Village {
   Village { crops: Map.of(hectares, ((crop, amount)) => (Text(crop), amount * hectare)) }
 }
 
-fn draw(districts: [District]) -> Text {
-  to_svg(Mosaic.of(districts, Minimum { villages: 2, farmland: 0 }, max_error: 30))
+fn draw(districts: [District], uses_records: Bool = false) -> Text {
+  to_svg(Mosaic.of(districts, Minimum { villages: 2, farmland: 0 }, max_error: 30), uses_records)
 }
 
 fn okara(rare_crop: Str = "Rice") -> District {
@@ -98,4 +99,17 @@ test "every province and column is named, however narrow it is" {
   }
 
   expect picture.contains(") rotate(45)") == (count == 80)
+}
+
+test "only a picture that uses records counts the scaled districts, and explains its words" {
+  attock = District { ..okara(), name: "Attock" }
+  picture = draw([scaling.to_record(okara(), 5000 * hectare), attock], uses_records: true)
+  expect picture.contains(">Scaled to farmland records: 1 of 2 districts.<")
+  expect picture.contains("“recorded”") and picture.contains("“partly recorded”")
+  expect draw([attock], uses_records: true).contains(": 0 of 1 district.<")
+  expect not draw([attock]).contains("record")
+}
+
+test "the notes on records fit the narrowest picture" {
+  for note in record_notes { expect Style.faint.width_of(note) <= min_plot_width }
 }
