@@ -79,6 +79,9 @@ def star(row):
 
 
 def error(row):
+    if row["row"] == "total" and row.get("basis") == "recorded":
+        return "recorded"
+
     return f"±{row['error_percent']}%" if row["error_percent"] else ""
 
 
@@ -206,6 +209,9 @@ def check_card(card, column, colors):
     for row in [*reversed(crops), total]:
         expected.append(list(filter(None, [row["crop"] or "Total", figure(row), star(row), error(row)])))
 
+    if total.get("basis") == "mixed":
+        expected.append(["partly recorded"])
+
     lines = {}
     for text in sorted(card.iter("text"), key=lambda text: (text.get("y"), text.get("x"))):
         lines.setdefault(text.get("y"), []).append(text.text)
@@ -216,7 +222,7 @@ def check_card(card, column, colors):
         check_patch(beside, row, colors)
 
 
-def check_page(page, totals, min_villages, max_error):
+def check_page(page, totals, min_villages, max_error, scaled):
     """Checks the words around the plot, and that nothing is hidden or off the page."""
     heading, *_, footnotes = sections = page.findall("g")
     villages = counted(sum(int(total["villages_sampled"]) for total in totals), "village")
@@ -224,6 +230,15 @@ def check_page(page, totals, min_villages, max_error):
     assert f"from {villages} in {districts}." in words_in(heading)[1]
     rule = f"above {max_error}%, or its column has fewer than {counted(min_villages, 'sampled village')}."
     assert words_in(footnotes)[0].endswith(rule)
+    if scaled is None:
+        assert not any("record" in words for words in words_in(page))
+    else:
+        assert words_in(heading)[2:] == [f"Scaled to farmland records: {scaled:,} of {districts}."]
+        *_, recorded, mixed = words_in(footnotes)
+        assert "“recorded”" in recorded and "“partly recorded”" in mixed
+
+    for section in heading, footnotes:
+        assert all(upper.get("y") + 15 < lower.get("y") for upper, lower in pairwise(section.iter("text")))
 
     stripe = page.find("defs/pattern[@id='hatch']/path")
     assert stripe.get("stroke") == heading.find("text").get("fill")  # It's as dark as the title.
@@ -235,14 +250,15 @@ def check_page(page, totals, min_villages, max_error):
     assert all(upper[3] < lower[1] for upper, lower in pairwise(boxes)), boxes
 
 
-def check_picture(picture, columns, crops, estimates, min_villages, max_error):
-    """`estimates` has each tile's exact hectares. Returns whether the names are level or slanted."""
+def check_picture(picture, columns, crops, estimates, min_villages, max_error, scaled):
+    """`estimates` has each tile's exact hectares, and `scaled` counts the districts with records, or
+    is None without --farmland. Returns whether the names are level or slanted."""
     page = read_page(picture)
     _, legend, provinces, plot, names, grid, _ = page.findall("g")
     totals = [column[-1] for column in columns]
     places = {name for total in totals for name in [total["province"], *total["districts"].split(" & ")]}
     check_reading_order(page, places | set(crops))
-    check_page(page, totals, min_villages, max_error)
+    check_page(page, totals, min_villages, max_error, scaled)
 
     colors = read_legend(legend, crops)
     check_plot(plot, columns, estimates, colors)

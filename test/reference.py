@@ -1,7 +1,8 @@
 #!/usr/bin/env python3
 """Checks the built program's SVG and CSV against exact fractions, and its warnings, on random surveys.
 
-It ends with a national survey, of 160 districts and about 200,000 fields.
+Each is run without records, and then with some. It ends with a national survey, of 160 districts and
+about 200,000 fields.
 """
 import csv
 import io
@@ -35,6 +36,13 @@ def district_name(number):
     return f"ضلع {number}" if number % 2 else f"d{number}"
 
 
+def unit_size(unit, province, district):
+    return next(
+        Fraction(size) for known, size, p, d in UNITS
+        if known == unit and p in ("", province) and d in ("", district)
+    )
+
+
 def make_survey(rng, districts, most_villages, most_fields):
     """Saves a survey, and returns each district's villages as their expanded hectares by crop."""
     sample, villages, fields = defaultdict(list), [], []
@@ -49,13 +57,9 @@ def make_survey(rng, districts, most_villages, most_fields):
                 crop = CROPS[int(rng.random() ** 6 * len(CROPS))]
                 area = str(rng.randint(0 if fields else 1, 80) / 4)
                 unit = rng.choice(["bigha", "kanal"])
-                size = next(
-                    size for known, size, p, d in UNITS
-                    if known == unit and p in ("", province) and d in ("", district)
-                )
                 place = rng.choice([("", ""), (district.upper(), province.replace("\u06cc", "\u064a"))])
                 fields.append((name, crop, area, unit, *place))
-                land[crop] += Fraction(area) * Fraction(size) * Fraction(weight)
+                land[crop] += Fraction(area) * unit_size(unit, province, district) * Fraction(weight)
 
     save("units", "unit hectares province district", rng.sample(UNITS, len(UNITS)))
     save("villages", "village district province weight", rng.sample(villages, len(villages)))
@@ -63,19 +67,51 @@ def make_survey(rng, districts, most_villages, most_fields):
     return sample
 
 
+def make_records(rng, sample):
+    """Saves a farmland file, and returns each row's hectares by its province and district, in order."""
+    chance, rows, records = rng.choice([0.5, 0.9, 1]), [], {}
+    estimates = {place: farmland(villages) for place, villages in sample.items()}
+    estimates["Sindh", "unsampled"] = 100
+    for (province, district), estimate in rng.sample(list(estimates.items()), len(estimates)):
+        if estimate > 0 and rng.random() < chance:
+            unit = rng.choice(["bigha", "kanal"])
+            size = unit_size(unit, province, district)
+            area = str(math.ceil(estimate / size * rng.randint(30, 250)) / 100)
+            rows.append((district.upper(), province, area, unit))
+            records[province, district] = Fraction(area) * size
+
+    save("farmland", "district province area unit", rows)
+    return records
+
+
+def scaled_to(records, sample):
+    """The program rounds these areas to square centimetres, and this doesn't."""
+    scaled = {}
+    for place, villages in sample.items():
+        factor = records[place] / farmland(villages) if place in records else 1
+        scaled[place] = [Counter({crop: area * factor for crop, area in village.items()}) for village in villages]
+
+    return scaled
+
+
+def nearest(hectares):
+    return math.floor(hectares + Fraction(1, 2))
+
+
 def load(name):
     with open(name, newline="", encoding="utf-8") as file:
         return list(enumerate(csv.DictReader(file), start=2))
 
 
-def expected_warnings():
+def expected_warnings(sample, records):
     """Lists each warning's file, its line and some of its words, for the survey that's saved."""
     units, villages, fields = load("units"), load("villages"), load("fields")
+    measured = fields if records is None else fields + load("farmland")
     places = {(row["province"], district) for _, row in villages for district in ("", row["district"])}
     for line, row in units:
         if row["province"] and (row["province"], row["district"]) not in places:
             yield "units", line, "no sampled village"
-        elif row["province"] and all(field["unit"] != row["unit"] for _, field in fields):
+        elif row["province"] and all(other["unit"] != row["unit"] for _, other in measured):
             yield "units", line, row["unit"]
 
     small = [line for line, row in villages if Fraction(row["weight"]) < 1]
@@ -84,12 +120,28 @@ def expected_warnings():
 
     with_fields = {field["village"] for _, field in fields}
     yield from (("villages", line, "no fields") for line, row in villages if row["village"] not in with_fields)
+    if records is None:
+        return
+
+    seen = set(records)
+    for line, row in villages:
+        if (place := (row["province"], row["district"])) not in seen:
+            seen.add(place)
+            yield "villages", line, f'"{row["district"]}" in "{row["province"]}" has no row'
+
+    for line, (place, record) in enumerate(records.items(), start=2):
+        if place not in sample:
+            yield "farmland", line, f'"{place[1].upper()}" in "{place[0]}" has no sampled village'
+        elif not (estimate := farmland(sample[place])) / 2 <= record <= estimate * 2:
+            comparison = "more than twice" if record > estimate else "less than half"
+            words = f"is {nearest(record):,} ha, {comparison} its sample's estimate of {nearest(estimate):,} ha"
+            yield "farmland", line, f'"{place[1].upper()}" in "{place[0]}" {words}'
 
 
-def run(*options):
+def run(warnings, *options):
     command = [os.environ["PROGRAM"], "--fields", "fields", "--villages", "villages", "--units", "units"]
     result = subprocess.run([*command, *options], check=True, capture_output=True, encoding="utf-8")
-    for warning, (file, line, words) in zip(result.stderr.splitlines(), expected_warnings(), strict=True):
+    for warning, (file, line, words) in zip(result.stderr.splitlines(), warnings, strict=True):
         assert f"warning: {file}, line {line}: " in warning and words in warning, warning
 
     return result.stdout
@@ -128,26 +180,37 @@ def expected_columns(sample, min_villages, min_hectares):
 
 def rounded_to_add_up(estimates):
     """Rounds up those with the largest fractions, and of two equal fractions, the earlier."""
-    short_by = math.floor(sum(estimates) + Fraction(1, 2)) - sum(map(math.floor, estimates))
+    short_by = nearest(sum(estimates)) - sum(map(math.floor, estimates))
     raised = sorted(range(len(estimates)), key=lambda at: -(estimates[at] % 1))[:short_by]
     return [math.floor(estimate) + (at in raised) for at, estimate in enumerate(estimates)]
 
 
-def check_figure(row, amounts, min_villages, max_error):
-    """Checks a row of the CSV, and returns its exact estimate."""
+def check_figure(row, amounts, min_villages, max_error, recorded_farmland):
+    """Checks a row of the CSV, and returns its exact estimate. In a recorded column,
+    `recorded_farmland` has each village's."""
     n, total = len(amounts), sum(amounts)
     found_in = sum(amount > 0 for amount in amounts)
     assert (int(row["villages_sampled"]), int(row["villages_found_in"])) == (n, found_in), row
     assert abs(int(row["hectares"]) - total) < 1, row
+    if recorded_farmland and row["row"] == "total":
+        assert (row["standard_error"], row["error_percent"], row["unreliable"]) == ("0", "0", ""), row
+        return total
+
     percent = None
     if n == 1:
         assert row["standard_error"] == "", row
     else:
-        variance = Fraction(n, n - 1) * sum((amount - Fraction(total) / n) ** 2 for amount in amounts)
+        if recorded_farmland:
+            share = total / sum(recorded_farmland)
+            deviations = [y - share * x for y, x in zip(amounts, recorded_farmland, strict=True)]
+        else:
+            deviations = [amount - Fraction(total) / n for amount in amounts]
+
+        variance = Fraction(n, n - 1) * sum(deviation ** 2 for deviation in deviations)
         assert abs(int(row["standard_error"]) - variance ** 0.5) <= 0.500001, row
         if total > 0:
             square = variance * (100 / total) ** 2
-            percent = next(whole for whole in range(101) if whole ** 2 >= square)
+            percent = next(whole for whole in range(201 if recorded_farmland else 101) if whole ** 2 >= square)
 
     assert row["error_percent"] == ("" if percent is None else str(percent)), row
     assert row["unreliable"] == (
@@ -160,10 +223,29 @@ def check_figure(row, amounts, min_villages, max_error):
     return total
 
 
-def check(sample, min_villages, max_error, min_hectares=0):
+def check_basis(rows, places, unscaled, records):
+    """Checks a column's last two cells in each row, and returns whether it's recorded."""
+    *crops, total = rows
+    if records is None:
+        assert list(total)[-1] == "unreliable", total
+        return False
+
+    listed = [records[place] for place in places if place in records]
+    basis = "recorded" if len(listed) == len(places) else "mixed" if listed else "sample"
+    bases[basis] += 1
+    assert all((row["basis"], row["sample_total"]) == (basis, "") for row in crops), total
+    sample_total = nearest(sum(farmland(unscaled[place]) for place in places))
+    assert (total["basis"], int(total["sample_total"])) == (basis, sample_total), total
+    assert basis != "recorded" or int(total["hectares"]) == nearest(sum(listed)), total
+    return basis == "recorded"
+
+
+def check(unscaled, min_villages, max_error, min_hectares=0, records=None):
+    sample, warnings = scaled_to(records or {}, unscaled), list(expected_warnings(unscaled, records))
     options = [f"--min-villages={min_villages}", f"--max-error={max_error}", f"--min-hectares={min_hectares}"]
+    options += [] if records is None else ["--farmland=farmland"]
     by_column = defaultdict(list)
-    for row in csv.DictReader(io.StringIO(run(*options, "--format", "csv"))):
+    for row in csv.DictReader(io.StringIO(run(warnings, *options, "--format", "csv"))):
         by_column[row["province"], row["districts"]].append(row)
 
     assert list(by_column) == expected_columns(sample, min_villages, min_hectares), list(by_column)
@@ -175,16 +257,19 @@ def check(sample, min_villages, max_error, min_hectares=0):
     all_crops = largest_first(national)
     estimates, unseen = [], dict(sample)
     for (province, districts), (*crops, total) in by_column.items():
-        villages = [village for name in districts.split(" & ") for village in unseen.pop((province, name))]
+        places = [(province, name) for name in districts.split(" & ")]
+        villages = [village for place in places for village in unseen.pop(place)]
         if len(villages) < min_villages:
             assert sum(other == province for other, _ in by_column) == 1, total
 
         grown = {crop for village in villages for crop in +village}
         assert [row["crop"] for row in crops] == [crop for crop in all_crops if crop in grown], total
         assert sum(int(row["hectares"]) for row in crops) == int(total["hectares"]), total
-        check_figure(total, [sum(village.values()) for village in villages], min_villages, max_error)
+        land = [sum(village.values()) for village in villages]
+        recorded = land if check_basis([*crops, total], places, unscaled, records) else None
+        check_figure(total, land, min_villages, max_error, recorded)
         areas = [
-            check_figure(row, [village[row["crop"]] for village in villages], min_villages, max_error)
+            check_figure(row, [village[row["crop"]] for village in villages], min_villages, max_error, recorded)
             for row in crops
         ]
         assert [int(row["hectares"]) for row in crops] == rounded_to_add_up(areas), total
@@ -192,10 +277,12 @@ def check(sample, min_villages, max_error, min_hectares=0):
 
     assert not unseen, unseen.keys()
     columns = list(by_column.values())
-    name_styles[check_picture(run(*options), columns, all_crops, estimates, min_villages, max_error)] += 1
+    scaled = None if records is None else len(records.keys() & sample.keys())
+    picture = run(warnings, *options)
+    name_styles[check_picture(picture, columns, all_crops, estimates, min_villages, max_error, scaled)] += 1
 
 
-name_styles = Counter()
+name_styles, bases = Counter(), Counter()
 for seed in range(150):
     print("seed", seed)
     rng = random.Random(seed)
@@ -206,5 +293,14 @@ for seed in range(150):
     edge = math.floor(farmland(rng.choice(list(sample.values()))))
     check(sample, rng.randint(1, 3), 30, min_hectares=edge + rng.randint(0, 1))
 
-check(make_survey(random.Random(0), 160, 60, 80), 5, 30)
+    records = make_records(rng, sample)
+    check(sample, rng.randint(1, 6), rng.choice([0, 30, 60, 100]), records=records)
+    edge = math.floor(rng.choice([0, *records.values()]))
+    check(sample, rng.randint(1, 3), 30, min_hectares=edge + rng.randint(0, 1), records=records)
+
+rng = random.Random(0)
+sample = make_survey(rng, 160, 60, 80)
+check(sample, 5, 30)
+check(sample, 5, 30, records=make_records(rng, sample))
+assert bases["recorded"] and bases["mixed"] and bases["sample"], bases
 assert name_styles["level"] and name_styles["slanted"], name_styles
