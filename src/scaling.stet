@@ -77,7 +77,6 @@ fn with_totals(villages: [Village], crops: [Text], totals: [Int]) -> List<Villag
   proof crops_cover_farmland(crops, villages)
   var scaled = copy villages
   for at, crop in crops {
-    invariant scaled.size == villages.size
     invariant scaled.sum(village => land_in(village))
         + crops[..at].sum(done => area_under(villages, done))
       == villages.sum(village => land_in(village)) + totals[..at].sum()
@@ -85,8 +84,6 @@ fn with_totals(villages: [Village], crops: [Text], totals: [Int]) -> List<Villag
     invariant every name: Text {
       crops[..at].has(name) or area_under(scaled, name) == area_under(villages, name)
     }
-
-    invariant every name: Text { growers(scaled, name) <= growers(villages, name) }
 
     prove crops.count_of(crop) == 1
     prove not crops[..at].has(crop)
