@@ -23,15 +23,15 @@ type Hectares = Int where 0 <= it <= area.earth_surface / hectare
 
 // Estimates each district's crop areas from a sample of villages, and draws them as a mosaic.
 data Options {
-  fields: cli.File,  // CSV with village, crop, area and unit
-  villages: cli.File,  // CSV with village, district, province and weight
-  units: cli.File,  // CSV with unit, hectares, province and district
-  farmland: cli.File?,  // CSV with district, province, area and unit, to scale districts to
-  out: cli.File?,  // save to this file instead of printing
-  format: Format = :svg,  // the picture, or its figures
+  fields: cli.File,                // CSV with village, crop, area and unit
+  villages: cli.File,              // CSV with village, district, province and weight
+  units: cli.File,                 // CSV with unit, hectares, province and district
+  farmland: cli.File?,             // CSV with district, province, area and unit, to scale to
+  out: cli.File?,                  // save to this file instead of printing
+  format: Format = :svg,           // the picture, or its figures
   min_villages: VillageCount = 5,  // combine districts with fewer sampled villages
-  min_hectares: Hectares = 0,  // combine districts with less farmland
-  max_error: Percent = 30,  // mark estimates whose standard error is a larger percentage
+  min_hectares: Hectares = 0,      // combine districts with less farmland
+  max_error: Percent = 30,         // mark estimates whose standard error is a larger percentage
 }
 
 Options is cli.Cli { out as "-o --out", format as "--format" }

@@ -122,7 +122,7 @@ pub fn to_record(district: District, record: Area) -> District {
   totals = crop_totals(district.villages, crops, record)
   villages = with_totals(district.villages, crops, totals)
 
-  // A crop that isn't listed has no land, before or after.
+  // A crop that isn't in `crops` has no land, before or after.
   prove every crop: Text { crops.has(crop) or growers(district.villages, crop) == 0 }
   prove every crop: Text { crops.has(crop) or area_under(district.villages, crop) == 0 }
 
