@@ -3,17 +3,18 @@
 Expands the fields of sampled villages into each district's crop areas, and draws them as an SVG.
 A district's column is as wide as its farmland and is divided by crop. Thin districts are combined
 within their province, and unreliable estimates are hatched and starred. Every figure is listed
-below the plot, with its standard error.
+below the plot, with its standard error. Districts can be scaled to their recorded farmland.
 
 ## Running it
 
 `stet build` writes the program to tmp/main. The survey in example/ is made up.
 
     tmp/main --fields example/fields.csv --villages example/villages.csv \
-      --units example/units.csv --out tmp/mosaic.svg
+      --units example/units.csv --farmland example/farmland.csv --out tmp/mosaic.svg
 
 | Option | What it does |
 |-|-|
+| `--farmland FILE` | Scales each district that's listed there to its recorded farmland. |
 | `-o`, `--out FILE` | Saves the result instead of printing it. |
 | `--format csv` | Gives the figures as a table, with the reason for each unreliable one. |
 | `--min-villages N` | A district with fewer sampled villages is thin (5 by default). |
@@ -33,6 +34,11 @@ the fields file may have `district` and `province` columns, which are checked.
 | fields | `village,crop,area,unit` | A field, or any part of a village's land under one crop. List all of each sampled village's fields. |
 | villages | `village,district,province,weight` | A sampled village, with a name or code that no other has. Its weight is the number of villages that it stands for. |
 | units | `unit,hectares,province,district` | The size of one unit. Leave the district blank to cover a province, or both blank to cover the country. The most local row is used. |
+| farmland (optional) | `district,province,area,unit` | A district's whole farmland, in a unit that's converted as that district's fields are. |
+
+**A record must count fallow land and seasons as the fields do.** If the fields leave out fallow
+land, so must the record, and if they list a field for two seasons, the record must count it twice.
+Otherwise every crop in the district is scaled by the wrong amount.
 
 ## Slips in the inputs
 
@@ -46,15 +52,24 @@ These are refused, with the file and line, and nothing is printed or saved:
 - **Another district's field:** a row of the fields file with a `district` or a `province` that
   isn't its village's in the villages file. Every column with such a heading is checked, and blank
   cells pass.
+- **A record that can't be used:** any row of the farmland file with a blank name, an area that
+  isn't above 0 or an unknown unit, a second row for a district, a row for a sampled district whose
+  villages have no farmland, or records that take the survey past the Earth's surface.
 
 These get a warning, with the file and line, which never changes the result or the exit code:
 - **A unit's row that isn't used,** since its place or its unit may be misspelled. Either no sampled
-  village is in its place, or else it's for a province or a district, and no field anywhere is in
-  that unit, as when it says beegha and the fields say bigha. A row gets one warning at most.
+  village is in its place, or else it's for a province or a district, and no field or record
+  anywhere is in that unit, as when it says beegha and the fields say bigha. A row gets one warning
+  at most.
 - **A weight below 1,** which may be a sampling fraction, as with 0.1 for 10. The file gets one
   warning, at the first, that says how many there are. An adjusted weight can be below 1, so each is
   used as it's given.
 - **A village with no fields,** which stays in the sample with no farmland.
+- **A record for a district with no sampled village,** which is left out.
+- **A sampled district with no record,** if there's a farmland file. It isn't scaled, and the
+  warning is at its first line in the villages file.
+- **A record that's more than twice its sample's estimate, or less than half,** which may be in the
+  wrong unit. The warning gives both in hectares, and the record is still used.
 
 Names from **two keyboards** match: ك (U+0643) counts as ک (U+06A9), and ي (U+064A) and ى (U+0649)
 count as ی (U+06CC). The first spelling is shown. Two villages that differ only so are refused as
@@ -65,8 +80,8 @@ These aren't noticed, and do change the figures:
 - Fields that are pasted twice. They count twice.
 - A field from another village of the same name, unless its row gives a different place.
 - A crop or a district that's spelled in two ways, with any other letters. It's split in two.
-- A local unit that's spelled differently from its own district's fields, if any other field is
-  spelled that way. The more general row is used.
+- A local unit that's spelled differently from its own district's fields, if any other field or
+  any record is spelled that way. The more general row is used.
 - Two bare ditto marks, if the first has words after it in its cell or the second has words before
   it. They look like a remark of several lines, and the rows between them are lost.
 
@@ -81,6 +96,24 @@ is still thin, it takes in the province's other district with the least farmland
 An estimate is unreliable if it rests on one village or none, if its standard error is above
 `--max-error`, or if its column has fewer villages than `--min-villages`.
 
+### With `--farmland`
+
+Each of a listed district's expanded areas is multiplied by its record ÷ its sample's estimate of
+its farmland, before anything is combined or ordered. Each district has its own factor.
+
+| A column's basis | Its districts | Its errors and marks | Its list in the picture says |
+|-|-|-|-|
+| `recorded` | All are listed. | See below. | "recorded", in place of the total's ± |
+| `mixed` | Only some are listed. | As above, from the scaled areas. | "partly recorded" |
+| `sample` | None is listed. | As above. | Nothing more. |
+
+In a recorded column, a crop's variance is n/(n − 1) × Σ(y − r·x)², where y is a village's scaled
+area of the crop, x is its scaled farmland and r is the crop's share of the column. The crop is
+judged as above, by that error. The total is a record, so its error is 0 and it's never unreliable.
+
+The table ends with two more columns: `basis`, and on a total's row `sample_total`, the column's
+farmland before scaling. The picture says under its title how many districts were scaled.
+
 ## What's proved, and what's only tested
 
 The proofs of the figures start from each village's expanded area by crop, and stop at the figures
@@ -91,31 +124,39 @@ and rectangles, before they're written out. In any run that finishes:
   column isn't thin, and it's only there if the others are still thin together.
 - A column has one tile for each crop that its villages grow, and no others. A tile's estimate is
   the sum of that crop over those villages, and the column's total is all of their farmland.
+- A district that's scaled adds up to its record exactly. Each crop's total is its share of the
+  record, to within a square centimetre, and no crop is found in more villages than before.
+- A column is recorded exactly when all of its districts were scaled, and mixed when only some were.
+  A recorded column's total has an error of 0, and is reliable.
 - A column's whole hectares add up to its total. The total is the nearest whole number to its
   estimate, and each crop's figure is less than a hectare from its own.
-- A tile or a total that comes from only one village is unreliable, whatever the options. One that
-  comes from more is reliable exactly when its column has enough villages and its standard error is
-  within the limit. Working out that error is only tested.
+- A tile, or a total that isn't recorded, is unreliable if it comes from only one village, whatever
+  the options. One that comes from more is reliable exactly when its column has enough villages and
+  its standard error is within the limit. Working out that error is only tested.
 - A tile's width is its column's share of all farmland, and its height is its crop's share of the
   column, each to within a thousandth of a pixel. The tiles fill their column, and never overlap.
 
 It's also proved that a run writes no file but `--out`, and only saves that once the system has said
-that it isn't any of the three inputs. That a crash or a failing disk leaves the old file or the new
-one is tested in a simulation.
+that it isn't any of the inputs. That a crash or a failing disk leaves the old file or the new one
+is tested in a simulation.
 
-That areas fit on the Earth is checked as the fields are read. The guards on arithmetic and indexes
-that the compiler can't prove are checked at run time, and would stop the run.
+That areas fit on the Earth is checked as the fields and the records are read. The guards on
+arithmetic and indexes that the compiler can't prove are checked at run time, and would stop the
+run.
 
 The rest is only tested:
 - Reading the options and the files, matching names, and applying units and weights. That includes
   giving each district its province's name, which is what combining goes by.
+- That each record is given to its own district and that no other is scaled, which a recorded total
+  needs in order to be the sum of its records. How a scaled crop is divided among its villages.
 - Refusing slips in the inputs, the warnings, and that a warning doesn't change the result.
-- The standard errors, and which reason is given for an unreliable figure.
+- The standard errors, which formula a column uses, and which reason is given for an unreliable
+  figure.
 - That a province's thin districts all share one column, which district joins them, the order of
   the columns and crops, and which crops are rounded up.
 - Writing the CSV and the SVG, with its figures, hatching, stars, colors and labels, and that a
   name in Urdu doesn't reorder the words beside it.
 
 test/reference.py, which needs Python 3.10 or later, compares both outputs with exact fractions on
-random surveys. It reads the SVG as a person would: a color by the legend, and a name by the line
-that leads to it. Nothing checks that words fit in the viewer's font.
+random surveys, with and without records. It reads the SVG as a person would: a color by the legend,
+and a name by the line that leads to it. Nothing checks that words fit in the viewer's font.
