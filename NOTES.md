@@ -21,6 +21,9 @@ None.
 9. Scaling keeps each crop's share of its district, rounding aside.
 10. Without `--farmland`, nothing is scaled, and no picture, table or message about the data
     mentions records.
+11. With `--by-zone`, districts from different zones never share a column.
+12. Without `--by-zone`, a `zone` column is ignored, and no picture, table or message about the data
+    mentions zones.
 
 ## Other rules
 - A thin district is one with little evidence: by default, fewer than 5 sampled villages. One with
@@ -28,6 +31,8 @@ None.
   having too few villages.
 - A province's thin districts share one column, whether or not they're neighbours. If that's still
   thin, it takes in the province's smallest other district, which then has no figures of its own.
+  With `--by-zone`, that's done for each zone of each province, so a zone that crosses a border is
+  combined separately on each side.
 - An estimate is shaky if it rests on one village or none, if its standard error is above 30% of it
   by default, or if its column has too few villages even after combining. That goes for a recorded
   column's crops too.
@@ -41,7 +46,9 @@ None.
   spelling is shown. A space between two digits does count, in any script, so Chak 11 2 isn't
   Chak 1 12. Sugar cane is Sugarcane.
 - A yeh followed by a separate hamza (U+0654) is the same as ئ (U+0626), whichever yeh it is.
-- Districts of the same name in two provinces are different districts.
+- Districts of the same name in two provinces are different districts, and may be in different
+  zones.
+- A zone is shown as it's first spelled anywhere in the villages file, in whichever province.
 - No unit is built in, not even the hectare, and a unit has only one row for each place.
 - Weights and unit sizes are above 0. A field's area may be 0, and then its village doesn't count as
   growing that crop.
@@ -62,8 +69,11 @@ None.
   exactly 0% may be printed as 1%.
 - A farmland file with only its headings is accepted. The table still gets its two columns, and the
   picture says that no district was scaled.
-- Provinces, their districts and crops come largest first, and then by name. A combined column is
-  its province's last. Crops are stacked from the bottom, in the same order in every column.
+- Provinces, their districts and crops come largest first, and then by name. The columns that hold a
+  thin district are their province's last, even if it's their only district. They go by all of their
+  farmland, with any district that was taken in, and then by zone. Names are ordered as they're
+  shown, so Z comes before a.
+- Crops are stacked from the bottom, in the same order in every column.
 - A crop's color follows its rank by area, so it can differ between two surveys.
 - A total that ends in half a hectare rounds up. The crops with the largest fractions are rounded
   up to meet it, and of two equal fractions, the one that's lower in the column.
