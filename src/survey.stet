@@ -10,6 +10,7 @@ pub data District {
   province: Text,
   name: Text,
   villages: List<Village>,
+  zone: Text? = none,               // its crop zone, if zones were read
   unscaled_farmland: Area? = none,  // what the villages came to, if they've been scaled to a record
 }
 
@@ -41,6 +42,7 @@ data Visit {
   name: Text,
   province: Name,
   district: Name,
+  zone: Text?,
   weight: F64,
   line: Int,
   village: Village = Village {},
@@ -51,6 +53,21 @@ type Spellings { by_key: Map<Text, Text> = Map() }
 
 fn Spellings.first(edit self, name: Name) -> Text { @by_key.get_or_insert(name.key, name.text) }
 
+// The zones that the villages file has given so far, and the line that first gave each district's.
+type Zones { names: Spellings = Spellings {}, by_district: Map<Place, (Name, Int)> = Map() }
+
+// Returns the row's zone as it's shown. A district is combined as a whole, so it has only one.
+fn Zones.read(edit self, row: Row, province: Name, district: Name) -> Text fails Problem {
+  zone = row.name("zone")
+  (first, line) = @by_district.get_or_insert((province.key, district.key), (zone, row.line))
+  if first.key != zone.key {
+    listed = "line {line} has \"{district.text}\" in \"{first.text}\""
+    fail row.problem("the zone is \"{zone.text}\", but {listed}")
+  }
+
+  @names.first(zone)
+}
+
 pub type Survey {
   visits: Map<Text, Visit>,  // by the key of the village's name
   crops: Spellings = Spellings {},
@@ -58,9 +75,11 @@ pub type Survey {
   pub readonly units_used: Set<Text> = Set(),  // the keys of the fields' units
 }
 
-pub fn Survey.read_villages(text: Str) -> Survey fails Problem {
-  var visits = Map<Text, Visit>()
-  sheet.each_row(text, ["village", "district", "province", "weight"], row => {
+pub fn Survey.read_villages(text: Str, by_zone: Bool = false) -> Survey fails Problem {
+  var headings: List<Str> = ["village", "district", "province", "weight"]
+  if by_zone { headings.push("zone") }
+  var visits = Map<Text, Visit>(), zones = Zones {}
+  sheet.each_row(text, headings, row => {
     name = row.name("village")
     if visits.get(name.key) is some(earlier) {
       fail row.problem(
@@ -68,10 +87,12 @@ pub fn Survey.read_villages(text: Str) -> Survey fails Problem {
       )
     }
 
+    (province, district) = (row.name("province"), row.name("district"))
     visits[name.key] = Visit {
       name: name.text,
-      province: row.name("province"),
-      district: row.name("district"),
+      province,
+      district,
+      zone: if by_zone { zones.read(row, province, district) } else { none },
       weight: row.above_zero("weight"),
       line: row.line,
     }
@@ -168,6 +189,7 @@ pub fn Survey.districts(self) -> List<District> {
       province: provinces.first(visit.province),
       name: visit.district.text,
       villages: [],
+      zone: visit.zone,
     })
 
     district.villages.push(visit.village)

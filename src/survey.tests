@@ -289,3 +289,51 @@ test "weights below 1 are used as they are, with one warning that's at the first
     expect others.is_empty()
   }
 }
+
+// Reads a villages file with zones, and lists each district's.
+fn zones_of(villages: Str) -> List<Text?> {
+  survey = Survey.read_villages("village,district,province,weight,zone\n{villages}", by_zone: true)
+  survey.districts().map(district => district.zone)
+}
+
+test "a zone is one zone however it's typed, and is shown as the file first spells it" {
+  typings = typings_of(each("Rice-wheat", "Rain fed", "کپاس کی پٹی"))
+  (first, other) = (typings[0], each(typings))
+  expect zones_of("A,Dadu,Sindh,1,{first}\nB,Dadu,Sindh,1,{other}\nC,Okara,Punjab,1,{other}\n")
+    == [first, first]
+}
+
+test "districts of the same name in two provinces may be in different zones" {
+  expect zones_of("A,Central,Punjab,1,Rice\nB,Central,Sindh,1,Zone 1 2\nC,East,Sindh,1,Zone 12\n")
+    == ["Rice", "Zone 1 2", "Zone 12"]
+}
+
+test "zones need just one heading, and none may be blank" {
+  headings = "village,district,province,weight"
+  expect Survey.read_villages("{headings}\n", by_zone: true) fails Problem {
+    line: 1,
+    message: "there's no column headed \"zone\"",
+  }
+
+  expect Survey.read_villages("Zone,{headings},zone\n", by_zone: true) fails Problem { line: 1, .. }
+  blank = each("", " ", "\u{200f}")
+  expect zones_of(
+    "A,Dadu,Sindh,1,Rice\nB,{each("Dadu", "Badin")},Sindh,1,{blank}\n"
+  ) fails Problem { line: 3, message: "the zone is blank" }
+}
+
+test "a village is refused if an earlier one puts its district in another zone" {
+  earlier = "A,Badin,Sindh,1,Cotton\nB,Dadu,Sindh,1,Rice\nC,Dadu,Sindh,1,RICE\n"
+  expect zones_of("{earlier}D,DADU,sindh,1,Cotton\n") fails Problem {
+    line: 5,
+    message: "the zone is \"Cotton\", but line 3 has \"DADU\" in \"Rice\"",
+  }
+}
+
+test "unless zones are asked for, their columns are ignored" {
+  survey = Survey.read_villages(
+    "zone,village,district,province,weight,zone\nRice,A,Dadu,Sindh,1,\nCotton,B,Dadu,Sindh,1,\n"
+  )
+  expect survey.districts()
+    == [District { province: "Sindh", name: "Dadu", villages: [Village {}, Village {}] }]
+}
