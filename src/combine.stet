@@ -20,10 +20,29 @@ pub fn Minimum.is_met(self, districts: [District]) -> Bool {
 }
 
 // The districts of one column.
-pub type Group { pub readonly province: Text, pub readonly districts: List<District> }
+pub type Group {
+  pub readonly province: Text,
+  pub readonly zone: Text?,
+  pub readonly districts: List<District>,
+}
   claim @districts.size > 0
   // Districts from different provinces are never combined.
   claim every district in @districts { district.province == @province }
+  // Nor are districts from different zones.
+  claim every district in @districts { district.zone == @zone }
+
+fn Group.farmland(self) -> Int { @districts.sum(district => district.farmland()) }
+
+// The part of a province that's in one zone. If zones weren't read, it's the whole province.
+data Region { province: Text, zone: Text? }
+
+fn region_of(district: District) -> Region {
+  Region { province: district.province, zone: district.zone }
+}
+
+spec fn is_in(group: Group, region: Region) -> Bool {
+  group.province == region.province and group.zone == region.zone
+}
 
 spec fn times_listed(districts: [District], wanted: District) -> Int {
   districts.sum(district => if district == wanted { 1 } else { 0 })
@@ -41,12 +60,13 @@ spec fn is_needed(members: [District], minimum: Minimum) -> Bool {
       and (is_thin([members[0]], minimum) or is_thin(members[1..], minimum)))
 }
 
-// A column is only left thin if it's the whole of its province.
+// A column is only left thin if it's the whole of its region.
 spec fn are_thin_only_alone(groups: [Group], minimum: Minimum) -> Bool {
   every at, group in groups {
     every other in 0..groups.size {
       other == at
         or groups[other].province != group.province
+        or groups[other].zone != group.zone
         or not is_thin(group.districts, minimum)
     }
   }
@@ -56,11 +76,11 @@ proof fn no_thinner_with_more(host: District, others: [District], minimum: Minim
   claim if is_thin([host] + others, minimum) { is_thin([host], minimum) }
 }
 
-fn one_each(province: Str, districts: [District]) -> List<Group> {
-  proved require every district in districts { district.province == province }
+fn one_each(region: Region, districts: [District]) -> List<Group> {
+  proved require every district in districts { region_of(district) == region }
   claim result.size == districts.size
   claim every at, group in result {
-    group.province == province and identical(group.districts, [districts[at]])
+    is_in(group, region) and identical(group.districts, [districts[at]])
   }
 
   claim every district: District {
@@ -68,22 +88,22 @@ fn one_each(province: Str, districts: [District]) -> List<Group> {
   }
 
   var groups = List<Group>()
-  for district in districts { groups.push(Group { province, districts: [district] }) }
+  for district in districts {
+    groups.push(Group { province: region.province, zone: region.zone, districts: [district] })
+  }
 
   groups
 }
 
 // The thin districts are pooled in the last group. If they're thin even together, they're joined by
 // the last of the others.
-fn combine_province(province: Str, districts: [District], minimum: Minimum) -> List<Group> {
-  proved require every district in districts { district.province == province }
+fn combine_region(region: Region, districts: [District], minimum: Minimum) -> List<Group> {
+  proved require every district in districts { region_of(district) == region }
   claim every district: District {
     times_grouped(result, district) == times_listed(districts, district)
   }
 
-  claim every group in result {
-    group.province == province and is_needed(group.districts, minimum)
-  }
+  claim every group in result { is_in(group, region) and is_needed(group.districts, minimum) }
 
   claim every group in result {
     if is_thin(group.districts, minimum) { result.size == 1 }
@@ -109,24 +129,30 @@ fn combine_province(province: Str, districts: [District], minimum: Minimum) -> L
     pool.insert(0, host)
   }
 
-  prove every member in pool { member.province == province }
+  prove every member in pool { region_of(member) == region }
 
-  var groups = one_each(province, alone)
-  if not pool.is_empty() { groups.push(Group { province, districts: pool }) }
+  var groups = one_each(region, alone)
+  if not pool.is_empty() {
+    groups.push(Group { province: region.province, zone: region.zone, districts: pool })
+  }
+
   groups
 }
 
-// Provinces, and the districts in each, are ordered by their farmland and then by name.
-fn largest_first(districts: [District]) -> List<District> {
-  claim is_permutation(result, districts)
+// Provinces are ordered by their farmland and then by name, and so are the columns in each. Those
+// that hold a thin district come after the others, and go by their zone's name.
+fn put_in_order(edit groups: List<Group>, minimum: Minimum) {
+  claim is_permutation(groups, old groups)
 
   var farmland = Map<Text, Int>()
-  for district in districts {
-    farmland.get_or_insert(district.province, 0) += district.farmland()
+  for group in groups {
+    farmland.get_or_insert(group.province, 0) += group.farmland()
   }
 
-  districts.sorted_by(district => {
-    (-farmland[district.province], district.province, -district.farmland(), district.name)
+  groups.sort_by(group => {
+    has_thin = group.districts.any(district => not minimum.is_met([district]))
+    name = if has_thin and group.zone is some(zone) { zone } else { group.districts[0].name }
+    (-farmland[group.province], group.province, has_thin, -group.farmland(), name)
   })
 }
 
@@ -141,33 +167,34 @@ pub fn into_groups(districts: [District], minimum: Minimum) -> List<Group> {
   // No district loses its own column without need.
   claim every group in result { is_needed(group.districts, minimum) }
 
-  ordered = largest_first(districts)
-  by_province = ordered.group_by(district => district.province)
-  provinces = by_province.entry_list()
+  ordered = districts.sorted_by(district => (-district.farmland(), district.name))
+  by_region = ordered.group_by(district => region_of(district))
+  regions = by_region.entry_list()
   var groups = List<Group>()
-  for at, province in provinces {
+  for at, region in regions {
     invariant every wanted: District {
-      times_grouped(groups, wanted) == provinces[..at].sum(done => times_listed(done.value, wanted))
+      times_grouped(groups, wanted) == regions[..at].sum(done => times_listed(done.value, wanted))
     }
 
-    // No province comes up twice, so a group that's alone in its province stays alone.
+    // No region comes up twice, so a group that's alone in its region stays alone.
     invariant every group in groups {
-      every later in at..provinces.size { provinces[later].key != group.province }
+      every later in at..regions.size { not is_in(group, regions[later].key) }
     }
 
-    groups.append(combine_province(province.key, province.value, minimum))
+    groups.append(combine_region(region.key, region.value, minimum))
   }
 
   prove every wanted: District {
-    provinces.sum(done => times_listed(done.value, wanted)) == times_listed(districts, wanted)
+    regions.sum(done => times_listed(done.value, wanted)) == times_listed(districts, wanted)
   } by {
     sum_by_groups(
       ordered,
-      district => district.province,
-      by_province,
+      district => region_of(district),
+      by_region,
       district => if district == wanted { 1 } else { 0 },
     )
   }
 
+  put_in_order(edit groups, minimum)
   groups
 }

@@ -6,9 +6,11 @@ fn district(province: Str, name: Str, villages: Size, hectares_each: Int = 1) ->
   District { province, name, villages: List.filled(villages, village) }
 }
 
+fn names_in(group: Group) -> Text { group.districts.map(member => member.name).join("+") }
+
 fn columns(districts: [District], hectares: Int = 0) -> Text {
   groups = into_groups(districts, Minimum { villages: 5, farmland: hectares * hectare })
-  groups.map(group => group.districts.map(member => member.name).join("+")).join(" ")
+  groups.map(group => names_in(group)).join(" ")
 }
 
 test "provinces and districts come largest first, and ties go by name" {
@@ -71,6 +73,86 @@ test "districts are combined just as far as they need to be" (
     thin = group.districts.filter(member => not minimum.is_met([member]))
     if group.districts.size > max(thin.size, 1) {
       expect group.districts.size == thin.size + 1 and not minimum.is_met(thin)
+    }
+  }
+}
+
+fn in_zone(zone: Str, name: Str, villages: Size, hectares_each: Int = 1) -> District {
+  District { ..district("P", name, villages, hectares_each), zone: Text(zone) }
+}
+
+test "thin districts only share a column with their own zone's" {
+  districts = [
+    in_zone("Rice", "a", 4),
+    in_zone("Rainfed", "b", 3),
+    in_zone("Rice", "c", 2),
+    in_zone("Rainfed", "d", 2),
+  ]
+  expect columns(districts) == "a+c b+d"
+}
+
+test "a pool that's still thin takes in its zone's smallest district, and of two, the later name" {
+  districts = [
+    in_zone("Rice", "a", 1),
+    in_zone("Rice", "c", 7),
+    in_zone("Rice", "b", 7),
+    in_zone("Rainfed", "d", 5),
+    in_zone("Rainfed", "e", 8),
+  ]
+  expect columns(districts) == "e b d c+a"
+}
+
+test "a thin district with no other in its zone stays thin, and comes after the others" {
+  expect columns([in_zone("Desert", "a", 1, 100), in_zone("Rice", "b", 5)]) == "b a"
+  expect columns([in_zone("Desert", "a", 5), in_zone("Rice", "b", 6)], hectares: 6) == "b a"
+}
+
+test "the columns with thin districts go by all of their farmland, and then by zone" {
+  districts = [
+    in_zone("Rice", "a", 1, 3),
+    in_zone("Desert", "b", 1, 3),
+    in_zone("Wheat", "c", 1),
+    in_zone("Wheat", "d", 5),
+  ]
+  expect columns(districts) == "d+c b a"
+}
+
+test "a zone that crosses a border is combined on each side of it" {
+  districts = [
+    in_zone("Rice", "a", 1),
+    in_zone("Desert", "b", 4),
+    District { ..in_zone("Rice", "c", 2), province: "S" },
+    District { ..in_zone("Rice", "d", 1), province: "S" },
+  ]
+  expect columns(districts) == "b a c+d"
+}
+
+type Zone = rice | cotton | rainfed
+
+test "each zone gets the columns that it would get without the others" (
+  drawn: List<(Province, Zone, Few, Few)>,
+  least_villages: Few,
+  least_hectares: u8,
+) {
+  var districts = List<District>()
+  for at, (province, zone, villages, hectares) in drawn {
+    districts.push(District {
+      ..in_zone(zone.name, "d{at}", villages, hectares),
+      province: province.name,
+    })
+  }
+
+  minimum = Minimum { villages: least_villages, farmland: Int(least_hectares) * hectare }
+  groups = into_groups(districts, minimum)
+  expect groups == into_groups(districts.reversed(), minimum)
+  for province in Province.all {
+    for zone in Zone.all {
+      unzoned = districts
+        .filter(member => member.province == province.name and member.zone == zone.name)
+        .map(member => District { ..member, zone: none })
+      own = groups.filter(group => group.province == province.name and group.zone == zone.name)
+      expect own.map(group => names_in(group))
+        == into_groups(unzoned, minimum).map(group => names_in(group))
     }
   }
 }
