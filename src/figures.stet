@@ -33,11 +33,14 @@ fn cells(column: Column, kind: Str, crop: Str, hectares: Int, estimate: Estimate
 // Each column has a row for each of its crops, and then one for its total.
 pub fn to_csv(mosaic: Mosaic, uses_records: Bool) -> Text {
   var out = csv.Writer.for_people(',', line_ending: :lf)
-  out.write_row(if uses_records { headings + record_headings } else { headings })
+  var header = if uses_records { headings + record_headings } else { headings }
+  if mosaic.columns.any(column => column.zone is not none) { header.push("zone") }
+  out.write_row(header)
   for column in mosaic.columns {
     for tile in column.tiles {
       var row = cells(column, "crop", tile.crop, tile.hectares, tile.estimate)
       if uses_records { row.append([column.basis.name, ""]) }
+      if column.zone is some(zone) { row.push(zone) }
       out.write_row(row)
     }
 
@@ -46,6 +49,7 @@ pub fn to_csv(mosaic: Mosaic, uses_records: Bool) -> Text {
       row.append([column.basis.name, "{area.nearest_hectares(column.sample_total)}"])
     }
 
+    if column.zone is some(zone) { row.push(zone) }
     out.write_row(row)
   }
 

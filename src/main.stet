@@ -31,6 +31,7 @@ data Options {
   format: Format = :svg,           // the picture, or its figures
   min_villages: VillageCount = 5,  // combine districts with fewer sampled villages
   min_hectares: Hectares = 0,      // combine districts with less farmland
+  by_zone: Bool,                   // combine districts only within the villages file's zones
   max_error: Percent = 30,         // mark estimates whose standard error is a larger percentage
 }
 
@@ -69,7 +70,7 @@ fn warn(file: cli.File, warnings: [Problem]) {
 
 fn read_districts(options: Options) -> List<District> fails Failure {
   units = read_with(options.units, text => Units.read(text))
-  var survey = read_with(options.villages, text => Survey.read_villages(text))
+  var survey = read_with(options.villages, text => Survey.read_villages(text, options.by_zone))
   read_with(options.fields, text => survey.add_fields(text, units))
   var districts = survey.districts(), records = Records.empty()
   if options.farmland is some(file) {

@@ -14,6 +14,7 @@ pub type Basis = recorded | mixed | sample
 
 pub type Column {
   pub readonly province: Text,
+  pub readonly zone: Text?,
   pub readonly districts: List<Text>,
   pub readonly sample_size: Size,
   pub readonly basis: Basis,
@@ -105,6 +106,7 @@ spec fn is_basis_of(basis: Basis, group: Group) -> Bool {
 spec fn Column.describes(self, group: Group, standard: Standard) -> Bool {
   villages = villages_of(group)
   @province == group.province
+    and @zone == group.zone
     and @districts == group.districts.map(district => district.name)
     and @sample_size == villages.size
     and is_basis_of(@basis, group)
@@ -187,6 +189,7 @@ fn Column.of(group: Group, crop_ranks: Map<Text, Int>, standard: Standard) -> Co
   proof crops_cover_farmland(crops, villages)
   Column {
     province: group.province,
+    zone: group.zone,
     districts: group.districts.map(district => district.name),
     sample_size: villages.size,
     basis,
