@@ -18,8 +18,11 @@ fn error_room(column: Column) -> Pixels {
   if column.total.is_record { 66 } else { 52 }
 }
 
-fn subtitle(column: Column) -> Text {
-  "{isolate(column.province)}, {column.sample_size.with_noun("village", "villages")}"
+fn subtitle_lines(column: Column) -> List<Text> {
+  villages = column.sample_size.with_noun("village", "villages")
+  var lines: List<Text> = ["{isolate(column.province)}, {villages}"]
+  if column.zone is some(zone) { lines.push("Zone: {isolate(zone)}") }
+  lines
 }
 
 // A combined column's districts are all listed, one to a line.
@@ -31,7 +34,8 @@ fn name_lines(column: Column) -> List<Text> {
 
 fn width_needed(column: Column) -> Pixels {
   figures_room = Style.strong.width_of(column.hectares.with_commas()) + error_room(column) + 8
-  var width = max(min_card_width, Style.faint.width_of(subtitle(column)))
+  var width = min_card_width
+  for line in subtitle_lines(column) { width = max(width, Style.faint.width_of(line)) }
   for line in name_lines(column) { width = max(width, Style.heading.width_of(line)) }
   for tile in column.tiles {
     width = max(width, swatch_room + Style.plain.width_of(tile.crop) + figures_room)
@@ -74,8 +78,12 @@ fn card(column: Column, palette: Palette, width: Pixels) -> Section {
     y += line_height
   }
 
-  content.add(svg.text(subtitle(column), :faint, 0, y))
-  y += line_height + 4
+  for line in subtitle_lines(column) {
+    content.add(svg.text(line, :faint, 0, y))
+    y += line_height
+  }
+
+  y += 4
   x = width - error_room(column)
   for tile in reverse column.tiles {
     swatch = Rect { x: 0, y: y - 10, width: 12, height: 12 }

@@ -65,3 +65,28 @@ test "the largest recorded total fits between its words" {
   expect swatch_room + Style.strong.width_of("Total 51,000,000,000") + error_room(column)
     < width_needed(column)
 }
+
+// Each zone has one district, of one village.
+fn cards_in_zones(zones: [Text], room: Pixels) -> Section {
+  village = Village { crops: Map.of_pairs([("Wheat", hectare)]) }
+  districts = List.filled_by(zones.size, at => {
+    District { province: "Sindh", name: "D{at}", villages: [village], zone: zones[at] }
+  })
+
+  mosaic = Mosaic.of(districts, Minimum { villages: 2, farmland: 0 }, max_error: 30)
+  grid(mosaic.columns, Palette.of(mosaic.crops), room)
+}
+
+test "a card names its zone, on a line of its own" {
+  cards = cards_in_zones(["<Rice> & wheat", "بارانی"], room: 1000)
+  expect words_in(cards).join("|")
+    == "D0|Sindh, 1 village|Zone: &lt;Rice&gt; &amp; wheat|Wheat|1|*|Total|1|*|"
+      + "D1|Sindh, 1 village|Zone: \u{2068}بارانی\u{2069}|Wheat|1|*|Total|1|*"
+  expect cards.height == cards_for(["Dadu"], "Wheat", room: 1000).height + line_height
+}
+
+test "a long zone widens its card, so that it doesn't run into the next or off the picture" {
+  one_row = cards_in_zones(["Desert", "Rice"], room: 1000).height
+  expect cards_in_zones(["Desert".repeat(15), "Rice"], room: 1000).height == one_row * 2
+  expect cards_in_zones(["Desert".repeat(40)], room: 1000).width > 1400
+}

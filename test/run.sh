@@ -34,6 +34,10 @@ expect_exit 0 run_example --farmland "$example/farmland.csv"
 expect_text out 'Scaled to farmland records: 14 of 14 districts.'
 [ ! -s err ] || { echo "expected no warning, but got: $(cat err)"; exit 1; }
 
+expect_exit 0 run_example --by-zone
+expect_text out '>Zone: Rainfed</text>'
+expect_text out ' in Pishin: '
+
 # An input is safe under any of its names.
 cp "$example/fields.csv" fields.csv
 ln fields.csv hard-link.csv
