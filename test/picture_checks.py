@@ -206,6 +206,10 @@ def check_card(card, column, colors):
     first, *others = total["districts"].split(" & ")
     villages = counted(int(total["villages_sampled"]), "village")
     expected = [[first], *([f"& {name}"] for name in others), [f"{total['province']}, {villages}"]]
+    if "zone" in total:
+        expected.append([f"Zone: {total['zone']}"])
+
+    first_crop = len(expected)
     for row in [*reversed(crops), total]:
         expected.append(list(filter(None, [row["crop"] or "Total", figure(row), star(row), error(row)])))
 
@@ -217,7 +221,8 @@ def check_card(card, column, colors):
         lines.setdefault(text.get("y"), []).append(text.text)
 
     assert list(lines.values()) == expected, lines
-    for baseline, row in zip(list(lines)[len(others) + 2:], reversed(crops)):
+    assert all(upper + 15 < lower for upper, lower in pairwise(lines)), lines
+    for baseline, row in zip(list(lines)[first_crop:], reversed(crops)):
         beside = [rect for rect in card.iter("rect") if edges(rect)[1] < baseline < edges(rect)[3]]
         check_patch(beside, row, colors)
 
@@ -236,6 +241,9 @@ def check_page(page, totals, min_villages, max_error, scaled):
         assert words_in(heading)[2:] == [f"Scaled to farmland records: {scaled:,} of {districts}."]
         *_, recorded, mixed = words_in(footnotes)
         assert "“recorded”" in recorded and "“partly recorded”" in mixed
+
+    if "zone" not in totals[0]:
+        assert not any("zone" in words.lower() for words in words_in(page))
 
     for section in heading, footnotes:
         assert all(upper.get("y") + 15 < lower.get("y") for upper, lower in pairwise(section.iter("text")))

@@ -1,8 +1,8 @@
 #!/usr/bin/env python3
 """Checks the built program's SVG and CSV against exact fractions, and its warnings, on random surveys.
 
-Each is run without records, and then with some. It ends with a national survey, of 160 districts and
-about 200,000 fields.
+Each is run without records, then with some, and then by zone. It ends with a national survey, of 160
+districts and about 200,000 fields.
 """
 import csv
 import io
@@ -17,6 +17,7 @@ from picture_checks import check_picture
 
 PROVINCES = ["Punjab", "Sindh", "خیبر پختونخوا"]
 CROPS = ["Wheat", "چاول", "Rice, basmati", "<Gram> & peas"] + [f"Crop {n}" for n in range(20)]
+ZONES = ["Rice-wheat", "بارانی", "Rain fed", "<Cotton>, wheat & more"]
 # The most local come first. No field expands to a fraction of a square centimetre, so the program
 # has nothing to round before it adds them up, and even its ties have to be broken as they are here.
 UNITS = [
@@ -82,6 +83,20 @@ def make_records(rng, sample):
 
     save("farmland", "district province area unit", rows)
     return records
+
+
+def make_zones(rng, sample):
+    """Adds zones to the villages file, and returns each district's as the file first spells it."""
+    choices = ZONES[:rng.randint(1, len(ZONES))]
+    zones, rows, shown = {place: rng.choice(choices) for place in sample}, [], {}
+    for _, row in load("villages"):
+        zone = zones[row["province"], row["district"]]
+        typed = rng.choice([zone, zone.upper(), zone.replace(" ", ""), zone.replace("\u06cc", "\u064a")])
+        shown.setdefault(zone, typed)
+        rows.append((typed, *row.values()))
+
+    save("villages", "zone village district province weight", rows)
+    return {place: shown[zone] for place, zone in zones.items()}
 
 
 def scaled_to(records, sample):
@@ -155,7 +170,7 @@ def largest_first(areas):
     return sorted(areas, key=lambda name: (-areas[name], name))
 
 
-def expected_columns(sample, min_villages, min_hectares):
+def expected_columns(sample, min_villages, min_hectares, zones):
     """Lists each column's province and districts, in order, by the method in README.md."""
     provinces = defaultdict(dict)
     for (province, district), villages in sample.items():
@@ -168,12 +183,17 @@ def expected_columns(sample, min_villages, min_hectares):
             return len(villages) < min_villages or farmland(villages) < min_hectares
 
         districts = largest_first(provinces[province])
-        pool = [name for name in districts if is_thin([name])]
-        alone = [name for name in districts if name not in pool]
-        if pool and is_thin(pool):
-            alone, pool = alone[:-1], alone[-1:] + pool
+        pools = {}
+        for zone in {zones.get((province, name)) for name in districts}:
+            members = [name for name in districts if zones.get((province, name)) == zone]
+            pool = [name for name in members if is_thin([name])]
+            others = [name for name in members if name not in pool]
+            if pool:
+                pools[zone] = others[-1:] + pool if is_thin(pool) else pool
 
-        columns += [(province, name) for name in alone + ([" & ".join(pool)] if pool else [])]
+        alone = [name for name in districts if not any(name in pool for pool in pools.values())]
+        areas = {zone: sum(provinces[province][name] for name in pool) for zone, pool in pools.items()}
+        columns += [(province, name) for name in alone + [" & ".join(pools[zone]) for zone in largest_first(areas)]]
 
     return columns
 
@@ -224,10 +244,9 @@ def check_figure(row, amounts, min_villages, max_error, recorded_farmland):
 
 
 def check_basis(rows, places, unscaled, records):
-    """Checks a column's last two cells in each row, and returns whether it's recorded."""
+    """Checks a column's two cells about records in each row, and returns whether it's recorded."""
     *crops, total = rows
     if records is None:
-        assert list(total)[-1] == "unreliable", total
         return False
 
     listed = [records[place] for place in places if place in records]
@@ -240,15 +259,18 @@ def check_basis(rows, places, unscaled, records):
     return basis == "recorded"
 
 
-def check(unscaled, min_villages, max_error, min_hectares=0, records=None):
+def check(unscaled, min_villages, max_error, min_hectares=0, records=None, zones={}):
     sample, warnings = scaled_to(records or {}, unscaled), list(expected_warnings(unscaled, records))
     options = [f"--min-villages={min_villages}", f"--max-error={max_error}", f"--min-hectares={min_hectares}"]
     options += [] if records is None else ["--farmland=farmland"]
+    options += ["--by-zone"] if zones else []
+    last_headings = ["unreliable"] + ([] if records is None else ["basis", "sample_total"]) + (["zone"] if zones else [])
     by_column = defaultdict(list)
     for row in csv.DictReader(io.StringIO(run(warnings, *options, "--format", "csv"))):
+        assert list(row)[9:] == last_headings, row
         by_column[row["province"], row["districts"]].append(row)
 
-    assert list(by_column) == expected_columns(sample, min_villages, min_hectares), list(by_column)
+    assert list(by_column) == expected_columns(sample, min_villages, min_hectares, zones), list(by_column)
     national = Counter()
     for villages in sample.values():
         for village in villages:
@@ -259,8 +281,10 @@ def check(unscaled, min_villages, max_error, min_hectares=0, records=None):
     for (province, districts), (*crops, total) in by_column.items():
         places = [(province, name) for name in districts.split(" & ")]
         villages = [village for place in places for village in unseen.pop(place)]
+        zone = total.get("zone")
+        assert all(row.get("zone") == zones.get(place) for row in [*crops, total] for place in places), total
         if len(villages) < min_villages:
-            assert sum(other == province for other, _ in by_column) == 1, total
+            assert sum((row["province"], row.get("zone")) == (province, zone) for row, *_ in by_column.values()) == 1, total
 
         grown = {crop for village in villages for crop in +village}
         assert [row["crop"] for row in crops] == [crop for crop in all_crops if crop in grown], total
@@ -298,9 +322,15 @@ for seed in range(150):
     edge = math.floor(rng.choice([0, *records.values()]))
     check(sample, rng.randint(1, 3), 30, min_hectares=edge + rng.randint(0, 1), records=records)
 
+    zones = make_zones(rng, sample)
+    check(sample, rng.randint(1, 6), 30, zones=zones)
+    check(sample, rng.randint(1, 3), 30, min_hectares=edge + rng.randint(0, 1), records=records, zones=zones)
+
 rng = random.Random(0)
 sample = make_survey(rng, 160, 60, 80)
 check(sample, 5, 30)
-check(sample, 5, 30, records=make_records(rng, sample))
+records, zones = make_records(rng, sample), make_zones(rng, sample)
+check(sample, 5, 30, records=records)  # The zones are in the file, and have to be ignored.
+check(sample, 20, 30, records=records, zones=zones)
 assert bases["recorded"] and bases["mixed"] and bases["sample"], bases
 assert name_styles["level"] and name_styles["slanted"], name_styles
