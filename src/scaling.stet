@@ -99,6 +99,7 @@ pub fn to_record(district: District, record: Area) -> District {
   spec estimate = district.villages.sum(village => land_in(village))
   require district.farmland() > 0
   claim result.province == district.province and result.name == district.name
+  claim result.zone == district.zone
   claim result.villages.size == district.villages.size and result.unscaled_farmland == estimate
   claim result.villages.sum(village => land_in(village)) == record
 

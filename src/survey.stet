@@ -162,10 +162,11 @@ pub fn Survey.districts(self) -> List<District> {
     }
   }
 
-  // Each district has just the villages of one place in one province.
+  // Each district has just the villages of one place in one province, and the zone of one of them.
   claim every district in result {
     any first in sampled {
       district.name == first.district.text
+        and district.zone == first.zone
         and identical(district.villages, villages_at(sampled, place_of(first)))
     }
   }
@@ -180,7 +181,7 @@ pub fn Survey.districts(self) -> List<District> {
 
     invariant every place, known in districts {
       any first in sampled {
-        place_of(first) == place and known.name == first.district.text
+        place_of(first) == place and known.name == first.district.text and known.zone == first.zone
       }
     }
 
