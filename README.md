@@ -3,7 +3,8 @@
 Expands the fields of sampled villages into each district's crop areas, and draws them as an SVG.
 A district's column is as wide as its farmland and is divided by crop. Thin districts are combined
 within their province, and unreliable estimates are hatched and starred. Every figure is listed
-below the plot, with its standard error. Districts can be scaled to their recorded farmland.
+below the plot, with its standard error. Districts can be scaled to their recorded farmland, and
+combined by crop zone.
 
 ## Running it
 
@@ -19,6 +20,7 @@ below the plot, with its standard error. Districts can be scaled to their record
 | `--format csv` | Gives the figures as a table, with the reason for each unreliable one. |
 | `--min-villages N` | A district with fewer sampled villages is thin (5 by default). |
 | `--min-hectares N` | A district with less farmland is thin too (0 by default). |
+| `--by-zone` | A thin district only shares a column with districts of its own crop zone. |
 | `--max-error N` | An estimate is unreliable if its standard error is above N% of it (30 by default). |
 
 It exits with 1 for a mistake in the data, with 2 for a wrong option or a file that can't be read,
@@ -32,7 +34,7 @@ the fields file may have `district` and `province` columns, which are checked.
 | File | Headings | A row is |
 |-|-|-|
 | fields | `village,crop,area,unit` | A field, or any part of a village's land under one crop. List all of each sampled village's fields. |
-| villages | `village,district,province,weight` | A sampled village, with a name or code that no other has. Its weight is the number of villages that it stands for. |
+| villages | `village,district,province,weight` | A sampled village, with a name or code that no other has. Its weight is the number of villages that it stands for. With `--by-zone`, it needs a `zone` too, which is its district's. |
 | units | `unit,hectares,province,district` | The size of one unit. Leave the district blank to cover a province, or both blank to cover the country. The most local row is used. |
 | farmland (optional) | `district,province,area,unit` | A district's whole farmland, in a unit that's converted as that district's fields are. |
 
@@ -55,6 +57,8 @@ These are refused, with the file and line, and nothing is printed or saved:
 - **A record that can't be used:** any row of the farmland file with a blank name, an area that
   isn't above 0 or an unknown unit, a second row for a district, a row for a sampled district whose
   villages have no farmland, or records that take the survey past the Earth's surface.
+- **A zone that can't be used,** with `--by-zone`: a villages file with no `zone` heading or with
+  two, a blank zone, or a village whose zone differs from that of an earlier one in its district.
 
 These get a warning, with the file and line, which never changes the result or the exit code:
 - **A unit's row that isn't used,** since its place or its unit may be misspelled. Either no sampled
@@ -80,6 +84,8 @@ These aren't noticed, and do change the figures:
 - Fields that are pasted twice. They count twice.
 - A field from another village of the same name, unless its row gives a different place.
 - A crop or a district that's spelled in two ways, with any other letters. It's split in two.
+- A zone that two districts spell with different letters or hyphens, as with Rice-wheat and Rice
+  wheat. It counts as two zones, so they aren't combined.
 - A local unit that's spelled differently from its own district's fields, if any other field or
   any record is spelled that way. The more general row is used.
 - Two bare ditto marks, if the first has words after it in its cell or the second has words before
@@ -114,14 +120,25 @@ judged as above, by that error. The total is a record, so its error is 0 and it'
 The table ends with two more columns: `basis`, and on a total's row `sample_total`, the column's
 farmland before scaling. The picture says under its title how many districts were scaled.
 
+### With `--by-zone`
+
+Combining goes as above, but for each zone of each province by itself. A thin column with no other
+district of its zone to take in stays thin. The columns that hold a thin district come last in their
+province, with the most farmland first, and then by the zone's name. With `--farmland`, all of this
+goes by the scaled areas.
+
+The table ends with one more column, `zone`, and each column's list in the picture names its zone.
+
 ## What's proved, and what's only tested
 
 The proofs of the figures start from each village's expanded area by crop, and stop at the figures
 and rectangles, before they're written out. In any run that finishes:
 - Each village is in just one district's sample, with the others of the same district and province.
 - Districts from different provinces never share a column, and combining loses or repeats none.
-- A column is only left thin if it's the whole of its province. At most one district in a shared
-  column isn't thin, and it's only there if the others are still thin together.
+- Districts from different zones never share a column, and a column's zone is that of its districts.
+- A column is only left thin if it's the whole of its province, or with zones, all that its province
+  has of its zone. At most one district in a shared column isn't thin, and it's only there if the
+  others are still thin together.
 - A column has one tile for each crop that its villages grow, and no others. A tile's estimate is
   the sum of that crop over those villages, and the column's total is all of their farmland.
 - A district that's scaled adds up to its record exactly. Each crop's total is its share of the
@@ -146,17 +163,19 @@ run.
 
 The rest is only tested:
 - Reading the options and the files, matching names, and applying units and weights. That includes
-  giving each district its province's name, which is what combining goes by.
+  giving each district its province's name and its zone's, which are what combining goes by, that a
+  district's villages all have one zone, and that zones are ignored without `--by-zone`.
 - That each record is given to its own district and that no other is scaled, which a recorded total
   needs in order to be the sum of its records. How a scaled crop is divided among its villages.
 - Refusing slips in the inputs, the warnings, and that a warning doesn't change the result.
 - The standard errors, which formula a column uses, and which reason is given for an unreliable
   figure.
-- That a province's thin districts all share one column, which district joins them, the order of
-  the columns and crops, and which crops are rounded up.
+- That the thin districts of a province, or of a zone in it, all share one column, which district
+  joins them, the order of the columns and crops, and which crops are rounded up.
 - Writing the CSV and the SVG, with its figures, hatching, stars, colors and labels, and that a
   name in Urdu doesn't reorder the words beside it.
 
 test/reference.py, which needs Python 3.10 or later, compares both outputs with exact fractions on
-random surveys, with and without records. It reads the SVG as a person would: a color by the legend,
-and a name by the line that leads to it. Nothing checks that words fit in the viewer's font.
+random surveys, with and without records and zones. It reads the SVG as a person would: a color by
+the legend, and a name by the line that leads to it. Nothing checks that words fit in the viewer's
+font.
