@@ -131,22 +131,26 @@ The table ends with one more column, `zone`, and each column's list in the pictu
 
 ## What's proved, and what's only tested
 
-The proofs of the figures start from each village's expanded area by crop, and stop at the figures
-and rectangles, before they're written out. In any run that finishes:
+The proofs start once the files have been read, and stop before the table or the picture is written.
+So they take as given each district's province, zone and record, and each village's expanded areas.
+Those areas are rounded to square centimetres, which can tip an error that's exactly at the limit.
+
+In any run that finishes:
 - Each village is in just one district's sample, with the others of the same district and province.
 - Districts from different provinces never share a column, and combining loses or repeats none.
 - Districts from different zones never share a column, and a column's zone is that of its districts.
-- A column is only left thin if it's the whole of its province, or with zones, all that its province
-  has of its zone. At most one district in a shared column isn't thin, and it's only there if the
-  others are still thin together.
+- A column is only left thin if its province has no other column. With `--by-zone`, that's no other
+  column of the same zone.
+- At most one district in a shared column isn't thin, and it's only there if the others are still
+  thin together.
 - A column has one tile for each crop that its villages grow, and no others. A tile's estimate is
   the sum of that crop over those villages, and the column's total is all of their farmland.
 - A district that's scaled adds up to its record exactly. Each crop's total is its share of the
   record, to within a square centimetre, and no crop is found in more villages than before.
 - A column is recorded exactly when all of its districts were scaled, and mixed when only some were.
   A recorded column's total has an error of 0, and is reliable.
-- A column's whole hectares add up to its total. The total is the nearest whole number to its
-  estimate, and each crop's figure is less than a hectare from its own.
+- A column's whole hectares add up to its total. The total is its estimate to the nearest hectare,
+  and each crop's figure is less than a hectare from that crop's estimate.
 - A tile, or a total that isn't recorded, is unreliable if it comes from only one village, whatever
   the options. One that comes from more is reliable exactly when its column has enough villages and
   its standard error is within the limit. Working out that error is only tested.
@@ -162,11 +166,12 @@ arithmetic and indexes that the compiler can't prove are checked at run time, an
 run.
 
 The rest is only tested:
-- Reading the options and the files, matching names, and applying units and weights. That includes
-  giving each district its province's name and its zone's, which are what combining goes by, that a
-  district's villages all have one zone, and that zones are ignored without `--by-zone`.
-- That each record is given to its own district and that no other is scaled, which a recorded total
-  needs in order to be the sum of its records. How a scaled crop is divided among its villages.
+- Reading the options and the files, matching names, and applying units and weights.
+- That each district gets the right province and zone, that its villages all have the same zone, and
+  that zones are ignored without `--by-zone`.
+- That each listed district gets its own record, and that no other district is scaled. So it's only
+  partly proved that a recorded total is the sum of its districts' records.
+- How a scaled crop is divided among its villages.
 - Refusing slips in the inputs, the warnings, and that a warning doesn't change the result.
 - The standard errors, which formula a column uses, and which reason is given for an unreliable
   figure.
