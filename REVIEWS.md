@@ -50,3 +50,62 @@ Each of these was seen, with exit 0. Only 5 gives a warning. Every weight is 10 
      say: Sind for Sindh in one row gives that village's district a second column.
    - A district's own "beegha" of 0.25 ha is passed over for the country's "bigha" of 0.2, if
      another district's field says "beegha". It gets 200 ha for 250.
+
+## 2027-01-07, at b38fc23
+
+**No bug found.** This review looked where the one above didn't. The first gap below can badly
+mislead a reader, though the program does just what its ticket asked.
+
+### What was tried
+- Whether a recorded column's errors are honest, in 5,000 samples from a known population.
+- 240 random pictures with long, capital and Urdu names, with their words measured in a browser.
+  None overlapped or was cut off, though slanted names weren't compared with each other. With the
+  wider DejaVu Sans forced in place of Helvetica, 20 had words up to 6 px too wide for their room.
+- About 133,000 Unicode characters in names, through the table and the picture.
+- Stray quotes, mixed line endings, line numbers in messages, and fields and units cut short.
+- Repeated and malformed options, `--out` as a device, a dangling link or a roundabout path to an
+  input, a save that fails halfway, and a full or closed standard error.
+- Pictures with records, of 2 million fields, 50,000 districts or a new crop in most fields. Each
+  took under 4 s.
+
+### For the owner to decide
+Each of these was seen, with exit 0. Only 2 gives a warning.
+
+1. **With `--farmland`, a crop that comes almost wholly from one village can be shown as very
+   reliable.** Thar has one village, of weight 4,000, with 80 ha of millet and 20 of wheat. Malir,
+   in the same province, has five of weight 40, each of 100 ha, with 30, 40, 50, 60 and 70 of millet
+   and the rest wheat. Their records are 400,000 and 20,000 ha, just what the samples give.
+
+   | Run | The millet of Malir & Thar |
+   |-|-|
+   | Without `--farmland` | 330,000 ha ±97%, unreliable |
+   | With it | 330,000 ha ±3%, reliable |
+   | With it, and Thar's village growing 20 of millet and 80 of wheat | 90,000 ha ±8%, reliable |
+
+   That's the ticket's formula. A village with most of a column's land sets the column's shares, so
+   it hardly differs from them. Combining invites this, since a thin district of any size takes in
+   the smallest other one. With each village's millet drawn evenly from 10% to 90%, all 1,000
+   samples were reliable, at about ±3%, and 583 were more than 30% from the truth. With Thar at
+   100,000 ha, 942 were reliable, and 506 of those were that far out. SPEC.md wants an estimate that
+   rests on a single village marked. Should a crop be marked if one village gives most of it?
+2. **With `--farmland`, villages with no fields count as evidence.** Two villages of weight 10 have
+   300 and 310 ha of wheat, and 200 and 190 of rice, with a record of 10,000 ha. Wheat is 6,100 ha,
+   and is marked "too few villages sampled". List three more villages whose fields never came in,
+   and the same 6,100 ha is reliable, at ±2%. Without the record, it's ±62% and marked. The three
+   get a warning, but not if each has a field of area 0. Should only villages with farmland count
+   towards `--min-villages` in a recorded column?
+3. **Of two `--fields` options, the first is dropped.** With each season in its own file,
+   `--fields kharif.csv --fields rabi.csv` gives only rabi's crops. `--out` may then name
+   kharif.csv, and replaces it. Should a file's option be refused if it's given twice?
+4. **A spreadsheet's `#N/A` is a zone.** With `--by-zone`, two thin districts whose zones failed to
+   be looked up share a column, where blank zones would be refused.
+5. **Some ordinary ways of typing Urdu still make a different name.**
+   - کُل, which is کل with its vowel mark, isn't refused as a total. It's counted as a crop, and so
+     are کـل (stretched) and ﮐﻞ (in presentation forms, as from a PDF).
+   - An Arabic keyboard's ه (U+0647) doesn't match ہ (U+06C1), so باجره and باجرہ are two crops.
+6. **Other files can be cut short unnoticed too,** as in 4 of the last review. A units file whose
+   last row, `bigha,0.25,Sindh,Dadu`, is cut after its last comma gives Dadu's bigha to all of
+   Sindh. A fields file with `area` last can have 12 cut to 1.
+7. **Two bare ditto marks aren't noticed if only a lone CR parts their rows.** With
+   `A,Rice,5,ha,"`, a CR and `B,Wheat,12,ha,"` in a file whose other lines end in LF, B's wheat is
+   lost. It's unlikely, since a lone CR outside the marks is refused.
