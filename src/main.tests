@@ -773,3 +773,49 @@ test "without --by-zone, even a zone that would be refused is ignored" with scen
     expect run_with_zones(rice_fields, villages, "--min-villages 2") == CommandResult { stdout }
   })
 }
+
+test "a village with most of a recorded column's land makes its crops unreliable" with scenarios {
+  var fields = "T,Millet,80,ha\nT,Wheat,20,ha\n", villages = "T,Thar,Sindh,4000\n"
+  for (village, millet) in [("A", 30), ("B", 40), ("C", 50), ("D", 60), ("E", 70)] {
+    fields.add("{village},Millet,{millet},ha\n{village},Wheat,{100 - millet},ha\n")
+    villages.add("{village},Malir,Sindh,40\n")
+  }
+
+  rows = """
+    Sindh,Malir & Thar,6,crop,Millet,330000,6996,3,6,one village has most of the land,recorded,
+    Sindh,Malir & Thar,6,crop,Wheat,90000,6996,8,6,one village has most of the land,recorded,
+    Sindh,Malir & Thar,6,total,,420000,0,0,6,,recorded,420000
+
+    """
+  records = "Thar,Sindh,400000,ha\nMalir,Sindh,20000,ha\n"
+  options = each("", "--min-villages 2 --max-error 100")
+  with_tool(() => {
+    expect run_with_records(fields, villages, records, options)
+      == CommandResult { stdout: table_with_records(rows) }
+  })
+}
+
+test "a village may have just half of a recorded column, or more of a sample's" with scenarios {
+  fields = "A,Wheat,40,ha\nA,Rice,10,ha\nB,Wheat,15,ha\nB,Rice,10,ha\nC,Wheat,15,ha\nC,Rice,10,ha\n"
+    + "D,Wheat,31,ha\nD,Rice,20,ha\nE,Wheat,15,ha\nE,Rice,10,ha\nF,Wheat,14,ha\nF,Rice,10,ha\n"
+    + "G,Wheat,31,ha\nG,Rice,20,ha\nH,Wheat,15,ha\nH,Rice,10,ha\nI,Wheat,14,ha\nI,Rice,10,ha\n"
+  villages = "{three_in_dadu}D,Badin,Sindh,10\nE,Badin,Sindh,10\nF,Badin,Sindh,10\n"
+    + "G,Thatta,Sindh,10\nH,Thatta,Sindh,10\nI,Thatta,Sindh,10\n"
+  rows = """
+    Sindh,Dadu,3,crop,Wheat,1400,150,11,3,,recorded,
+    Sindh,Dadu,3,crop,Rice,600,150,25,3,,recorded,
+    Sindh,Dadu,3,total,,2000,0,0,3,,recorded,1000
+    Sindh,Badin,3,crop,Wheat,900,10,2,3,one village has most of the land,recorded,
+    Sindh,Badin,3,crop,Rice,600,10,2,3,one village has most of the land,recorded,
+    Sindh,Badin,3,total,,1500,0,0,3,,recorded,1000
+    Sindh,Thatta,3,crop,Wheat,600,165,28,3,,sample,
+    Sindh,Thatta,3,crop,Rice,400,100,25,3,,sample,
+    Sindh,Thatta,3,total,,1000,265,27,3,,sample,1000
+
+    """
+  records = "Dadu,Sindh,2000,ha\nBadin,Sindh,1500,ha\n"
+  with_tool(() => {
+    result = run_with_records(fields, villages, records, "--min-villages 3 --max-error 100")
+    expect result.exit_code == 0 and result.stdout == table_with_records(rows)
+  })
+}
