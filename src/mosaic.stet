@@ -86,7 +86,7 @@ spec fn is_total_estimate(
 
 spec fn land_before_scaling(district: District) -> Int {
   if district.unscaled_farmland is some(unscaled) {
-    unscaled
+    unscaled.sum()
   } else {
     district.villages.sum(village => land_in(village))
   }
@@ -197,7 +197,7 @@ fn Column.of(group: Group, crop_ranks: Map<Text, Int>, standard: Standard) -> Co
     total,
     hectares: area.nearest_hectares(total.area),
     sample_total: group.districts.sum(
-      district => district.unscaled_farmland else district.farmland()
+      district => district.unscaled_farmland?.sum() else district.farmland()
     ),
   }
 }

@@ -100,7 +100,9 @@ pub fn to_record(district: District, record: Area) -> District {
   require district.farmland() > 0
   claim result.province == district.province and result.name == district.name
   claim result.zone == district.zone
-  claim result.villages.size == district.villages.size and result.unscaled_farmland == estimate
+  claim result.villages.size == district.villages.size
+  claim result.unscaled_farmland is some(unscaled)
+    and unscaled == district.villages.map(village => land_in(village))
   claim result.villages.sum(village => land_in(village)) == record
 
   // Each crop keeps its share of the district.
@@ -127,5 +129,6 @@ pub fn to_record(district: District, record: Area) -> District {
   prove every crop: Text { crops.has(crop) or growers(district.villages, crop) == 0 }
   prove every crop: Text { crops.has(crop) or area_under(district.villages, crop) == 0 }
 
-  District { ..district, villages, unscaled_farmland: district.farmland() }
+  unscaled_farmland = district.villages.map(village => village.farmland())
+  District { ..district, villages, unscaled_farmland }
 }

@@ -12,8 +12,10 @@ fn dadu(villages: [(Area, Area)]) -> District {
 }
 
 test "every area is multiplied by the record over the sample's estimate" {
-  expect to_record(dadu([(100, 50), (400, 0), (0, 0), (220, 230)]), 1200)
-    == District { ..dadu([(120, 60), (480, 0), (0, 0), (264, 276)]), unscaled_farmland: 1000 }
+  expect to_record(dadu([(100, 50), (400, 0), (0, 0), (220, 230)]), 1200) == District {
+    ..dadu([(120, 60), (480, 0), (0, 0), (264, 276)]),
+    unscaled_farmland: [150, 400, 0, 450],
+  }
 }
 
 test "a crop's total is exact where it can be, even if its villages' areas can't" {

@@ -10,8 +10,8 @@ pub data District {
   province: Text,
   name: Text,
   villages: List<Village>,
-  zone: Text? = none,               // its crop zone, if zones were read
-  unscaled_farmland: Area? = none,  // what the villages came to, if they've been scaled to a record
+  zone: Text? = none,                     // its crop zone, if zones were read
+  unscaled_farmland: List<Area>? = none,  // what each village had, if they've since been scaled
 }
 
 // The keys of a province's name and a district's.
