@@ -92,8 +92,21 @@ spec fn land_before_scaling(district: District) -> Int {
   }
 }
 
+spec fn record_of(district: District) -> Int { district.villages.sum(village => land_in(village)) }
+
 spec fn are_all_listed(group: Group) -> Bool {
   every district in group.districts { district.unscaled_farmland is not none }
+}
+
+// Once it's scaled, a village has its share of its district's record. None of those is more than
+// half of the group's farmland.
+spec fn is_land_spread(group: Group) -> Bool {
+  farmland = group.districts.sum(district => record_of(district))
+  every district in group.districts {
+    if district.unscaled_farmland is some(unscaled) {
+      every land in unscaled { 2 * land * record_of(district) <= farmland * unscaled.sum() }
+    }
+  }
 }
 
 spec fn is_basis_of(basis: Basis, group: Group) -> Bool {
@@ -223,6 +236,13 @@ pub fn Mosaic.of(districts: [District], minimum: Minimum, max_error: Percent) ->
   claim every at, group in combine.into_groups(districts, minimum) {
     every tile in result.columns[at].tiles {
       tile.estimate.doubt is not none or growers(villages_of(group), tile.crop) > 1
+    }
+  }
+
+  // Nor does a crop's share of a record, if one village has most of the land that sets it.
+  claim every at, group in combine.into_groups(districts, minimum) {
+    every tile in result.columns[at].tiles {
+      tile.estimate.doubt is not none or not are_all_listed(group) or is_land_spread(group)
     }
   }
 

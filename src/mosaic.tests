@@ -75,3 +75,41 @@ test "only a column whose districts are all listed has the errors of a record" {
     expect (estimate.doubt is none) == (basis == :recorded)
   }
 }
+
+// Areas are in square centimetres.
+fn growing(wheat: Area, rice: Area) -> Village {
+  Village { crops: Map.of_pairs([("Wheat", wheat), ("Rice", rice)]) }
+}
+
+// One village has as much land as the others have together, give or take a square centimetre.
+// Scaling rounds each village's crops, which mustn't tip the balance.
+test "a recorded crop is unreliable from just over half of the land, whatever the record" (
+  others: List<(u16, u16)>,
+  record: u32,
+) {
+  extra = each(-1, 0, 1)
+  var villages = ([(0, 0)] + others.map(((wheat, rice)) => (Int(wheat), Int(rice)))).map(
+    ((wheat, rice)) => growing(wheat + 700, rice + 300)
+  )
+  half = villages.sum(village => village.farmland())
+  villages.insert(each(0, villages.size), growing(half / 2, half - half / 2 + extra))
+
+  dadu = District { province: "Sindh", name: "Dadu", villages }
+  scaled = scaling.to_record(dadu, hectare + record)
+  column = Mosaic.of([scaled], Minimum { villages: 2, farmland: 0 }, max_error: 100).columns[0]
+  is_even = extra == 0 or (extra < 0 and not others.is_empty())
+  expect column.tiles.map(tile => tile.estimate.doubt is none) == [is_even, is_even]
+  expect column.total.doubt is none
+}
+
+test "a village's share of a column goes by the records, and not by the sample" {
+  (extra, is_reliable) = each((0, true), (1, false))
+  thar = District { province: "Sindh", name: "Thar", villages: [growing(1, 2)] }
+  malir = District { ..thar, name: "Malir", villages: [growing(40, 50), growing(4, 7)] }
+  record = each(1000 * hectare, area.earth_surface / 2 - 1)
+  column = mosaic_of([
+    scaling.to_record(thar, record + extra),
+    scaling.to_record(malir, record),
+  ]).columns[0]
+  expect column.tiles.map(tile => tile.estimate.doubt is none) == [is_reliable, is_reliable]
+}

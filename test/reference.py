@@ -238,6 +238,7 @@ def check_figure(row, amounts, min_villages, max_error, recorded_farmland):
         else "rests on a single village" if found_in == 1
         else "too few villages sampled" if n < min_villages
         else "varies too much between villages" if percent > max_error
+        else "one village has most of the land" if recorded_farmland and max(recorded_farmland) > sum(recorded_farmland) / 2
         else ""
     ), row
     return total
