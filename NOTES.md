@@ -24,6 +24,9 @@ None.
 11. With `--by-zone`, districts from different zones never share a column.
 12. Without `--by-zone`, a `zone` column is ignored, and no picture, table or message about the data
     mentions zones.
+13. A recorded column's crop is never shown as reliable if one village has more than half of the
+    column's farmland. The owner accepts that this marks nearly every recorded column of two
+    villages.
 
 ## Other rules
 - A thin district is one with little evidence: by default, fewer than 5 sampled villages. One with
@@ -67,6 +70,9 @@ None.
 - A record is split among its district's crops, and then each crop's part among the villages, in
   whole square centimetres. So an area that's scaled to less than one may be lost, and an error of
   exactly 0% may be printed as 1%.
+- Whether a village has more than half of a recorded column goes by its exact share of its district's
+  record, so scaling can't tip a tie. Rounding the fields or the records still can, in a unit whose
+  size has many decimals.
 - A farmland file with only its headings is accepted. The table still gets its two columns, and the
   picture says that no district was scaled.
 - Provinces, their districts and crops come largest first, and then by name. The columns that hold a

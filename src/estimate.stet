@@ -7,12 +7,23 @@ pub type Percent = Int where 0 <= it <= 100
 // The evidence that a reliable estimate needs.
 pub data Standard { min_villages: Int, max_error: Percent }
 
+fn Standard.allows(self, standard_error: Area?, total: Area) -> Bool {
+  standard_error is some(error) and i128(error) * 100 <= i128(total) * @max_error
+}
+
+// The land of a column whose districts have all been scaled to records.
+pub data RecordedLand {
+  farmland: List<Area>,        // each sampled village's
+  has_dominant_village: Bool,  // whether one of them has more than half of it
+}
+
 // Why an estimate is unreliable. If several apply, the first is given.
-pub table Doubt | reason: Str {
-  no_village    | "not found in any village"
-  one_village   | "rests on a single village"
-  small_sample  | "too few villages sampled"
-  large_error   | "varies too much between villages"
+pub table Doubt    | reason: Str {
+  no_village       | "not found in any village"
+  one_village      | "rests on a single village"
+  small_sample     | "too few villages sampled"
+  large_error      | "varies too much between villages"
+  dominant_village | "one village has most of the land"
 }
 
 pub type Estimate {
@@ -27,16 +38,18 @@ pub type Estimate {
   claim if @is_record { @standard_error == 0 and @doubt is none }
 
 // The estimate is `total`, from the `found_in` of `sampled` villages that have any. It's reliable
-// if they're enough for the standard, and only then.
+// if they're enough for the standard and no village dominates it, and only then.
 pub spec fn Estimate.rests_on(
   self,
   total: Int,
   found_in: Int,
   sampled: Int,
+  is_dominated: Bool,
   standard: Standard,
 ) -> Bool {
   is_reliable = found_in >= 2
     and sampled >= standard.min_villages
+    and not is_dominated
     and @standard_error is some(error)
     and error * 100 <= standard.max_error * total
   @area == total and @found_in == found_in and (@doubt is none) == is_reliable and not @is_record
@@ -75,19 +88,25 @@ fn root_of_quotient(spread: big.Integer, divisor: big.Integer) -> Area {
   variance.magnitude.sqrt().to_integer().to_int() else panic("the error is at most the farmland")
 }
 
-// `amounts` has the expanded area from each sampled village, with a 0 where there was none. If the
-// villages' farmland has been scaled to a record, `recorded_farmland` has each one's.
+// `amounts` has the expanded area from each sampled village, with a 0 where there was none. If
+// they're a share of a record, `recorded` has the same villages' land.
 pub fn Estimate.of(
   amounts: [Area],
   standard: Standard,
-  recorded_farmland: [Area]? = none,
+  recorded: RecordedLand? = none,
 ) -> Estimate {
-  claim result.rests_on(amounts.sum(), amounts.count(amount => amount > 0), amounts.size, standard)
+  claim result.rests_on(
+    amounts.sum(),
+    amounts.count(amount => amount > 0),
+    amounts.size,
+    recorded is some(land) and land.has_dominant_village,
+    standard,
+  )
 
   total = amounts.sum()
   found_in = amounts.count(amount => amount > 0)
-  standard_error = if recorded_farmland is some(farmland) {
-    ratio_error_of(amounts, farmland)
+  standard_error = if recorded is some(land) {
+    ratio_error_of(amounts, land.farmland)
   } else {
     standard_error_of(amounts)
   }
@@ -98,11 +117,13 @@ pub fn Estimate.of(
     :one_village
   } else if amounts.size < standard.min_villages {
     :small_sample
-  } else if standard_error is some(error)
-      and i128(error) * 100 <= i128(total) * standard.max_error {
-    none
-  } else {
+  } else if not standard.allows(standard_error, total) {
     :large_error
+  } else if recorded is some(land) and land.has_dominant_village {
+    // That village sets the shares, so it hardly differs from them, and the error looks small.
+    :dominant_village
+  } else {
+    none
   }
 
   Estimate { area: total, found_in, standard_error, doubt }

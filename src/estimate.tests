@@ -51,10 +51,19 @@ test "the standard error matches the textbook's formula" (first: u16, others: Li
 }
 
 // Each village is given as its hectares of the crop, and of other crops.
-fn share(villages: [(Int, Int)], min_villages: Int = 1, max_error: Percent = 30) -> Estimate {
+fn share(
+  villages: [(Int, Int)],
+  min_villages: Int = 1,
+  max_error: Percent = 30,
+  has_dominant_village: Bool = false,
+) -> Estimate {
   amounts: List<Area> = villages.map(((crop, _)) => crop * hectare)
   farmland: List<Area> = villages.map(((crop, others)) => (crop + others) * hectare)
-  Estimate.of(amounts, Standard { min_villages, max_error }, farmland)
+  Estimate.of(
+    amounts,
+    Standard { min_villages, max_error },
+    RecordedLand { farmland, has_dominant_village },
+  )
 }
 
 test "a share of a record only varies with the villages' mix of crops, and not with their size" {
@@ -68,6 +77,16 @@ test "a share of a record is judged by the usual rules" {
   expect share([(65, 35), (35, 65)], min_villages: 3).doubt == :small_sample
   expect share([(9, 1), (0, 0)], max_error: 100).doubt == :one_village
   expect share([(9, 1)]).doubt == :one_village and share([(9, 1)]).standard_error is none
+}
+
+test "a dominant village is only given as the reason if there's no other" {
+  (villages, min_villages, max_error, doubt) = each(
+    ([(90, 10), (0, 10)], 3, 0, Doubt.one_village),
+    ([(90, 10), (5, 5)], 3, 0, Doubt.small_sample),
+    ([(90, 10), (5, 5)], 2, 0, Doubt.large_error),
+    ([(90, 10), (5, 5)], 2, 100, Doubt.dominant_village),
+  )
+  expect share(villages, min_villages, max_error, has_dominant_village: true).doubt == doubt
 }
 
 test "the largest errors of a share" {

@@ -722,7 +722,7 @@ test "zones are combined and ordered by the scaled areas, and the zone comes aft
     """
   stdout = """
     province,districts,villages_sampled,row,crop,hectares,standard_error,error_percent,villages_found_in,unreliable,basis,sample_total,zone
-    Punjab,Vehari,2,crop,Cotton,800,0,0,2,,recorded,,Cotton-wheat
+    Punjab,Vehari,2,crop,Cotton,800,0,0,2,one village has most of the land,recorded,,Cotton-wheat
     Punjab,Vehari,2,total,,800,0,0,2,,recorded,700,Cotton-wheat
     Punjab,Chakwal & Attock,2,crop,Wheat,900,100,12,2,,mixed,,Rainfed
     Punjab,Chakwal & Attock,2,total,,900,100,12,2,,mixed,700,Rainfed

@@ -3,7 +3,7 @@ import ./area { Area, hectare }
 import ./combine { Group, Minimum }
 import ./cropland { area_under, crops_by_area, crops_cover_farmland, growers, lists_what_grows }
 import ./direction { isolate }
-import ./estimate { Estimate, Percent, Standard }
+import ./estimate { Estimate, Percent, RecordedLand, Standard }
 import ./survey { District, Village, land_in }
 
 // `hectares` is the estimate as it's printed.
@@ -61,13 +61,15 @@ spec fn villages_of(group: Group) -> [Village] {
 
 spec fn farmers(villages: [Village]) -> Int { villages.count(village => land_in(village) > 0) }
 
-spec fn is_crop_estimate(
-  estimate: Estimate,
-  villages: [Village],
-  crop: Str,
-  standard: Standard,
-) -> Bool {
-  estimate.rests_on(area_under(villages, crop), growers(villages, crop), villages.size, standard)
+spec fn is_crop_estimate(estimate: Estimate, group: Group, crop: Str, standard: Standard) -> Bool {
+  villages = villages_of(group)
+  estimate.rests_on(
+    area_under(villages, crop),
+    growers(villages, crop),
+    villages.size,
+    are_all_listed(group) and not is_land_spread(group),
+    standard,
+  )
 }
 
 spec fn is_total_estimate(
@@ -80,7 +82,7 @@ spec fn is_total_estimate(
   if basis is :recorded {
     estimate.is_record and estimate.area == farmland and estimate.found_in == farmers(villages)
   } else {
-    estimate.rests_on(farmland, farmers(villages), villages.size, standard)
+    estimate.rests_on(farmland, farmers(villages), villages.size, false, standard)
   }
 }
 
@@ -126,9 +128,7 @@ spec fn Column.describes(self, group: Group, standard: Standard) -> Bool {
     and @sample_total == group.districts.sum(district => land_before_scaling(district))
     and lists_what_grows(@tiles.map(tile => tile.crop), villages)
     and is_total_estimate(@total, villages, @basis, standard)
-    and every tile in @tiles {
-      is_crop_estimate(tile.estimate, villages, tile.crop, standard)
-    }
+    and every tile in @tiles { is_crop_estimate(tile.estimate, group, tile.crop, standard) }
 }
 
 fn basis_of(group: Group) -> Basis {
@@ -143,15 +143,41 @@ fn basis_of(group: Group) -> Basis {
   }
 }
 
-fn estimate_of(
-  villages: [Village],
-  crop: Str,
-  standard: Standard,
-  recorded_farmland: [Area]?,
-) -> Estimate {
-  claim is_crop_estimate(result, villages, crop, standard)
+// This works from the areas before scaling, since the scaled ones are rounded, which could take a
+// village that has exactly half to either side of it.
+fn has_dominant_village(group: Group) -> Bool {
+  claim result == not is_land_spread(group)
 
-  Estimate.of(villages.map(village => village.area_of(crop)), standard, recorded_farmland)
+  farmland = group.districts.sum(district => district.farmland())
+  group.districts.any(district => {
+    unscaled = district.unscaled_farmland else return false
+    (record, estimate) = (district.farmland(), unscaled.sum())
+    unscaled.any(land => 2 * i128(land) * record > i128(farmland) * estimate)
+  })
+}
+
+fn areas_of(villages: [Village], crop: Str) -> List<Area> {
+  claim result.size == villages.size and result.sum() == area_under(villages, crop)
+  claim result.count(amount => amount > 0) == growers(villages, crop)
+
+  villages.map(village => village.area_of(crop))
+}
+
+fn estimates_of(group: Group, crops: [Text], standard: Standard) -> List<Estimate> {
+  claim result.size == crops.size
+  claim every at, crop in crops { is_crop_estimate(result[at], group, crop, standard) }
+
+  villages = villages_in(group.districts)
+  recorded: RecordedLand? = if basis_of(group) is :recorded {
+    RecordedLand {
+      farmland: villages.map(village => village.farmland()),
+      has_dominant_village: has_dominant_village(group),
+    }
+  } else {
+    none
+  }
+
+  crops.map(crop => Estimate.of(areas_of(villages, crop), standard, recorded))
 }
 
 // This doesn't go by the column's list of crops, so the tiles can only add up to it if that's
@@ -163,19 +189,18 @@ fn total_of(villages: [Village], basis: Basis, standard: Standard) -> Estimate {
   if basis is :recorded { Estimate.of_record(farmland) } else { Estimate.of(farmland, standard) }
 }
 
-fn tiles_of(villages: [Village], crops: [Text], basis: Basis, standard: Standard) -> List<Tile> {
+fn tiles_of(group: Group, crops: [Text], standard: Standard) -> List<Tile> {
+  spec villages = villages_of(group)
   spec whole = crops.sum(crop => area_under(villages, crop))
   claim result.map(tile => tile.crop) == crops
   claim result.sum(tile => tile.estimate.area) == whole
   claim -hectare < 2 * (result.sum(tile => tile.hectares) * hectare - whole) <= hectare
   claim every tile in result {
     -hectare < tile.hectares * hectare - tile.estimate.area < hectare
-      and is_crop_estimate(tile.estimate, villages, tile.crop, standard)
+      and is_crop_estimate(tile.estimate, group, tile.crop, standard)
   }
 
-  farmland = villages.map(village => village.farmland())
-  recorded_farmland: [Area]? = if basis is :recorded { farmland } else { none }
-  estimates = crops.map(crop => estimate_of(villages, crop, standard, recorded_farmland))
+  estimates = estimates_of(group, crops, standard)
   areas = estimates.map(estimate => estimate.area)
   hectares = area.whole_hectares(areas)
   var tiles = List<Tile>()
@@ -206,7 +231,7 @@ fn Column.of(group: Group, crop_ranks: Map<Text, Int>, standard: Standard) -> Co
     districts: group.districts.map(district => district.name),
     sample_size: villages.size,
     basis,
-    tiles: tiles_of(villages, crops, basis, standard),
+    tiles: tiles_of(group, crops, standard),
     total,
     hectares: area.nearest_hectares(total.area),
     sample_total: group.districts.sum(

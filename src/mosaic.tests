@@ -72,7 +72,12 @@ test "only a column whose districts are all listed has the errors of a record" {
   expect column.basis == basis
   for at, estimate in [column.total] + column.tiles.map(tile => tile.estimate) {
     expect estimate.standard_error == errors[at] * hectare / 10
-    expect (estimate.doubt is none) == (basis == :recorded)
+  }
+
+  // Badin's one village has two thirds of the land.
+  expect column.total.doubt == if basis is :recorded { none } else { :large_error }
+  for tile in column.tiles {
+    expect tile.estimate.doubt == if basis is :recorded { :dominant_village } else { :large_error }
   }
 }
 
