@@ -819,3 +819,23 @@ test "a village may have just half of a recorded column, or more of a sample's" 
     expect result.exit_code == 0 and result.stdout == table_with_records(rows)
   })
 }
+
+test "villages with no farmland are no evidence for a record's crops, but are for a sample's"
+    with scenarios {
+  fields = "A,Wheat,300,ha\nA,Rice,200,ha\nB,Wheat,310,ha\nB,Rice,190,ha\nC,Wheat,0,ha\n"
+    + "F,Wheat,10,ha\nG,Wheat,10,ha\nH,Wheat,10,ha\nI,Wheat,10,ha\n"
+  villages = "{three_in_dadu}D,Dadu,Sindh,10\nE,Dadu,Sindh,10\n"
+    + ["F", "G", "H", "I", "J"].map(village => "{village},Badin,Sindh,10\n").join("")
+  rows = """
+    Sindh,Dadu,5,crop,Wheat,6100,79,2,2,too few villages sampled,recorded,
+    Sindh,Dadu,5,crop,Rice,3900,79,3,2,too few villages sampled,recorded,
+    Sindh,Dadu,5,total,,10000,0,0,2,,recorded,10000
+    Sindh,Badin,5,crop,Wheat,400,100,25,4,,sample,
+    Sindh,Badin,5,total,,400,100,25,4,,sample,400
+
+    """
+  with_tool(() => {
+    result = run_with_records(fields, villages, "Dadu,Sindh,10000,ha\n")
+    expect result.exit_code == 0 and result.stdout == table_with_records(rows)
+  })
+}
