@@ -264,10 +264,13 @@ pub fn Mosaic.of(districts: [District], minimum: Minimum, max_error: Percent) ->
     }
   }
 
-  // Nor does a crop's share of a record, if one village has most of the land that sets it.
+  // Nor does a crop's share of a record, if one village has most of the land that sets it, or if
+  // too few have any.
   claim every at, group in combine.into_groups(districts, minimum) {
     every tile in result.columns[at].tiles {
-      tile.estimate.doubt is not none or not are_all_listed(group) or is_land_spread(group)
+      tile.estimate.doubt is not none
+        or not are_all_listed(group)
+        or (is_land_spread(group) and farmers(villages_of(group)) >= minimum.villages)
     }
   }
 

@@ -118,3 +118,25 @@ test "a village's share of a column goes by the records, and not by the sample" 
   ]).columns[0]
   expect column.tiles.map(tile => tile.estimate.doubt is none) == [is_reliable, is_reliable]
 }
+
+// Each none is a village with no farmland, which has either no fields or fields of no area.
+test "a recorded column has too few villages just when too few have farmland" (
+  others: List<(u8, u8)?>,
+) {
+  empty = each(Village {}, growing(0, 0))
+  villages = [growing(9, 9), growing(9, 9)] + others.map(land => if land is some((wheat, rice)) {
+    growing(Int(wheat) + 1, rice)
+  } else {
+    empty
+  })
+
+  dadu = scaling.to_record(District { province: "Sindh", name: "Dadu", villages }, hectare)
+  with_farmland = 2 + others.count(land => land is not none)
+  min_villages = with_farmland + each(0, 1)
+
+  column = Mosaic.of([dadu], Minimum { villages: min_villages, farmland: 0 }, 30).columns[0]
+  expect column.sample_size == villages.size and column.total.doubt is none
+  for tile in column.tiles {
+    expect (tile.estimate.doubt == :small_sample) == (with_farmland < min_villages)
+  }
+}

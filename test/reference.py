@@ -233,10 +233,11 @@ def check_figure(row, amounts, min_villages, max_error, recorded_farmland):
             percent = next(whole for whole in range(201 if recorded_farmland else 101) if whole ** 2 >= square)
 
     assert row["error_percent"] == ("" if percent is None else str(percent)), row
+    evidence = sum(land > 0 for land in recorded_farmland) if recorded_farmland else n
     assert row["unreliable"] == (
         "not found in any village" if found_in == 0
         else "rests on a single village" if found_in == 1
-        else "too few villages sampled" if n < min_villages
+        else "too few villages sampled" if evidence < min_villages
         else "varies too much between villages" if percent > max_error
         else "one village has most of the land" if recorded_farmland and max(recorded_farmland) > sum(recorded_farmland) / 2
         else ""
