@@ -25,8 +25,8 @@ None.
 12. Without `--by-zone`, a `zone` column is ignored, and no picture, table or message about the data
     mentions zones.
 13. A recorded column's crop is never shown as reliable if one village has more than half of the
-    column's farmland. The owner accepts that this marks nearly every recorded column of two
-    villages.
+    column's farmland, or if fewer than `--min-villages` of its villages have any. The owner accepts
+    that this marks nearly every recorded column of two villages.
 
 ## Other rules
 - A thin district is one with little evidence: by default, fewer than 5 sampled villages. One with

@@ -117,9 +117,12 @@ In a recorded column, a crop's variance is n/(n − 1) × Σ(y − r·x)², wher
 area of the crop, x is its scaled farmland and r is the crop's share of the column. The crop is
 judged as above, by that error. The total is a record, so its error is 0 and it's never unreliable.
 
-If one village has more than half of a recorded column's scaled farmland, every crop there is
-unreliable, whatever the options. Such a village sets the column's shares, so their errors look
-smaller than they are. The reason is "one village has most of the land", unless another applies.
+Two more rules apply to a recorded column's crops:
+- If one village has more than half of the column's scaled farmland, they're all unreliable, whatever
+  the options. Such a village sets the column's shares, so their errors look smaller than they are.
+  The reason is "one village has most of the land", unless another applies.
+- When they're judged, only the villages that have farmland count towards `--min-villages`. The
+  others still count in combining districts, in `villages_sampled` and in the errors' n.
 
 The table ends with two more columns: `basis`, and on a total's row `sample_total`, the column's
 farmland before scaling. The picture says under its title how many districts were scaled.

@@ -37,18 +37,19 @@ pub type Estimate {
   claim if @found_in <= 1 and not @is_record { @doubt is not none }
   claim if @is_record { @standard_error == 0 and @doubt is none }
 
-// The estimate is `total`, from the `found_in` of `sampled` villages that have any. It's reliable
-// if they're enough for the standard and no village dominates it, and only then.
+// The estimate is `total`, from the `found_in` villages that have any, of the `counted` that are
+// evidence for it. It's reliable if they're enough for the standard and no village dominates it,
+// and only then.
 pub spec fn Estimate.rests_on(
   self,
   total: Int,
   found_in: Int,
-  sampled: Int,
+  counted: Int,
   is_dominated: Bool,
   standard: Standard,
 ) -> Bool {
   is_reliable = found_in >= 2
-    and sampled >= standard.min_villages
+    and counted >= standard.min_villages
     and not is_dominated
     and @standard_error is some(error)
     and error * 100 <= standard.max_error * total
@@ -88,6 +89,12 @@ fn root_of_quotient(spread: big.Integer, divisor: big.Integer) -> Area {
   variance.magnitude.sqrt().to_integer().to_int() else panic("the error is at most the farmland")
 }
 
+// A village with no farmland shows how a sample's total varies, but says nothing about the crops'
+// shares of a record.
+fn villages_counted(amounts: [Area], recorded: RecordedLand?) -> Int {
+  if recorded is some(land) { land.farmland.count(amount => amount > 0) } else { amounts.size }
+}
+
 // `amounts` has the expanded area from each sampled village, with a 0 where there was none. If
 // they're a share of a record, `recorded` has the same villages' land.
 pub fn Estimate.of(
@@ -98,7 +105,7 @@ pub fn Estimate.of(
   claim result.rests_on(
     amounts.sum(),
     amounts.count(amount => amount > 0),
-    amounts.size,
+    villages_counted(amounts, recorded),
     recorded is some(land) and land.has_dominant_village,
     standard,
   )
@@ -115,7 +122,7 @@ pub fn Estimate.of(
     :no_village
   } else if found_in == 1 {
     :one_village
-  } else if amounts.size < standard.min_villages {
+  } else if villages_counted(amounts, recorded) < standard.min_villages {
     :small_sample
   } else if not standard.allows(standard_error, total) {
     :large_error

@@ -66,7 +66,7 @@ spec fn is_crop_estimate(estimate: Estimate, group: Group, crop: Str, standard: 
   estimate.rests_on(
     area_under(villages, crop),
     growers(villages, crop),
-    villages.size,
+    if are_all_listed(group) { farmers(villages) } else { villages.size },
     are_all_listed(group) and not is_land_spread(group),
     standard,
   )
@@ -156,6 +156,21 @@ fn has_dominant_village(group: Group) -> Bool {
   })
 }
 
+// Returns none unless the group's column is a recorded one.
+fn recorded_land(group: Group) -> RecordedLand? {
+  claim (result is not none) == are_all_listed(group)
+  claim if result is some(land) {
+    land.farmland.count(amount => amount > 0) == farmers(villages_of(group))
+      and land.has_dominant_village == not is_land_spread(group)
+  }
+
+  if basis_of(group) is not :recorded { return none }
+  RecordedLand {
+    farmland: villages_in(group.districts).map(village => village.farmland()),
+    has_dominant_village: has_dominant_village(group),
+  }
+}
+
 fn areas_of(villages: [Village], crop: Str) -> List<Area> {
   claim result.size == villages.size and result.sum() == area_under(villages, crop)
   claim result.count(amount => amount > 0) == growers(villages, crop)
@@ -167,16 +182,7 @@ fn estimates_of(group: Group, crops: [Text], standard: Standard) -> List<Estimat
   claim result.size == crops.size
   claim every at, crop in crops { is_crop_estimate(result[at], group, crop, standard) }
 
-  villages = villages_in(group.districts)
-  recorded: RecordedLand? = if basis_of(group) is :recorded {
-    RecordedLand {
-      farmland: villages.map(village => village.farmland()),
-      has_dominant_village: has_dominant_village(group),
-    }
-  } else {
-    none
-  }
-
+  (villages, recorded) = (villages_in(group.districts), recorded_land(group))
   crops.map(crop => Estimate.of(areas_of(villages, crop), standard, recorded))
 }
 
