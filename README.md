@@ -125,7 +125,8 @@ Two more rules apply to a recorded column's crops:
   others still count in combining districts, in `villages_sampled` and in the errors' n.
 
 The table ends with two more columns: `basis`, and on a total's row `sample_total`, the column's
-farmland before scaling. The picture says under its title how many districts were scaled.
+farmland before scaling. The picture says under its title how many districts were scaled, and its
+footnotes give the two rules above.
 
 ### With `--by-zone`
 

@@ -103,12 +103,17 @@ fn plot(columns: [Column], stacks: [Stack], palette: Palette) -> Section {
   Section { content, height: plot_height }
 }
 
-const record_notes: List<Text> = [
-  "A total that says “recorded” is the sum of its districts' farmland records, and has no sampling "
-    + "error. Its crops' ± is for their shares of it.",
-  "A column that says “partly recorded” has some districts that were scaled to records and some that "
-    + "weren't. Its ± and marks are those of a sample.",
-]
+fn record_notes(standard: Standard) -> List<Text> {
+  villages = standard.min_villages.with_noun("village", "villages")
+  [
+    "A total that says “recorded” is the sum of its districts' farmland records, and has no "
+      + "sampling error. Its crops' ± is for their shares of it.",
+    "* A recorded column's crops are also unreliable if one village has more than half of its farmland, "
+      + "or if it has fewer than {villages} with farmland.",
+    "A column that says “partly recorded” has some districts that were scaled to records and some "
+      + "that weren't. Its ± and marks are those of a sample.",
+  ]
+}
 
 fn footnotes(standard: Standard, uses_records: Bool) -> Section {
   villages = standard.min_villages.with_noun("sampled village", "sampled villages")
@@ -119,7 +124,7 @@ fn footnotes(standard: Standard, uses_records: Bool) -> Section {
   content = Html.join([svg.text(unreliable, :faint, 0, 36), svg.text(method, :faint, 0, 53)])
   var section = Section { content, height: 53 }
   if uses_records {
-    for note in record_notes {
+    for note in record_notes(standard) {
       section.height += note_height
       section.content.add(svg.text(note, :faint, 0, section.height))
     }

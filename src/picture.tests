@@ -106,10 +106,12 @@ test "only a picture that uses records counts the scaled districts, and explains
   picture = draw([scaling.to_record(okara(), 5000 * hectare), attock], uses_records: true)
   expect picture.contains(">Scaled to farmland records: 1 of 2 districts.<")
   expect picture.contains("“recorded”") and picture.contains("“partly recorded”")
+  expect picture.contains("more than half of its farmland, or if it has fewer than 2 villages with")
   expect draw([attock], uses_records: true).contains(": 0 of 1 district.<")
   expect not draw([attock]).contains("record")
 }
 
 test "the notes on records fit the narrowest picture" {
-  for note in record_notes { expect Style.faint.width_of(note) <= min_plot_width }
+  standard = Standard { min_villages: Int.max_value(), max_error: 100 }
+  for note in record_notes(standard) { expect Style.faint.width_of(note) <= min_plot_width }
 }

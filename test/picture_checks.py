@@ -239,8 +239,10 @@ def check_page(page, totals, min_villages, max_error, scaled):
         assert not any("record" in words for words in words_in(page))
     else:
         assert words_in(heading)[2:] == [f"Scaled to farmland records: {scaled:,} of {districts}."]
-        *_, recorded, mixed = words_in(footnotes)
+        *_, recorded, rules, mixed = words_in(footnotes)
         assert "“recorded”" in recorded and "“partly recorded”" in mixed
+        assert "unreliable if one village has more than half of its farmland" in rules
+        assert rules.endswith(f"fewer than {counted(min_villages, 'village')} with farmland.")
 
     if "zone" not in totals[0]:
         assert not any("zone" in words.lower() for words in words_in(page))
