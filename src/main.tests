@@ -839,3 +839,16 @@ test "villages with no farmland are no evidence for a record's crops, but are fo
     expect result.exit_code == 0 and result.stdout == table_with_records(rows)
   })
 }
+
+fn given_twice(option: Str) -> CommandResult {
+  refusal(2, "{option} was given more than once, but can only name one file")
+}
+
+test "a second --fields is refused, so the first isn't dropped or saved over" with scenarios {
+  out = each("", "--out fields")
+  with_tool(() => {
+    write_file("rabi", "village,crop,area,unit\nA,Gram,3,acre\nB,Gram,4,acre\n")
+    expect run_command("{inputs} --format csv --fields rabi {out}") == given_twice("--fields")
+    expect read_file("fields") == fields_file
+  })
+}
