@@ -852,3 +852,82 @@ test "a second --fields is refused, so the first isn't dropped or saved over" wi
     expect read_file("fields") == fields_file
   })
 }
+
+// Each option has two values. An input's second file is a copy of its first.
+table Option   | flag: Str        | values: List<Text>         | is_input: Bool {
+  fields       | "--fields"       | ["fields", "fields-2"]     | true
+  villages     | "--villages"     | ["villages", "villages-2"] | true
+  units        | "--units"        | ["units", "units-2"]       | true
+  farmland     | "--farmland"     | ["farmland", "farmland-2"] | true
+  out          | "--out"          | ["saved", "--fields"]      | false
+  format       | "--format"       | ["csv", "svg"]             | false
+  min_villages | "--min-villages" | ["1", "2"]                 | false
+  min_hectares | "--min-hectares" | ["0", "21"]                | false
+  max_error    | "--max-error"    | ["10", "60"]               | false
+}
+
+data Argument { option: Option, has_second_value: Bool, is_joined: Bool }
+
+fn Argument.value(self) -> Text {
+  @option.values[if @has_second_value { 1 } else { 0 }]
+}
+
+// A value that looks like an option has to be joined to its own.
+fn command_of(arguments: [Argument]) -> Text {
+  words = arguments.map(argument => {
+    is_joined = argument.is_joined or argument.value().starts_with("-")
+    "{argument.option.flag}{if is_joined { "=" } else { " " }}{argument.value()}"
+  })
+
+  words.join(" ")
+}
+
+test "a command is refused if it names an input twice, and any other option's last value is used" (
+  drawn: List<Argument>,
+) with scenarios {
+  var arguments = copy drawn
+  for option in [Option.fields, Option.villages, Option.units] {
+    if drawn.all(argument => argument.option != option) {
+      arguments.push(Argument { option, has_second_value: false, is_joined: false })
+    }
+  }
+
+  repeated = Option.all.filter(option => {
+    option.is_input and arguments.count(argument => argument.option == option) > 1
+  })
+
+  last_ones =
+    Option.all.filter_map(option => arguments.filter(argument => argument.option == option).last())
+  with_tool(() => {
+    for option in Option.all.filter(option => option.is_input) {
+      write_file(option.values[1], read_file(option.values[0]) else panic("it's an input"))
+    }
+
+    result = run_command(command_of(arguments))
+    saved = Option.out.values.map(name => read_file(name))
+    if repeated.is_empty() {
+      expect result.exit_code == 0 and result == run_command(command_of(last_ones))
+      expect saved == Option.out.values.map(name => read_file(name))
+    } else {
+      expect repeated.any(option => result == given_twice(option.flag)) and saved == [none, none]
+    }
+  })
+}
+
+// The options come from the help, so that a new input is tried too.
+test "no option that names an input can be repeated, in any form" with scenarios {
+  (first, second) = (each(" ", "="), each(" ", "="))
+  file = each("fields", "other")
+  with_tool(() => {
+    lines = run_command("--help").stdout.lines().filter(line => line.contains(" PATH "))
+    options = lines.map(line => Text(line.trim().cut(' ').0)).filter(option => option != "-o,")
+    expect options.size >= 4
+    for option in options {
+      others = options.filter(other => other != option).map(other => "{other} units").join(" ")
+      expect run_command("{option}{first}fields {others} {option}{second}{file} -o saved")
+        == given_twice(option)
+    }
+
+    expect read_file("saved") is none
+  })
+}
