@@ -14,7 +14,8 @@ None.
 4. An estimate that rests on a single village is marked unreliable, whatever the options, and scaled
    or not. A recorded column's total is a record, so it rests on no village and is never unreliable.
 5. Districts from different provinces are never combined, and every district is in just one column.
-6. A run never writes over its inputs, or leaves half a picture in a file.
+6. No file that's named as an input is ever passed over or written over, and a run never leaves half
+   a picture in a file.
 7. A warning never changes the result or the exit code.
 8. A listed district's scaled areas add up to its record exactly. So a recorded column's total is
    the sum of its districts' records, to the nearest hectare.

@@ -23,6 +23,9 @@ combined by crop zone.
 | `--by-zone` | A thin district only shares a column with districts of its own crop zone. |
 | `--max-error N` | An estimate is unreliable if its standard error is above N% of it (30 by default). |
 
+`--fields`, `--villages`, `--units` and `--farmland` are refused if they're given more than once,
+even for the same file. If any other option is repeated, its last value is used.
+
 It exits with 1 for a mistake in the data, with 2 for a wrong option or a file that can't be read,
 and with 3 if the result can't be saved.
 

@@ -87,6 +87,17 @@ fn read_districts(options: Options) -> List<District> fails Failure {
   districts
 }
 
+// std/cli keeps only the last value of a repeated option, and its `reject_repeats` would apply to
+// every option. It has already refused any operand or separate value that looks like one of these.
+fn refuse_repeated_inputs() fails Failure {
+  for option in ["--fields", "--villages", "--units", "--farmland"] {
+    if Env.args().count(argument => argument.cut('=').0 == option) > 1 {
+      message = "{option} was given more than once, but can only name one file"
+      fail Failure { fault: :bad_command, message }
+    }
+  }
+}
+
 fn refuse_to_overwrite_inputs(options: Options) fails Failure {
   out = options.out else return
   var inputs: List<cli.File> = [options.fields, options.villages, options.units]
@@ -124,6 +135,7 @@ fn run(options: Options) fails Failure {
     }
   }
 
+  refuse_repeated_inputs()
   refuse_to_overwrite_inputs(options)
   minimum = Minimum { villages: options.min_villages, farmland: options.min_hectares * hectare }
   mosaic = Mosaic.of(read_districts(options), minimum, options.max_error)

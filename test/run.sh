@@ -49,6 +49,12 @@ for name in fields.csv "$PWD/fields.csv" hard-link.csv soft-link.csv; do
   cmp "$name" "$example/fields.csv"
 done
 
+# Nor can a later option hide it.
+expect_exit 2 "$PROGRAM" --fields=fields.csv --fields "$example/fields.csv" \
+  --villages "$example/villages.csv" --units "$example/units.csv" -o fields.csv
+expect_text err '--fields was given more than once'
+cmp fields.csv "$example/fields.csv"
+
 expect_exit 2 "$PROGRAM" --fields missing --villages missing --units missing
 expect_text err 'no such file or folder'
 
