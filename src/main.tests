@@ -931,3 +931,19 @@ test "no option that names an input can be repeated, in any form" with scenarios
     expect read_file("saved") is none
   })
 }
+
+fn ditto_for(heading: Str, name: Str) -> Text {
+  "the {heading} is \"{name}\", but ditto marks aren't names. Write out what it stands for"
+}
+
+test "a saved ditto mark isn't a province, and -do- isn't a crop" with scenarios {
+  fields = "village,crop,area,unit\nA,Wheat,10,ha\nB,Wheat,10,ha\nC,Wheat,10,ha\nD,Wheat,10,ha\n"
+  villages = "village,district,province,weight\nA,Multan,Punjab,10\nB,Vehari,\"\"\"\",10\n"
+    + "C,Dadu,Sindh,10\nD,Badin,\"\"\"\",10\n"
+  with_tool(() => {
+    expect run_in_dadu(fields, villages)
+      == refusal(1, "villages, line 3: {ditto_for("province", "\"")}")
+    expect run_in_dadu("village,crop,area,unit\nA,Wheat,10,ha\nA,Rice,5,ha\nB, -Do- ,6,ha\n")
+      == refusal(1, "fields, line 4: {ditto_for("crop", "-Do-")}")
+  })
+}
