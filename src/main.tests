@@ -947,3 +947,48 @@ test "a saved ditto mark isn't a province, and -do- isn't a crop" with scenarios
       == refusal(1, "fields, line 4: {ditto_for("crop", "-Do-")}")
   })
 }
+
+// Every column that can hold a name, and one that's ignored. The last record's district isn't
+// sampled, and the last unit isn't used.
+const named_files: List<(Text, Text)> = [
+  ("units", "unit,hectares,province,district,note\nha,1,,,\nbigha,0.25,Sindh,Dadu,\n"),
+  (
+    "villages",
+    "village,district,province,weight,zone,note\nA,Dadu,Sindh,10,Rice,\nB,Dadu,Sindh,10,Rice,\n",
+  ),
+  (
+    "fields",
+    "village,crop,area,unit,district,province,note\nA,Rice,10,ha,Dadu,Sindh,\nB,Rice,12,ha,,,\n",
+  ),
+  ("farmland", "district,province,area,unit,note\nDadu,Sindh,200,ha,\nThatta,Sindh,900,ha,\n"),
+]
+
+// Puts `cell` in each place in turn but the numbers', where it has to be refused or ignored.
+fn check_is_never_a_name(cell: Str, message: fn(Str) -> Text) {
+  (file, text) = each(named_files)
+  var rows = text.lines().map(line => line.split(',').map(old_cell => Text(old_cell)))
+  (row, column) = (each(1..rows.size), each(0..rows[0].size))
+  heading = rows[0][column]
+  if heading is "hectares" | "weight" | "area" { return }
+  rows[row][column] = "\"{cell.replace("\"", "\"\"")}\""
+
+  command = "{inputs} --farmland farmland --by-zone --format csv"
+  with_tool(() => {
+    for (name, contents) in named_files { write_file(name, contents) }
+    plain = run_command(command)
+    expect plain.exit_code == 0
+    write_file(file, rows.map(cells => cells.join(",")).join("\n"))
+    if heading == "note" {
+      expect run_command(command) == plain
+    } else {
+      expect run_command("{command} -o saved")
+        == refusal(1, "{file}, line {row + 1}: {message(heading)}")
+      expect read_file("saved") is none
+    }
+  })
+}
+
+test "a ditto mark is refused wherever a name is read, and nowhere else" with scenarios {
+  cell = each("\"", "\u{3003}", "-do-")
+  check_is_never_a_name(cell, heading => ditto_for(heading, cell))
+}

@@ -153,3 +153,39 @@ test "a yeh with a hamza is the same in one character or two, whichever yeh it h
   expect key_of("{yeh}{vowel}\u{654}") == key_of("\u{626}{vowel}")
   expect key_of("{yeh}\u{654}{vowel}") == key_of("\u{626}{vowel}")
 }
+
+// Returns why `cell` isn't a crop's name, or none if it is one.
+fn refusal_of(cell: Str) -> Problem? {
+  var text = "crop,area\n"
+  csv.add_exact_row(edit text, [Text(cell), "1"], ',')
+  _ = crops(text) catch problem { return problem }
+  none
+}
+
+// Ways to type a name that leave it the same name.
+fn typings_of(name: Str) -> List<Text> {
+  [
+    name,
+    name.upper_ascii(),
+    name.lower_ascii(),
+    "\u{a0}{name}\u{200f}",
+    name.char_list().map(c => "{c} ").join(""),
+    name.replace("\u{6cc}", "\u{64a}"),
+  ]
+}
+
+test "any run of ditto marks is refused, but not with anything else beside it" {
+  var marks = ""
+  for _ in 0..each(1..=3) { marks.add(each("\"", "“", "”", "'", "\u{3003}")) }
+  for typed in typings_of(marks) {
+    expect refusal_of(typed) is some(problem) and is_about_dittos(problem)
+  }
+
+  for name in ["{marks}A", "5{marks}", "{marks}گندم{marks}"] { expect refusal_of(name) is none }
+}
+
+test "a word for ditto is refused however it's typed, but only as the whole name" {
+  word = each("-do-", "Ditto", "ایضاً", "ایضا")
+  expect refusal_of(each(typings_of(word))) is some(problem) and is_about_dittos(problem)
+  for name in ["{word} Khan", "Kot {word}", "Do", "Doaba"] { expect refusal_of(name) is none }
+}
