@@ -57,8 +57,10 @@ None.
 - Weights and unit sizes are above 0. A field's area may be 0, and then its village doesn't count as
   growing that crop.
 - Two equal rows in the fields file are two fields.
-- In the check for ditto marks, tabs and invisible characters count as spaces. A ditto mark that
+- In the check for bare ditto marks, tabs and invisible characters count as spaces. A bare mark that
   leaves the file as invalid CSV is refused for that, and the message doesn't mention ditto marks.
+- A ditto for a name is refused even in a row that would be left out or unused, and in the fields
+  file's `district` and `province` columns, since those are checked and not ignored.
 - Empty rows are skipped. A heading that's needed can only be there once, though others may repeat.
 - A field of no area still counts as using its unit, so that unit's rows get no warning. So does a
   row of the farmland file that's left out.

@@ -54,6 +54,9 @@ These are refused, with the file and line, and nothing is printed or saved:
   of any input may have a quoted cell of several lines that both begins and ends with a comma or a
   line break, spaces aside. Any other cell may have several lines, and a column that's ignored may
   have ditto marks that a spreadsheet saved.
+- **A ditto for a name:** one that's made only of the marks `"`, `“`, `”`, `'` and `〃`, or whose
+  whole text is -do-, ditto, ایضاً or ایضا. A name is a village, district, province, zone, crop or
+  unit, in any input and in any case or spacing. Columns that are ignored aren't checked.
 - **Another district's field:** a row of the fields file with a `district` or a `province` that
   isn't its village's in the villages file. Every column with such a heading is checked, and blank
   cells pass.

@@ -108,18 +108,33 @@ pub fn key_of(name: Str) -> Text {
   unicode.name_key(joined)
 }
 
-fn name_in(cell: Str) -> Name? {
-  key = key_of(cell)
-  if key.is_empty() { none } else { Name { text: unicode.words(cell).join(" "), key } }
+const ditto_keys: List<Text> = ["-do-", "ditto", "ایضاً", "ایضا"].map(word => key_of(word))
+
+fn Name.is_ditto(self) -> Bool {
+  ditto_keys.has(@key) or @key.chars.all(c => c is '"' | '“' | '”' | '\'' | '\u{3003}')
 }
 
-pub fn Row.optional_name(self, heading: Str) -> Name? { name_in(@cell(heading)) }
+// Every name is read here. What only stands in for one is refused, since all the rows that have it
+// would be taken for the same place or crop.
+fn Row.name_in(self, heading: Str, cell: Str) -> Name? {
+  key = key_of(cell)
+  if key.is_empty() { return none }
+  name = Name { text: unicode.words(cell).join(" "), key }
+  if name.is_ditto() {
+    advice = "Write out what it stands for"
+    fail @problem("the {heading} is \"{name.text}\", but ditto marks aren't names. {advice}")
+  }
+
+  name
+}
+
+pub fn Row.optional_name(self, heading: Str) -> Name? { @name_in(heading, @cell(heading)) }
 
 // Finds a name other than `expected` under `heading`, which any number of columns may have.
 pub fn Row.other_name(self, heading: Str, expected: Name) -> Name? {
   for at, key in @header {
     if key != heading or @cells[at] == expected.text { continue }
-    if name_in(@cells[at]) is some(name) and name.key != expected.key { return name }
+    if @name_in(heading, @cells[at]) is some(name) and name.key != expected.key { return name }
   }
 
   none
