@@ -992,3 +992,26 @@ test "a ditto mark is refused wherever a name is read, and nowhere else" with sc
   cell = each("\"", "\u{3003}", "-do-")
   check_is_never_a_name(cell, heading => ditto_for(heading, cell))
 }
+
+fn error_for(heading: Str, name: Str) -> Text {
+  "the {heading} is \"{name}\", which is a spreadsheet's error. Put the name in its place"
+}
+
+test "a failed lookup isn't a zone" with scenarios {
+  villages =
+    "A,Dadu,Sindh,10,Rice\nB,Dadu,Sindh,10,Rice\nC,Thar,Sindh,10,#N/A\nD,Badin,Sindh,10,#N/A\n"
+  with_tool(() => {
+    expect run_with_zones(rice_fields, villages, "--by-zone")
+      == refusal(1, "villages, line 4: {error_for("zone", "#N/A")}")
+  })
+}
+
+test "other names may begin with # or do, and ignored columns may have anything" with scenarios {
+  fields = "village,crop,area,unit,remarks\n#12,Wheat,10,ha,late\nDoaba,Wheat,12,ha,\"\"\"\"\n"
+  villages =
+    "village,district,province,weight,zone\n#12,Dadu,Sindh,10,#N/A\nDoaba,Dadu,Sindh,10,-do-\n"
+  with_tool(() => {
+    expect run_in_dadu(fields, villages)
+      == CommandResult { stdout: dadu_table(["crop,Wheat,220,20,10", "total,,220,20,10"]) }
+  })
+}
