@@ -1015,3 +1015,8 @@ test "other names may begin with # or do, and ignored columns may have anything"
       == CommandResult { stdout: dadu_table(["crop,Wheat,220,20,10", "total,,220,20,10"]) }
   })
 }
+
+test "a spreadsheet's error is refused wherever a name is read, and nowhere else" with scenarios {
+  cell = each("#N/A", "#ref!")
+  check_is_never_a_name(cell, heading => error_for(heading, cell))
+}

@@ -189,3 +189,19 @@ test "a word for ditto is refused however it's typed, but only as the whole name
   expect refusal_of(each(typings_of(word))) is some(problem) and is_about_dittos(problem)
   for name in ["{word} Khan", "Kot {word}", "Do", "Doaba"] { expect refusal_of(name) is none }
 }
+
+test "a spreadsheet's error is refused however it's typed, but only as the whole name" {
+  error = each("#N/A", "#REF!", "#VALUE!", "#NAME?", "#DIV/0!", "#NULL!", "#NUM!")
+  expect refusal_of(each(typings_of(error))) is some(problem)
+    and problem.message.contains("spreadsheet's error")
+  for name in [
+    "{error} 2",
+    "Chak {error}",
+    "{error[1..]}",
+    "{error[..error.size - 1]}",
+    "#12",
+    "#",
+  ] {
+    expect refusal_of(name) is none
+  }
+}
