@@ -59,8 +59,8 @@ None.
 - Two equal rows in the fields file are two fields.
 - In the check for bare ditto marks, tabs and invisible characters count as spaces. A bare mark that
   leaves the file as invalid CSV is refused for that, and the message doesn't mention ditto marks.
-- A ditto for a name is refused even in a row that would be left out or unused, and in the fields
-  file's `district` and `province` columns, since those are checked and not ignored.
+- A ditto or a spreadsheet's error for a name is refused even in a row that would be left out or
+  unused, and in the fields file's `district` and `province` columns, since those aren't ignored.
 - Empty rows are skipped. A heading that's needed can only be there once, though others may repeat.
 - A field of no area still counts as using its unit, so that unit's rows get no warning. So does a
   row of the farmland file that's left out.

@@ -57,6 +57,8 @@ These are refused, with the file and line, and nothing is printed or saved:
 - **A ditto for a name:** one that's made only of the marks `"`, `“`, `”`, `'` and `〃`, or whose
   whole text is -do-, ditto, ایضاً or ایضا. A name is a village, district, province, zone, crop or
   unit, in any input and in any case or spacing. Columns that are ignored aren't checked.
+- **A spreadsheet's error for a name:** one whose whole text is `#N/A`, `#REF!`, `#VALUE!`, `#NAME?`,
+  `#DIV/0!`, `#NULL!` or `#NUM!`. Other names may begin with #, like the village #12.
 - **Another district's field:** a row of the fields file with a `district` or a `province` that
   isn't its village's in the villages file. Every column with such a heading is checked, and blank
   cells pass.
@@ -87,6 +89,8 @@ duplicates, even in Pashto, and so are two rows for a unit in one place.
 
 These aren't noticed, and do change the figures:
 - Any other word for a total, such as Sum or Wheat total. It counts as a crop.
+- Any other stand-in for a name, such as same, N/A, `’` or `#SPILL!`. It counts as a name, so two
+  districts that have it for their province or their zone may share a column.
 - Fields that are pasted twice. They count twice.
 - A field from another village of the same name, unless its row gives a different place.
 - A crop or a district that's spelled in two ways, with any other letters. It's split in two.

@@ -114,6 +114,9 @@ fn Name.is_ditto(self) -> Bool {
   ditto_keys.has(@key) or @key.chars.all(c => c is '"' | '“' | '”' | '\'' | '\u{3003}')
 }
 
+const error_keys: List<Text> =
+  ["#N/A", "#REF!", "#VALUE!", "#NAME?", "#DIV/0!", "#NULL!", "#NUM!"].map(error => key_of(error))
+
 // Every name is read here. What only stands in for one is refused, since all the rows that have it
 // would be taken for the same place or crop.
 fn Row.name_in(self, heading: Str, cell: Str) -> Name? {
@@ -123,6 +126,11 @@ fn Row.name_in(self, heading: Str, cell: Str) -> Name? {
   if name.is_ditto() {
     advice = "Write out what it stands for"
     fail @problem("the {heading} is \"{name.text}\", but ditto marks aren't names. {advice}")
+  }
+
+  if error_keys.has(name.key) {
+    advice = "Put the name in its place"
+    fail @problem("the {heading} is \"{name.text}\", which is a spreadsheet's error. {advice}")
   }
 
   name
