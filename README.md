@@ -50,7 +50,7 @@ Otherwise every crop in the district is scaled by the wrong amount.
 These are refused, with the file and line, and nothing is printed or saved:
 - **A subtotal row:** a field whose whole crop name is Total, Subtotal, Sub-total, Grand total, کل,
   میزان or ٹوٹل, in any case or spacing.
-- **Ditto marks:** CSV reads everything between two bare `"` as one cell, rows and all. So no column
+- **Bare ditto marks:** CSV reads everything between two bare `"` as one cell, rows and all. So no column
   of any input may have a quoted cell of several lines that both begins and ends with a comma or a
   line break, spaces aside. Any other cell may have several lines, and a column that's ignored may
   have ditto marks that a spreadsheet saved.
@@ -151,7 +151,8 @@ The table ends with one more column, `zone`, and each column's list in the pictu
 
 The proofs start once the files have been read, and stop before the table or the picture is written.
 So they take as given each district's province, zone and record, and each village's expanded areas.
-Those areas are rounded to square centimetres, which can tip an error that's exactly at the limit.
+Those areas are rounded to square centimetres, which can tip an error that's exactly at the limit, or
+a village that has exactly half of a column.
 
 In any run that finishes:
 - Each village is in just one district's sample, with the others of the same district and province.
@@ -171,7 +172,8 @@ In any run that finishes:
   and each crop's figure is less than a hectare from that crop's estimate.
 - A tile, or a total that isn't recorded, is unreliable if it comes from only one village, whatever
   the options. One that comes from more is reliable exactly when its column has enough villages and
-  its standard error is within the limit. Working out that error is only tested.
+  its standard error is within the limit, and in a recorded column, no village has more than half of
+  the farmland. There, only villages with farmland count. Working out the error is only tested.
 - A tile's width is its column's share of all farmland, and its height is its crop's share of the
   column, each to within a thousandth of a pixel. The tiles fill their column, and never overlap.
 
@@ -185,12 +187,15 @@ run.
 
 The rest is only tested:
 - Reading the options and the files, matching names, and applying units and weights.
+- That an input's option is refused if it's repeated. The proof about `--out` relies on that, since
+  it only knows of one file for each input.
 - That each district gets the right province and zone, that its villages all have the same zone, and
   that zones are ignored without `--by-zone`.
 - That each listed district gets its own record, and that no other district is scaled. So it's only
   partly proved that a recorded total is the sum of its districts' records.
 - How a scaled crop is divided among its villages.
-- Refusing slips in the inputs, the warnings, and that a warning doesn't change the result.
+- Refusing slips in the inputs, such as a ditto or a spreadsheet's error for a name, the warnings,
+  and that a warning doesn't change the result.
 - The standard errors, which formula a column uses, and which reason is given for an unreliable
   figure.
 - That the thin districts of a province, or of a zone in it, all share one column, which district
