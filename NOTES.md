@@ -2,8 +2,8 @@
 
 ## Open questions about the spec
 - Should villages with no farmland be left out of a recorded column's errors too? They stay in n, as
-  the owner asked, so listing more of them lowers an error a little. Five villages of 100 ha with 15,
-  14, 13, 13 and 45 of wheat give ±32%, unreliable. With three empty ones it's ±30%, reliable.
+  the owner asked, so listing more of them lowers an error a little. Five villages of 100 ha with
+  15, 14, 13, 13 and 45 of wheat give ±32%, unreliable. With three empty ones it's ±30%, reliable.
 
 ## Rules that must always hold
 1. Every field is counted once, by its own village's weight and its own district's units. A row
@@ -75,9 +75,10 @@
 - A record is split among its district's crops, and then each crop's part among the villages, in
   whole square centimetres. So an area that's scaled to less than one may be lost, and an error of
   exactly 0% may be printed as 1%.
-- Whether a village has more than half of a recorded column goes by its exact share of its district's
-  record, so scaling can't tip a tie. Rounding each field or record still can: with an acre of
-  0.40468564224 ha and weights of 10, fields of 3 and 7 acres aren't quite equal to one of 10.
+- Whether a village has more than half of a recorded column goes by its exact share of its
+  district's record, so scaling can't tip a tie. Rounding each field or record still can: with an
+  acre of 0.40468564224 ha and weights of 10, fields of 3 and 7 acres aren't quite equal to one of
+  10.
 - A farmland file with only its headings is accepted. The table still gets its two columns, and the
   picture says that no district was scaled.
 - Provinces, their districts and crops come largest first, and then by name. The columns that hold a

@@ -50,15 +50,15 @@ Otherwise every crop in the district is scaled by the wrong amount.
 These are refused, with the file and line, and nothing is printed or saved:
 - **A subtotal row:** a field whose whole crop name is Total, Subtotal, Sub-total, Grand total, کل,
   میزان or ٹوٹل, in any case or spacing.
-- **Bare ditto marks:** CSV reads everything between two bare `"` as one cell, rows and all. So no column
-  of any input may have a quoted cell of several lines that both begins and ends with a comma or a
-  line break, spaces aside. Any other cell may have several lines, and a column that's ignored may
-  have ditto marks that a spreadsheet saved.
+- **Bare ditto marks:** CSV reads everything between two bare `"` as one cell, rows and all. So no
+  column of any input may have a quoted cell of several lines that both begins and ends with a comma
+  or a line break, spaces aside. Any other cell may have several lines, and a column that's ignored
+  may have ditto marks that a spreadsheet saved.
 - **A ditto for a name:** one that's made only of the marks `"`, `“`, `”`, `'` and `〃`, or whose
   whole text is -do-, ditto, ایضاً or ایضا. A name is a village, district, province, zone, crop or
   unit, in any input and in any case or spacing. Columns that are ignored aren't checked.
-- **A spreadsheet's error for a name:** one whose whole text is `#N/A`, `#REF!`, `#VALUE!`, `#NAME?`,
-  `#DIV/0!`, `#NULL!` or `#NUM!`. Other names may begin with #, like the village #12.
+- **A spreadsheet's error for a name:** one whose whole text is `#N/A`, `#REF!`, `#VALUE!`,
+  `#NAME?`, `#DIV/0!`, `#NULL!` or `#NUM!`. Other names may begin with #, like the village #12.
 - **Another district's field:** a row of the fields file with a `district` or a `province` that
   isn't its village's in the villages file. Every column with such a heading is checked, and blank
   cells pass.
@@ -128,9 +128,9 @@ area of the crop, x is its scaled farmland and r is the crop's share of the colu
 judged as above, by that error. The total is a record, so its error is 0 and it's never unreliable.
 
 Two more rules apply to a recorded column's crops:
-- If one village has more than half of the column's scaled farmland, they're all unreliable, whatever
-  the options. Such a village sets the column's shares, so their errors look smaller than they are.
-  The reason is "one village has most of the land", unless another applies.
+- If one village has more than half of the column's scaled farmland, they're all unreliable,
+  whatever the options. Such a village sets the column's shares, so their errors look smaller than
+  they are. The reason is "one village has most of the land", unless another applies.
 - When they're judged, only the villages that have farmland count towards `--min-villages`. The
   others still count in combining districts, in `villages_sampled` and in the errors' n.
 
@@ -151,8 +151,8 @@ The table ends with one more column, `zone`, and each column's list in the pictu
 
 The proofs start once the files have been read, and stop before the table or the picture is written.
 So they take as given each district's province, zone and record, and each village's expanded areas.
-Those areas are rounded to square centimetres, which can tip an error that's exactly at the limit, or
-a village that has exactly half of a column.
+Those areas are rounded to square centimetres, which can tip an error that's exactly at the limit,
+or a village that has exactly half of a column.
 
 In any run that finishes:
 - Each village is in just one district's sample, with the others of the same district and province.
