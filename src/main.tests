@@ -1,6 +1,7 @@
 // These tests run the real main on a simulated machine.
 import server/scenarios { CommandResult, check_all_or_nothing, run_command }
 import server/scenarios { check_concurrent, read_file, write_file }
+import ./fixtures { farmland_csv, fields_csv, units_csv, villages_csv, zoned_villages_csv }
 
 const inputs = "--fields fields --villages villages --units units"
 
@@ -126,7 +127,7 @@ test "a mistake in the data exits with 1, and says where it is" with scenarios {
     expect run_command(inputs)
       == refusal(1, "fields, line 8: the units file has no \"jarib\" for Swat, Khyber Pakhtunkhwa")
     no_land = ["A", "B", "C", "D", "E"].map(village => "{village},Wheat,0,acre\n").join("")
-    write_file("fields", "village,crop,area,unit\n{no_land}")
+    write_file("fields", fields_csv("{no_land}"))
     refused = refusal(1, "fields: no field has any area")
     expect run_command(inputs)
       == CommandResult { ..refused, stderr: unused_unit(4, "bigha") + refused.stderr }
@@ -189,8 +190,8 @@ test "two runs that save to one file act as if one came after the other" with sc
 
 test "the largest and smallest areas can share a picture" with scenarios {
   with_tool(() => {
-    write_file("units", "unit,hectares,province,district\nha,1,,\n")
-    write_file("fields", "village,crop,area,unit\nA,Wheat,509999999.99,ha\nE,Maize,1e-8,ha\n")
+    write_file("units", units_csv("ha,1,,\n"))
+    write_file("fields", fields_csv("A,Wheat,509999999.99,ha\nE,Maize,1e-8,ha\n"))
     result = run_command(inputs)
     expect result.exit_code == 0 and result.stdout.contains("Wheat in Okara: 50,999,999,999 ha")
     expect result.stdout.contains("Maize in Swat: 0 ha (unreliable: rests on a single village)")
@@ -220,20 +221,41 @@ test "a damaged input is drawn or refused" (input: Input, position: u8, new_byte
   })
 }
 
-const dadu_villages = "village,district,province,weight\nA,Dadu,Sindh,10\nB,Dadu,Sindh,10\n"
-const national_units = "unit,hectares,province,district\nha,1,,\nbigha,0.2,,\n"
+const two_in_dadu: Text = villages_csv("A,Dadu,Sindh,10\nB,Dadu,Sindh,10\n")
+const national_units: Text = units_csv("ha,1,,\nbigha,0.2,,\n")
 
-// Asks for the table of a survey that has two villages in Dadu.
-fn run_in_dadu(
+// Asks for the table of a survey. Each file is given whole, with its headings.
+fn run_survey(
   fields: Str,
-  villages: Str = dadu_villages,
+  villages: Str = two_in_dadu,
   units: Str = national_units,
+  farmland: Str? = none,
+  options: Str = "",
 ) -> CommandResult {
   write_file("fields", fields)
   write_file("villages", villages)
   write_file("units", units)
-  run_command("{inputs} --format csv --min-villages 2")
+  var command = "{inputs} --format csv {options}"
+  if farmland is some(records) {
+    write_file("farmland", records)
+    command.add(" --farmland farmland")
+  }
+
+  run_command(command)
 }
+
+// The table that has these rows. Records and zones each add to its headings.
+fn table_of(rows: Str, has_records: Bool = false, has_zones: Bool = false) -> Text {
+  var headings = "province,districts,villages_sampled,row,crop,hectares,standard_error,"
+    + "error_percent,villages_found_in,unreliable"
+  if has_records { headings.add(",basis,sample_total") }
+  if has_zones { headings.add(",zone") }
+  "{headings}\n{rows}"
+}
+
+// What `two_in_dadu` gives if its villages have 10 and 12 hectares of wheat.
+const wheat_in_dadu: Text =
+  table_of("Sindh,Dadu,2,crop,Wheat,220,20,10,2,\nSindh,Dadu,2,total,,220,20,10,2,\n")
 
 test "a subtotal row is refused" with scenarios {
   fields = """
@@ -246,7 +268,7 @@ test "a subtotal row is refused" with scenarios {
     B,TOTAL,18,ha
     """
   with_tool(() => {
-    expect run_in_dadu(fields)
+    expect run_survey(fields)
       == refusal(1, "fields, line 4: \"TOTAL\" is a sum of other rows, not a crop. Remove the row")
   })
 }
@@ -269,19 +291,10 @@ test "ditto marks are refused, in the fields or the units" with scenarios {
     bigha,",0.25,Sindh,Dadu
     """
   with_tool(() => {
-    expect run_in_dadu(fields) == refusal(1, "fields, line 3: {ditto_message}")
-    expect run_in_dadu(
-      "village,crop,area,unit\nA,Wheat,100,bigha\nB,Wheat,120,bigha\n",
-      units: units,
-    ) == refusal(1, "units, line 3: {ditto_message}")
+    expect run_survey(fields) == refusal(1, "fields, line 3: {ditto_message}")
+    expect run_survey(fields_csv("A,Wheat,100,bigha\nB,Wheat,120,bigha\n"), units: units)
+      == refusal(1, "units, line 3: {ditto_message}")
   })
-}
-
-// The table for Dadu. Each row has a crop, or is the total, and has its hectares and their errors.
-fn dadu_table(rows: [Str]) -> Text {
-  headings = "province,districts,villages_sampled,row,crop,hectares,standard_error,error_percent,"
-    + "villages_found_in,unreliable\n"
-  headings + rows.map(row => "Sindh,Dadu,2,{row},2,\n").join("")
 }
 
 test "a field from another district is refused" with scenarios {
@@ -293,7 +306,7 @@ test "a field from another district is refused" with scenarios {
     """
   message = "the district is \"Multan\", but the villages file has \"B\" in \"Dadu\""
   with_tool(() => {
-    expect run_in_dadu(fields) == refusal(1, "fields, line 4: {message}")
+    expect run_survey(fields) == refusal(1, "fields, line 4: {message}")
   })
 }
 
@@ -303,14 +316,23 @@ test "what only looks like a slip is read without a word" with scenarios {
     + "A,کلونجی,5,ha,,sindh,\"\"\"\"\n"
     + "B,Wheat,12,ha,Dadu,,\"\"\"\"\n"
     + "B,کلونجی,6,ha,,,\n"
-  stdout = dadu_table(["crop,Wheat,220,20,10", "crop,کلونجی,110,10,10", "total,,330,30,10"])
-  with_tool(() => { expect run_in_dadu(fields) == CommandResult { stdout } })
+  rows = """
+    Sindh,Dadu,2,crop,Wheat,220,20,10,2,
+    Sindh,Dadu,2,crop,کلونجی,110,10,10,2,
+    Sindh,Dadu,2,total,,330,30,10,2,
+
+    """
+  with_tool(() => {
+    expect run_survey(fields, options: "--min-villages 2")
+      == CommandResult { stdout: table_of(rows) }
+  })
 }
 
 test "a crop that's typed on two keyboards is one crop" with scenarios {
+  fields = fields_csv("A,مکئی,10,ha\nB,مكئي,12,ha\n")
   with_tool(() => {
-    expect run_in_dadu("village,crop,area,unit\nA,مکئی,10,ha\nB,مكئي,12,ha\n")
-      == CommandResult { stdout: dadu_table(["crop,مکئی,220,20,10", "total,,220,20,10"]) }
+    expect run_survey(fields, options: "--min-villages 2")
+      == CommandResult { stdout: wheat_in_dadu.replace("Wheat", "مکئی") }
   })
 }
 
@@ -321,10 +343,11 @@ fn unused_unit(line: Int, unit: Str) -> Text {
 }
 
 test "a district's unit that the fields spell differently gets a warning" with scenarios {
-  fields = "village,crop,area,unit\nA,Wheat,100,bigha\nB,Wheat,120,bigha\n"
+  fields = fields_csv("A,Wheat,100,bigha\nB,Wheat,120,bigha\n")
+  units = "{national_units}beegha,0.25,Sindh,Dadu\n"
   with_tool(() => {
-    expect run_in_dadu(fields, units: "{national_units}beegha,0.25,Sindh,Dadu\n") == CommandResult {
-      stdout: dadu_table(["crop,Wheat,440,40,10", "total,,440,40,10"]),
+    expect run_survey(fields, units: units, options: "--min-villages 2") == CommandResult {
+      stdout: table_of("Sindh,Dadu,2,crop,Wheat,440,40,10,2,\nSindh,Dadu,2,total,,440,40,10,2,\n"),
       stderr: unused_unit(4, "beegha"),
     }
   })
@@ -351,8 +374,7 @@ test "a local row gets one warning if its place or its unit is never used, and c
     field_rows.add("\n{village.name},Gram,{if has_area { 7 } else { 0 }},{unit.name.upper_ascii()}")
   }
 
-  var all_rows =
-    "unit,hectares,province,district\nacre,0.4,,\nbigha,0.1,,\nbeegha,0.2,,\njarib,0.3,,\n"
+  var all_rows = units_csv("acre,0.4,,\nbigha,0.1,,\nbeegha,0.2,,\njarib,0.3,,\n")
   var quiet_rows = copy all_rows, warnings = ""
   for at, (unit, place) in Set.of(local_rows).keys() {
     line = at + 6
@@ -385,13 +407,11 @@ fn small_weights(line: Int, count: Str) -> Text {
 }
 
 test "a weight below 1 gets a warning" with scenarios {
-  fields = "village,crop,area,unit\nA,Wheat,100,ha\nB,Wheat,240,ha\n"
-  villages = "village,district,province,weight\nA,Dadu,Sindh,1\nB,Dadu,Sindh,0.5\n"
+  fields = fields_csv("A,Wheat,100,ha\nB,Wheat,240,ha\n")
+  villages = villages_csv("A,Dadu,Sindh,1\nB,Dadu,Sindh,0.5\n")
   with_tool(() => {
-    expect run_in_dadu(fields, villages) == CommandResult {
-      stdout: dadu_table(["crop,Wheat,220,20,10", "total,,220,20,10"]),
-      stderr: small_weights(3, "1 weight"),
-    }
+    expect run_survey(fields, villages, options: "--min-villages 2")
+      == CommandResult { stdout: wheat_in_dadu, stderr: small_weights(3, "1 weight") }
   })
 }
 
@@ -399,10 +419,7 @@ test "--min-hectares and the order go by the records, but a record doesn't make 
     with scenarios {
   with_tool(() => {
     // The sample gives Badin 80 hectares and Dadu 20.
-    write_file(
-      "farmland",
-      "district,province,area,unit\nDadu,Sindh,8000,bigha\nBadin,Sindh,50,acre",
-    )
+    write_file("farmland", farmland_csv("Dadu,Sindh,8000,bigha\nBadin,Sindh,50,acre"))
     options = "--farmland farmland --min-villages"
     expect total_rows("{options} 1 --min-hectares 20").map(cells => "{cells[1]} {cells[5]}")
       == ["Dadu 2000", "Badin 20", "Okara 1061", "Swat 2"]
@@ -444,34 +461,25 @@ test "a damaged farmland file is used or refused" (position: u8, new_byte: u8?) 
   })
 }
 
-// Asks for the table of a survey with records. Each argument is a file's rows, without its
-// headings.
-fn run_with_records(fields: Str, villages: Str, records: Str, options: Str = "") -> CommandResult {
-  write_file("fields", "village,crop,area,unit\n{fields}")
-  write_file("villages", "village,district,province,weight\n{villages}")
-  write_file("units", national_units)
-  write_file("farmland", "district,province,area,unit\n{records}")
-  run_command("{inputs} --farmland farmland --format csv {options}")
-}
+const three_in_dadu: Text = villages_csv("A,Dadu,Sindh,10\nB,Dadu,Sindh,10\nC,Dadu,Sindh,10\n")
 
-const three_in_dadu = "A,Dadu,Sindh,10\nB,Dadu,Sindh,10\nC,Dadu,Sindh,10\n"
-
-const fields_in_dadu =
+const fields_in_dadu: Text = fields_csv(
   "A,Wheat,10,ha\nA,Rice,5,ha\nB,Wheat,40,ha\nB,Rice,10,ha\nC,Wheat,22,ha\nC,Rice,13,ha\n"
+)
 
 test "a record is refused if it has no farmland to scale, or is its district's second"
     with scenarios {
   with_tool(() => {
     no_land = "the villages of \"Badin\" in \"Sindh\" have no farmland to scale to its record"
-    expect run_with_records(
+    expect run_survey(
       "{fields_in_dadu}D,Wheat,0,ha\n",
       "{three_in_dadu}D,Badin,Sindh,10\n",
-      "Dadu,Sindh,1200,ha\nBadin,Sindh,500,ha\n",
+      farmland: farmland_csv("Dadu,Sindh,1200,ha\nBadin,Sindh,500,ha\n"),
     ) == refusal(1, "farmland, line 3: {no_land}")
-    expect run_with_records(
+    expect run_survey(
       fields_in_dadu,
       three_in_dadu,
-      "Dadu,Sindh,1200,ha\nThatta,Sindh,900,ha\nDADU,Sindh,1200,ha\n",
+      farmland: farmland_csv("Dadu,Sindh,1200,ha\nThatta,Sindh,900,ha\nDADU,Sindh,1200,ha\n"),
     ) == refusal(1, "farmland, line 4: line 2 already gives the farmland of \"DADU\" in \"Sindh\"")
   })
 }
@@ -494,11 +502,6 @@ test "a misspelled district is left out and unscaled, and a record in the wrong 
   })
 }
 
-fn table_with_records(rows: Str) -> Text {
-  "province,districts,villages_sampled,row,crop,hectares,standard_error,error_percent,"
-    + "villages_found_in,unreliable,basis,sample_total\n{rows}"
-}
-
 test "a district is scaled to a record in its own unit" with scenarios {
   rows = """
     Sindh,Dadu,3,crop,Wheat,864,76,9,3,,recorded,
@@ -507,12 +510,13 @@ test "a district is scaled to a record in its own unit" with scenarios {
 
     """
   with_tool(() => {
-    write_file("fields", "village,crop,area,unit\n{fields_in_dadu}")
-    write_file("villages", "village,district,province,weight\n{three_in_dadu}")
-    write_file("units", "{national_units}bigha,0.25,Sindh,Dadu\n")
-    write_file("farmland", "Unit,area,source,province,district\nbigha,4800,revenue,sindh,DADU\n")
-    expect run_command("{inputs} --farmland farmland --format csv --min-villages 3")
-      == CommandResult { stdout: table_with_records(rows) }
+    expect run_survey(
+      fields_in_dadu,
+      three_in_dadu,
+      units: "{national_units}bigha,0.25,Sindh,Dadu\n",
+      farmland: "Unit,area,source,province,district\nbigha,4800,revenue,sindh,DADU\n",
+      options: "--min-villages 3",
+    ) == CommandResult { stdout: table_of(rows, has_records: true) }
   })
 }
 
@@ -524,13 +528,15 @@ test "each district of a combined column has its own factor" with scenarios {
 
     """
   with_tool(() => {
-    result = run_with_records(
-      "A,Wheat,30,ha\nA,Rice,10,ha\nB,Wheat,25,ha\nB,Rice,15,ha\nC,Wheat,5,ha\nC,Rice,15,ha\n",
-      "A,Dadu,Sindh,10\nB,Dadu,Sindh,10\nC,Badin,Sindh,50\n",
-      "Dadu,Sindh,1000.25,ha\nBadin,Sindh,600.25,ha\n",
-      "--min-villages 3",
+    result = run_survey(
+      fields_csv(
+        "A,Wheat,30,ha\nA,Rice,10,ha\nB,Wheat,25,ha\nB,Rice,15,ha\nC,Wheat,5,ha\nC,Rice,15,ha\n"
+      ),
+      villages_csv("A,Dadu,Sindh,10\nB,Dadu,Sindh,10\nC,Badin,Sindh,50\n"),
+      farmland: farmland_csv("Dadu,Sindh,1000.25,ha\nBadin,Sindh,600.25,ha\n"),
+      options: "--min-villages 3",
     )
-    expect result == CommandResult { stdout: table_with_records(rows) }
+    expect result == CommandResult { stdout: table_of(rows, has_records: true) }
   })
 }
 
@@ -544,13 +550,15 @@ test "mixed and unlisted columns keep the errors of a sample" with scenarios {
 
     """
   with_tool(() => {
-    result = run_with_records(
-      "A,Wheat,30,ha\nA,Rice,10,ha\nB,Wheat,21,ha\nB,Rice,9,ha\nC,Wheat,10,ha\nD,Wheat,13,ha\n",
-      "A,Dadu,Sindh,10\nB,Badin,Sindh,10\nC,Dadu,Punjab,10\nD,Dadu,Punjab,10\n",
-      "Dadu,Sindh,500,ha\nThatta,Sindh,900,ha\n",
-      "--min-villages 2",
+    result = run_survey(
+      fields_csv(
+        "A,Wheat,30,ha\nA,Rice,10,ha\nB,Wheat,21,ha\nB,Rice,9,ha\nC,Wheat,10,ha\nD,Wheat,13,ha\n"
+      ),
+      villages_csv("A,Dadu,Sindh,10\nB,Badin,Sindh,10\nC,Dadu,Punjab,10\nD,Dadu,Punjab,10\n"),
+      farmland: farmland_csv("Dadu,Sindh,500,ha\nThatta,Sindh,900,ha\n"),
+      options: "--min-villages 2",
     )
-    expect result.exit_code == 0 and result.stdout == table_with_records(rows)
+    expect result.exit_code == 0 and result.stdout == table_of(rows, has_records: true)
     expect result.stderr.lines().size == 3
     expect result.stderr.contains("villages, line 3: \"Badin")
     expect result.stderr.contains("villages, line 4: \"Dadu")
@@ -566,13 +574,13 @@ test "a recorded total is reliable even with one village" with scenarios {
 
     """
   with_tool(() => {
-    result = run_with_records(
-      "A,Wheat,30,ha\nA,Rice,10,ha\n",
-      "A,Pishin,Balochistan,10\n",
-      "Pishin,Balochistan,988,ha\n",
-      "--min-villages 1 --max-error 100",
+    result = run_survey(
+      fields_csv("A,Wheat,30,ha\nA,Rice,10,ha\n"),
+      villages_csv("A,Pishin,Balochistan,10\n"),
+      farmland: farmland_csv("Pishin,Balochistan,988,ha\n"),
+      options: "--min-villages 1 --max-error 100",
     )
-    expect result.exit_code == 0 and result.stdout == table_with_records(rows)
+    expect result.exit_code == 0 and result.stdout == table_of(rows, has_records: true)
     expect result.stderr.lines().size == 1
     expect result.stderr.contains("Pishin\" in \"Balochistan\" is 988 ha")
   })
@@ -589,15 +597,19 @@ test "the records decide which district joins a thin column" with scenarios {
 
     """
   with_tool(() => {
-    result = run_with_records(
-      "A,Wheat,40,ha\nA,Rice,10,ha\nB,Wheat,45,ha\nB,Rice,5,ha\nC,Wheat,5,ha\nC,Rice,35,ha\n"
-        + "D,Wheat,4,ha\nD,Rice,36,ha\nE,Wheat,10,ha\nE,Rice,20,ha\nF,Wheat,12,ha\nF,Rice,18,ha\n",
-      "A,Dadu,Sindh,10\nB,Dadu,Sindh,10\nC,Badin,Sindh,10\nD,Badin,Sindh,10\n"
-        + "E,Thatta,Sindh,10\nF,Thatta,Sindh,10\n",
-      "Dadu,Sindh,900,ha\nBadin,Sindh,1500,ha\nThatta,Sindh,450,ha\n",
-      "--min-villages 2 --min-hectares 500",
+    result = run_survey(
+      fields_csv(
+        "A,Wheat,40,ha\nA,Rice,10,ha\nB,Wheat,45,ha\nB,Rice,5,ha\nC,Wheat,5,ha\nC,Rice,35,ha\n"
+          + "D,Wheat,4,ha\nD,Rice,36,ha\nE,Wheat,10,ha\nE,Rice,20,ha\nF,Wheat,12,ha\nF,Rice,18,ha\n"
+      ),
+      villages_csv(
+        "A,Dadu,Sindh,10\nB,Dadu,Sindh,10\nC,Badin,Sindh,10\nD,Badin,Sindh,10\n"
+          + "E,Thatta,Sindh,10\nF,Thatta,Sindh,10\n"
+      ),
+      farmland: farmland_csv("Dadu,Sindh,900,ha\nBadin,Sindh,1500,ha\nThatta,Sindh,450,ha\n"),
+      options: "--min-villages 2 --min-hectares 500",
     )
-    expect result == CommandResult { stdout: table_with_records(rows) }
+    expect result == CommandResult { stdout: table_of(rows, has_records: true) }
   })
 }
 
@@ -609,27 +621,20 @@ test "a farmland file with no rows still adds its columns, and half a hectare ro
 
     """
   with_tool(() => {
-    expect run_with_records("A,Rice,0.25,ha\n", "A,Dadu,Sindh,10\n", "").stdout
-      == table_with_records(rows)
+    expect run_survey(
+      fields_csv("A,Rice,0.25,ha\n"),
+      villages_csv("A,Dadu,Sindh,10\n"),
+      farmland: farmland_csv(""),
+    ).stdout == table_of(rows, has_records: true)
   })
 }
 
-// Asks for the table of a survey with zones. Each argument is a file's rows, without its headings.
-fn run_with_zones(fields: Str, villages: Str, options: Str) -> CommandResult {
-  write_file("fields", "village,crop,area,unit\n{fields}")
-  write_file("villages", "village,district,province,weight,zone\n{villages}")
-  write_file("units", national_units)
-  run_command("{inputs} --format csv {options}")
-}
-
-fn table_with_zones(rows: Str) -> Text {
-  "province,districts,villages_sampled,row,crop,hectares,standard_error,error_percent,"
-    + "villages_found_in,unreliable,zone\n{rows}"
-}
-
 test "each zone's thin districts share a column, and its first spelling is shown" with scenarios {
-  fields = "A,Gram,30,ha\nB,Rice,50,ha\nC,Gram,20,ha\nD,Rice,70,ha\nE,Wheat,10,ha\nF,Wheat,12,ha\n"
+  fields = fields_csv(
+    "A,Gram,30,ha\nB,Rice,50,ha\nC,Gram,20,ha\nD,Rice,70,ha\nE,Wheat,10,ha\nF,Wheat,12,ha\n"
+  )
   villages = """
+    village,district,province,weight,zone
     A,Chakwal,Punjab,10,Rainfed
     B,Narowal,Punjab,10,Rice-wheat
     C,Attock,Punjab,10, RAIN FED
@@ -647,15 +652,17 @@ test "each zone's thin districts share a column, and its first spelling is shown
 
     """
   with_tool(() => {
-    expect run_with_zones(fields, villages, "--min-villages 2 --by-zone")
-      == CommandResult { stdout: table_with_zones(rows) }
+    expect run_survey(fields, villages, options: "--min-villages 2 --by-zone")
+      == CommandResult { stdout: table_of(rows, has_zones: true) }
   })
 }
 
 test "a thin district takes in one of its own zone, though another zone has a smaller"
     with scenarios {
-  fields = "A,Cotton,50,ha\nB,Cotton,60,ha\nC,Cotton,30,ha\nD,Cotton,40,ha\nE,Cotton,20,ha\n"
-    + "F,Wheat,10,ha\nG,Wheat,12,ha\n"
+  fields = fields_csv(
+    "A,Cotton,50,ha\nB,Cotton,60,ha\nC,Cotton,30,ha\nD,Cotton,40,ha\nE,Cotton,20,ha\n"
+      + "F,Wheat,10,ha\nG,Wheat,12,ha\n"
+  )
   rows = """
     Punjab,Multan,2,crop,Cotton,1100,100,10,2,,Cotton-wheat
     Punjab,Multan,2,total,,1100,100,10,2,,Cotton-wheat
@@ -667,12 +674,13 @@ test "a thin district takes in one of its own zone, though another zone has a sm
     """
   villages = "{cotton_villages}F,Jhelum,Punjab,10,Rainfed\nG,Jhelum,Punjab,10,Rainfed\n"
   with_tool(() => {
-    expect run_with_zones(fields, villages, "--min-villages 2 --by-zone")
-      == CommandResult { stdout: table_with_zones(rows) }
+    expect run_survey(fields, villages, options: "--min-villages 2 --by-zone")
+      == CommandResult { stdout: table_of(rows, has_zones: true) }
   })
 }
 
 const cotton_villages = """
+  village,district,province,weight,zone
   A,Multan,Punjab,10,Cotton-wheat
   B,Multan,Punjab,10,Cotton-wheat
   C,Vehari,Punjab,10,Cotton-wheat
@@ -683,9 +691,11 @@ const cotton_villages = """
 
 test "a zone with nothing to take in stays thin and is marked, and a tie goes by zone"
     with scenarios {
-  fields =
+  fields = fields_csv(
     "A,Rice,20,ha\nB,Rice,30,ha\nC,Millet,50,ha\nD,Cotton,10,ha\nE,Cotton,12,ha\nF,Cotton,14,ha\n"
+  )
   villages = """
+    village,district,province,weight,zone
     A,Badin,Sindh,10,Rice
     B,Badin,Sindh,10,Rice
     C,Tharparkar,Sindh,10,Desert
@@ -703,15 +713,17 @@ test "a zone with nothing to take in stays thin and is marked, and a tie goes by
 
     """
   with_tool(() => {
-    expect run_with_zones(fields, villages, "--min-villages 3 --by-zone")
-      == CommandResult { stdout: table_with_zones(rows) }
+    expect run_survey(fields, villages, options: "--min-villages 3 --by-zone")
+      == CommandResult { stdout: table_of(rows, has_zones: true) }
   })
 }
 
 test "zones are combined and ordered by the scaled areas, and the zone comes after the basis"
     with scenarios {
-  fields = "A,Cotton,30,ha\nA,Wheat,20,ha\nB,Cotton,20,ha\nB,Wheat,30,ha\nC,Cotton,30,ha\n"
-    + "D,Cotton,40,ha\nE,Cotton,12,ha\nE,Wheat,8,ha\nF,Wheat,30,ha\nG,Wheat,40,ha\n"
+  fields = fields_csv(
+    "A,Cotton,30,ha\nA,Wheat,20,ha\nB,Cotton,20,ha\nB,Wheat,30,ha\nC,Cotton,30,ha\n"
+      + "D,Cotton,40,ha\nE,Cotton,12,ha\nE,Wheat,8,ha\nF,Wheat,30,ha\nG,Wheat,40,ha\n"
+  )
   villages = "{cotton_villages}F,Chakwal,Punjab,10,Rainfed\nG,Attock,Punjab,10,Rainfed\n"
   records = """
     district,province,area,unit
@@ -733,13 +745,12 @@ test "zones are combined and ordered by the scaled areas, and the zone comes aft
     """
   unlisted = "\"Attock\" in \"Punjab\" has no row in the farmland file, so it isn't scaled"
   with_tool(() => {
-    write_file("farmland", records)
-    expect run_with_zones(fields, villages, "--farmland farmland --min-villages 2 --by-zone")
+    expect run_survey(fields, villages, farmland: records, options: "--min-villages 2 --by-zone")
       == CommandResult { stdout, stderr: warning("villages, line 8: {unlisted}") }
   })
 }
 
-const rice_fields = "A,Rice,20,ha\nB,Rice,30,ha\nC,Rice,25,ha\nD,Rice,35,ha\n"
+const rice_fields: Text = fields_csv("A,Rice,20,ha\nB,Rice,30,ha\nC,Rice,25,ha\nD,Rice,35,ha\n")
 
 test "--by-zone refuses a missing heading, a blank zone and a district in two zones"
     with scenarios {
@@ -747,22 +758,27 @@ test "--by-zone refuses a missing heading, a blank zone and a district in two zo
   with_tool(() => {
     expect run_command("{inputs} {options}")
       == refusal(1, "villages, line 1: there's no column headed \"zone\"")
-    expect run_with_zones(
+    expect run_survey(
       rice_fields,
-      "A,Dadu,Sindh,10,Rice\nB,Dadu,Sindh,10,Rice\nC,Badin,Sindh,10, \nD,Badin,Sindh,10,Rice\n",
-      options,
+      zoned_villages_csv(
+        "A,Dadu,Sindh,10,Rice\nB,Dadu,Sindh,10,Rice\nC,Badin,Sindh,10, \nD,Badin,Sindh,10,Rice\n"
+      ),
+      options: options,
     ) == refusal(1, "villages, line 4: the zone is blank")
-    expect run_with_zones(
+    expect run_survey(
       rice_fields,
-      "A,Dadu,Sindh,10,Rice\nB,Badin,Sindh,10,Cotton\nC,dadu,Sindh,10,RICE\nD,Dadu,Sindh,10,Cotton\n",
-      options,
+      zoned_villages_csv(
+        "A,Dadu,Sindh,10,Rice\nB,Badin,Sindh,10,Cotton\nC,dadu,Sindh,10,RICE\nD,Dadu,Sindh,10,Cotton\n"
+      ),
+      options: options,
     ) == refusal(1, "villages, line 5: the zone is \"Cotton\", but line 2 has \"Dadu\" in \"Rice\"")
   })
 }
 
 test "without --by-zone, even a zone that would be refused is ignored" with scenarios {
-  villages =
+  villages = zoned_villages_csv(
     "A,Dadu,Sindh,10,Rice\nB,Badin,Sindh,10,Cotton\nC,dadu,Sindh,10,\nD,Dadu,Sindh,10,Cotton\n"
+  )
   stdout = """
     province,districts,villages_sampled,row,crop,hectares,standard_error,error_percent,villages_found_in,unreliable
     Sindh,Dadu & Badin,4,crop,Rice,1100,129,12,4,
@@ -770,12 +786,14 @@ test "without --by-zone, even a zone that would be refused is ignored" with scen
 
     """
   with_tool(() => {
-    expect run_with_zones(rice_fields, villages, "--min-villages 2") == CommandResult { stdout }
+    expect run_survey(rice_fields, villages, options: "--min-villages 2")
+      == CommandResult { stdout }
   })
 }
 
 test "a village with most of a recorded column's land makes its crops unreliable" with scenarios {
-  var fields = "T,Millet,80,ha\nT,Wheat,20,ha\n", villages = "T,Thar,Sindh,4000\n"
+  var fields = fields_csv("T,Millet,80,ha\nT,Wheat,20,ha\n")
+  var villages = villages_csv("T,Thar,Sindh,4000\n")
   for (village, millet) in [("A", 30), ("B", 40), ("C", 50), ("D", 60), ("E", 70)] {
     fields.add("{village},Millet,{millet},ha\n{village},Wheat,{100 - millet},ha\n")
     villages.add("{village},Malir,Sindh,40\n")
@@ -787,18 +805,20 @@ test "a village with most of a recorded column's land makes its crops unreliable
     Sindh,Malir & Thar,6,total,,420000,0,0,6,,recorded,420000
 
     """
-  records = "Thar,Sindh,400000,ha\nMalir,Sindh,20000,ha\n"
+  records = farmland_csv("Thar,Sindh,400000,ha\nMalir,Sindh,20000,ha\n")
   options = each("", "--min-villages 2 --max-error 100")
   with_tool(() => {
-    expect run_with_records(fields, villages, records, options)
-      == CommandResult { stdout: table_with_records(rows) }
+    expect run_survey(fields, villages, farmland: records, options: options)
+      == CommandResult { stdout: table_of(rows, has_records: true) }
   })
 }
 
 test "a village may have just half of a recorded column, or more of a sample's" with scenarios {
-  fields = "A,Wheat,40,ha\nA,Rice,10,ha\nB,Wheat,15,ha\nB,Rice,10,ha\nC,Wheat,15,ha\nC,Rice,10,ha\n"
-    + "D,Wheat,31,ha\nD,Rice,20,ha\nE,Wheat,15,ha\nE,Rice,10,ha\nF,Wheat,14,ha\nF,Rice,10,ha\n"
-    + "G,Wheat,31,ha\nG,Rice,20,ha\nH,Wheat,15,ha\nH,Rice,10,ha\nI,Wheat,14,ha\nI,Rice,10,ha\n"
+  fields = fields_csv(
+    "A,Wheat,40,ha\nA,Rice,10,ha\nB,Wheat,15,ha\nB,Rice,10,ha\nC,Wheat,15,ha\nC,Rice,10,ha\n"
+      + "D,Wheat,31,ha\nD,Rice,20,ha\nE,Wheat,15,ha\nE,Rice,10,ha\nF,Wheat,14,ha\nF,Rice,10,ha\n"
+      + "G,Wheat,31,ha\nG,Rice,20,ha\nH,Wheat,15,ha\nH,Rice,10,ha\nI,Wheat,14,ha\nI,Rice,10,ha\n"
+  )
   villages = "{three_in_dadu}D,Badin,Sindh,10\nE,Badin,Sindh,10\nF,Badin,Sindh,10\n"
     + "G,Thatta,Sindh,10\nH,Thatta,Sindh,10\nI,Thatta,Sindh,10\n"
   rows = """
@@ -813,17 +833,20 @@ test "a village may have just half of a recorded column, or more of a sample's" 
     Sindh,Thatta,3,total,,1000,265,27,3,,sample,1000
 
     """
-  records = "Dadu,Sindh,2000,ha\nBadin,Sindh,1500,ha\n"
+  records = farmland_csv("Dadu,Sindh,2000,ha\nBadin,Sindh,1500,ha\n")
   with_tool(() => {
-    result = run_with_records(fields, villages, records, "--min-villages 3 --max-error 100")
-    expect result.exit_code == 0 and result.stdout == table_with_records(rows)
+    result =
+      run_survey(fields, villages, farmland: records, options: "--min-villages 3 --max-error 100")
+    expect result.exit_code == 0 and result.stdout == table_of(rows, has_records: true)
   })
 }
 
 test "villages with no farmland are no evidence for a record's crops, but are for a sample's"
     with scenarios {
-  fields = "A,Wheat,300,ha\nA,Rice,200,ha\nB,Wheat,310,ha\nB,Rice,190,ha\nC,Wheat,0,ha\n"
-    + "F,Wheat,10,ha\nG,Wheat,10,ha\nH,Wheat,10,ha\nI,Wheat,10,ha\n"
+  fields = fields_csv(
+    "A,Wheat,300,ha\nA,Rice,200,ha\nB,Wheat,310,ha\nB,Rice,190,ha\nC,Wheat,0,ha\n"
+      + "F,Wheat,10,ha\nG,Wheat,10,ha\nH,Wheat,10,ha\nI,Wheat,10,ha\n"
+  )
   villages = "{three_in_dadu}D,Dadu,Sindh,10\nE,Dadu,Sindh,10\n"
     + ["F", "G", "H", "I", "J"].map(village => "{village},Badin,Sindh,10\n").join("")
   rows = """
@@ -835,8 +858,8 @@ test "villages with no farmland are no evidence for a record's crops, but are fo
 
     """
   with_tool(() => {
-    result = run_with_records(fields, villages, "Dadu,Sindh,10000,ha\n")
-    expect result.exit_code == 0 and result.stdout == table_with_records(rows)
+    result = run_survey(fields, villages, farmland: farmland_csv("Dadu,Sindh,10000,ha\n"))
+    expect result.exit_code == 0 and result.stdout == table_of(rows, has_records: true)
   })
 }
 
@@ -847,7 +870,7 @@ fn given_twice(option: Str) -> CommandResult {
 test "a second --fields is refused, so the first isn't dropped or saved over" with scenarios {
   out = each("", "--out fields")
   with_tool(() => {
-    write_file("rabi", "village,crop,area,unit\nA,Gram,3,acre\nB,Gram,4,acre\n")
+    write_file("rabi", fields_csv("A,Gram,3,acre\nB,Gram,4,acre\n"))
     expect run_command("{inputs} --format csv --fields rabi {out}") == given_twice("--fields")
     expect read_file("fields") == fields_file
   })
@@ -937,13 +960,14 @@ fn ditto_for(heading: Str, name: Str) -> Text {
 }
 
 test "a saved ditto mark isn't a province, and -do- isn't a crop" with scenarios {
-  fields = "village,crop,area,unit\nA,Wheat,10,ha\nB,Wheat,10,ha\nC,Wheat,10,ha\nD,Wheat,10,ha\n"
-  villages = "village,district,province,weight\nA,Multan,Punjab,10\nB,Vehari,\"\"\"\",10\n"
-    + "C,Dadu,Sindh,10\nD,Badin,\"\"\"\",10\n"
+  fields = fields_csv("A,Wheat,10,ha\nB,Wheat,10,ha\nC,Wheat,10,ha\nD,Wheat,10,ha\n")
+  villages = villages_csv(
+    "A,Multan,Punjab,10\nB,Vehari,\"\"\"\",10\n" + "C,Dadu,Sindh,10\nD,Badin,\"\"\"\",10\n"
+  )
   with_tool(() => {
-    expect run_in_dadu(fields, villages)
+    expect run_survey(fields, villages)
       == refusal(1, "villages, line 3: {ditto_for("province", "\"")}")
-    expect run_in_dadu("village,crop,area,unit\nA,Wheat,10,ha\nA,Rice,5,ha\nB, -Do- ,6,ha\n")
+    expect run_survey(fields_csv("A,Wheat,10,ha\nA,Rice,5,ha\nB, -Do- ,6,ha\n"))
       == refusal(1, "fields, line 4: {ditto_for("crop", "-Do-")}")
   })
 }
@@ -998,21 +1022,21 @@ fn error_for(heading: Str, name: Str) -> Text {
 }
 
 test "a failed lookup isn't a zone" with scenarios {
-  villages =
+  villages = zoned_villages_csv(
     "A,Dadu,Sindh,10,Rice\nB,Dadu,Sindh,10,Rice\nC,Thar,Sindh,10,#N/A\nD,Badin,Sindh,10,#N/A\n"
+  )
   with_tool(() => {
-    expect run_with_zones(rice_fields, villages, "--by-zone")
+    expect run_survey(rice_fields, villages, options: "--by-zone")
       == refusal(1, "villages, line 4: {error_for("zone", "#N/A")}")
   })
 }
 
 test "other names may begin with # or do, and ignored columns may have anything" with scenarios {
   fields = "village,crop,area,unit,remarks\n#12,Wheat,10,ha,late\nDoaba,Wheat,12,ha,\"\"\"\"\n"
-  villages =
-    "village,district,province,weight,zone\n#12,Dadu,Sindh,10,#N/A\nDoaba,Dadu,Sindh,10,-do-\n"
+  villages = zoned_villages_csv("#12,Dadu,Sindh,10,#N/A\nDoaba,Dadu,Sindh,10,-do-\n")
   with_tool(() => {
-    expect run_in_dadu(fields, villages)
-      == CommandResult { stdout: dadu_table(["crop,Wheat,220,20,10", "total,,220,20,10"]) }
+    expect run_survey(fields, villages, options: "--min-villages 2")
+      == CommandResult { stdout: wheat_in_dadu }
   })
 }
 
