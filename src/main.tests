@@ -39,19 +39,17 @@ const farmland_file = """
   Swat,Khyber Pakhtunkhwa,10,acre
   """
 
+// `options` is what a command needs, beside `inputs`, to read the file.
+table Input | contents: Str | options: Str {
+  fields    | fields_file   | ""
+  villages  | villages_file | ""
+  units     | units_file    | ""
+  farmland  | farmland_file | "--farmland farmland"
+}
+
 fn with_tool(scene: fn()) {
-  files = [
-    ("fields", fields_file),
-    ("villages", villages_file),
-    ("units", units_file),
-    ("farmland", farmland_file),
-  ]
-  scenarios.run(
-    main,
-    autostart: false,
-    files: files.map(((name, text)) => (name, text.bytes)),
-    scene,
-  )
+  files = Input.all.map(input => (input.name, input.contents.bytes))
+  scenarios.run(main, autostart: false, files: files, scene)
 }
 
 fn refusal(exit_code: u8, message: Str) -> CommandResult {
@@ -151,8 +149,10 @@ test "likely slips get a warning, and the picture is still drawn" with scenarios
 
 test "a mistake in the command exits with 2, and a failed save with 3" with scenarios {
   with_tool(() => {
-    expect run_command("--fields x --villages villages --units units")
-      == refusal(2, "\"x\": no such file or folder")
+    for command in ["--fields x --villages villages --units units", "{inputs} --farmland x"] {
+      expect run_command(command) == refusal(2, "\"x\": no such file or folder")
+    }
+
     expect run_command("{inputs} --min-villages 0").exit_code == 2
     expect run_command("{inputs} --max-error 101").exit_code == 2
     expect run_command("{inputs} -o missing/out").exit_code == 3
@@ -160,11 +160,11 @@ test "a mistake in the command exits with 2, and a failed save with 3" with scen
 }
 
 test "an input is never overwritten" with scenarios {
-  out = each("fields", "./villages", "units")
+  out = each(Input.all)
+  command = "{inputs} {each(out.options, Input.farmland.options)} -o {each("", "./")}{out.name}"
   with_tool(() => {
-    expect run_command("{inputs} -o {out}") == refusal(2, "--out is one of the inputs")
-    expect read_file("fields") == fields_file and read_file("villages") == villages_file
-    expect read_file("units") == units_file
+    expect run_command(command) == refusal(2, "--out is one of the inputs")
+    for input in Input.all { expect read_file(input.name) == input.contents }
   })
 }
 
@@ -198,25 +198,22 @@ test "the largest and smallest areas can share a picture" with scenarios {
   })
 }
 
-table Input | contents: Str {
-  fields    | fields_file
-  villages  | villages_file
-  units     | units_file
-}
-
 // Changes one byte of an input, or cuts it off there.
-test "a damaged input is drawn or refused" (input: Input, position: u8, new_byte: u8?)
-    with scenarios {
+test "a damaged input is drawn or refused" (position: u8, new_byte: u8?) with scenarios {
+  input = each(Input.all)
   var damaged = copy input.contents.bytes
   at = Int(position) % damaged.size
   if new_byte is some(byte) { damaged[at] = byte } else { damaged.truncate(at) }
   with_tool(() => {
     write_file(input.name, damaged)
-    result = run_command(inputs)
+    result = run_command("{inputs} {input.options}")
     if result.exit_code == 0 {
       expect result.stdout.ends_with("</svg>\n")
     } else {
       expect result.exit_code == 1 and result.stdout == ""
+
+      // Other damage may only show in a later file, but this one is read last.
+      if input is :farmland { expect result.stderr.contains("farmland") }
     }
   })
 }
@@ -428,36 +425,12 @@ test "--min-hectares and the order go by the records, but a record doesn't make 
   })
 }
 
-test "the farmland file is never overwritten, and has to be there" with scenarios {
-  with_tool(() => {
-    expect run_command("{inputs} --farmland farmland -o {each("farmland", "./farmland", "units")}")
-      == refusal(2, "--out is one of the inputs")
-    expect read_file("farmland") == farmland_file and read_file("units") == units_file
-    expect run_command("{inputs} --farmland x") == refusal(2, "\"x\": no such file or folder")
-  })
-}
-
 test "a local unit that only a record is in counts as used" with scenarios {
   with_tool(() => {
     write_file("units", "{units_file}\njarib,0.3,Sindh,\n")
     expect run_command("{inputs} --farmland farmland").stderr == unused_unit(5, "jarib")
     write_file("farmland", farmland_file.replace("100,bigha", "100,jarib"))
     expect run_command("{inputs} --farmland farmland").stderr == ""
-  })
-}
-
-test "a damaged farmland file is used or refused" (position: u8, new_byte: u8?) with scenarios {
-  var damaged = copy farmland_file.bytes
-  at = Int(position) % damaged.size
-  if new_byte is some(byte) { damaged[at] = byte } else { damaged.truncate(at) }
-  with_tool(() => {
-    write_file("farmland", damaged)
-    result = run_command("{inputs} --farmland farmland")
-    if result.exit_code == 0 {
-      expect result.stdout.ends_with("</svg>\n")
-    } else {
-      expect result.exit_code == 1 and result.stdout == "" and result.stderr.contains("farmland")
-    }
   })
 }
 
