@@ -1,9 +1,9 @@
 // These tests run the real main on a simulated machine.
-import server/scenarios { CommandResult, check_all_or_nothing, run_command }
-import server/scenarios { check_concurrent, read_file, write_file }
-import ./fixtures { farmland_csv, fields_csv, units_csv, villages_csv, zoned_villages_csv }
+import server/scenarios { CommandResult, check_all_or_nothing, check_concurrent, read_file }
+import server/scenarios { run_command, write_file }
+import ./fixtures { fields_csv, units_csv, villages_csv, zoned_villages_csv }
 
-const inputs = "--fields fields --villages villages --units units"
+pub const inputs = "--fields fields --villages villages --units units"
 
 const units_file = """
   unit,hectares,province,district
@@ -47,12 +47,12 @@ table Input | contents: Str | options: Str {
   farmland  | farmland_file | "--farmland farmland"
 }
 
-fn with_tool(scene: fn()) {
+pub fn with_tool(scene: fn()) {
   files = Input.all.map(input => (input.name, input.contents.bytes))
   scenarios.run(main, autostart: false, files: files, scene)
 }
 
-fn refusal(exit_code: u8, message: Str) -> CommandResult {
+pub fn refusal(exit_code: u8, message: Str) -> CommandResult {
   CommandResult { exit_code, stderr: "crop-mosaic: {message}\n" }
 }
 
@@ -77,14 +77,14 @@ test "a survey that was worked out by hand" with scenarios {
 }
 
 // The rows of the CSV that give a column's total, cut into cells.
-fn total_rows(options: Str) -> List<List<Text>> {
+pub fn total_rows(options: Str) -> List<List<Text>> {
   result = run_command("{inputs} --format csv {options}")
   expect result.exit_code == 0
   rows = result.stdout.lines().filter(line => line.contains(",total,"))
   rows.map(row => row.split(',').map(cell => Text(cell)))
 }
 
-fn columns_with(options: Str) -> List<Text> { total_rows(options).map(cells => cells[1]) }
+pub fn columns_with(options: Str) -> List<Text> { total_rows(options).map(cells => cells[1]) }
 
 test "--min-hectares combines a district that has less, and not one that has just that much"
     with scenarios {
@@ -219,10 +219,10 @@ test "a damaged input is drawn or refused" (position: u8, new_byte: u8?) with sc
 }
 
 const two_in_dadu: Text = villages_csv("A,Dadu,Sindh,10\nB,Dadu,Sindh,10\n")
-const national_units: Text = units_csv("ha,1,,\nbigha,0.2,,\n")
+pub const national_units: Text = units_csv("ha,1,,\nbigha,0.2,,\n")
 
 // Asks for the table of a survey. Each file is given whole, with its headings.
-fn run_survey(
+pub fn run_survey(
   fields: Str,
   villages: Str = two_in_dadu,
   units: Str = national_units,
@@ -242,7 +242,7 @@ fn run_survey(
 }
 
 // The table that has these rows. Records and zones each add to its headings.
-fn table_of(rows: Str, has_records: Bool = false, has_zones: Bool = false) -> Text {
+pub fn table_of(rows: Str, has_records: Bool = false, has_zones: Bool = false) -> Text {
   var headings = "province,districts,villages_sampled,row,crop,hectares,standard_error,"
     + "error_percent,villages_found_in,unreliable"
   if has_records { headings.add(",basis,sample_total") }
@@ -333,7 +333,7 @@ test "a crop that's typed on two keyboards is one crop" with scenarios {
   })
 }
 
-fn warning(message: Str) -> Text { "crop-mosaic: warning: {message}\n" }
+pub fn warning(message: Str) -> Text { "crop-mosaic: warning: {message}\n" }
 
 fn unused_unit(line: Int, unit: Str) -> Text {
   warning("units, line {line}: no field is measured in \"{unit}\", so the row isn't used")
@@ -412,48 +412,12 @@ test "a weight below 1 gets a warning" with scenarios {
   })
 }
 
-test "--min-hectares and the order go by the records, but a record doesn't make up for villages"
-    with scenarios {
-  with_tool(() => {
-    // The sample gives Badin 80 hectares and Dadu 20.
-    write_file("farmland", farmland_csv("Dadu,Sindh,8000,bigha\nBadin,Sindh,50,acre"))
-    options = "--farmland farmland --min-villages"
-    expect total_rows("{options} 1 --min-hectares 20").map(cells => "{cells[1]} {cells[5]}")
-      == ["Dadu 2000", "Badin 20", "Okara 1061", "Swat 2"]
-    expect columns_with("{options} 1 --min-hectares 21") == ["Dadu & Badin", "Okara", "Swat"]
-    expect columns_with("{options} 2") == ["Dadu & Badin", "Okara", "Swat"]
-  })
-}
-
 test "a local unit that only a record is in counts as used" with scenarios {
   with_tool(() => {
     write_file("units", "{units_file}\njarib,0.3,Sindh,\n")
     expect run_command("{inputs} --farmland farmland").stderr == unused_unit(5, "jarib")
     write_file("farmland", farmland_file.replace("100,bigha", "100,jarib"))
     expect run_command("{inputs} --farmland farmland").stderr == ""
-  })
-}
-
-const three_in_dadu: Text = villages_csv("A,Dadu,Sindh,10\nB,Dadu,Sindh,10\nC,Dadu,Sindh,10\n")
-
-const fields_in_dadu: Text = fields_csv(
-  "A,Wheat,10,ha\nA,Rice,5,ha\nB,Wheat,40,ha\nB,Rice,10,ha\nC,Wheat,22,ha\nC,Rice,13,ha\n"
-)
-
-test "a record is refused if it has no farmland to scale, or is its district's second"
-    with scenarios {
-  with_tool(() => {
-    no_land = "the villages of \"Badin\" in \"Sindh\" have no farmland to scale to its record"
-    expect run_survey(
-      "{fields_in_dadu}D,Wheat,0,ha\n",
-      "{three_in_dadu}D,Badin,Sindh,10\n",
-      farmland: farmland_csv("Dadu,Sindh,1200,ha\nBadin,Sindh,500,ha\n"),
-    ) == refusal(1, "farmland, line 3: {no_land}")
-    expect run_survey(
-      fields_in_dadu,
-      three_in_dadu,
-      farmland: farmland_csv("Dadu,Sindh,1200,ha\nThatta,Sindh,900,ha\nDADU,Sindh,1200,ha\n"),
-    ) == refusal(1, "farmland, line 4: line 2 already gives the farmland of \"DADU\" in \"Sindh\"")
   })
 }
 
@@ -472,367 +436,6 @@ test "a misspelled district is left out and unscaled, and a record in the wrong 
       ]
         .map(message => warning(message))
         .join("")
-  })
-}
-
-test "a district is scaled to a record in its own unit" with scenarios {
-  rows = """
-    Sindh,Dadu,3,crop,Wheat,864,76,9,3,,recorded,
-    Sindh,Dadu,3,crop,Rice,336,76,23,3,,recorded,
-    Sindh,Dadu,3,total,,1200,0,0,3,,recorded,1000
-
-    """
-  with_tool(() => {
-    expect run_survey(
-      fields_in_dadu,
-      three_in_dadu,
-      units: "{national_units}bigha,0.25,Sindh,Dadu\n",
-      farmland: "Unit,area,source,province,district\nbigha,4800,revenue,sindh,DADU\n",
-      options: "--min-villages 3",
-    ) == CommandResult { stdout: table_of(rows, has_records: true) }
-  })
-}
-
-test "each district of a combined column has its own factor" with scenarios {
-  rows = """
-    Sindh,Dadu & Badin,3,crop,Wheat,838,252,31,3,varies too much between villages,recorded,
-    Sindh,Dadu & Badin,3,crop,Rice,763,252,34,3,varies too much between villages,recorded,
-    Sindh,Dadu & Badin,3,total,,1601,0,0,3,,recorded,1800
-
-    """
-  with_tool(() => {
-    result = run_survey(
-      fields_csv(
-        "A,Wheat,30,ha\nA,Rice,10,ha\nB,Wheat,25,ha\nB,Rice,15,ha\nC,Wheat,5,ha\nC,Rice,15,ha\n"
-      ),
-      villages_csv("A,Dadu,Sindh,10\nB,Dadu,Sindh,10\nC,Badin,Sindh,50\n"),
-      farmland: farmland_csv("Dadu,Sindh,1000.25,ha\nBadin,Sindh,600.25,ha\n"),
-      options: "--min-villages 3",
-    )
-    expect result == CommandResult { stdout: table_of(rows, has_records: true) }
-  })
-}
-
-test "mixed and unlisted columns keep the errors of a sample" with scenarios {
-  rows = """
-    Sindh,Dadu & Badin,2,crop,Wheat,585,165,29,2,,mixed,
-    Sindh,Dadu & Badin,2,crop,Rice,215,35,17,2,,mixed,
-    Sindh,Dadu & Badin,2,total,,800,200,25,2,,mixed,700
-    Punjab,Dadu,2,crop,Wheat,230,30,14,2,,sample,
-    Punjab,Dadu,2,total,,230,30,14,2,,sample,230
-
-    """
-  with_tool(() => {
-    result = run_survey(
-      fields_csv(
-        "A,Wheat,30,ha\nA,Rice,10,ha\nB,Wheat,21,ha\nB,Rice,9,ha\nC,Wheat,10,ha\nD,Wheat,13,ha\n"
-      ),
-      villages_csv("A,Dadu,Sindh,10\nB,Badin,Sindh,10\nC,Dadu,Punjab,10\nD,Dadu,Punjab,10\n"),
-      farmland: farmland_csv("Dadu,Sindh,500,ha\nThatta,Sindh,900,ha\n"),
-      options: "--min-villages 2",
-    )
-    expect result.exit_code == 0 and result.stdout == table_of(rows, has_records: true)
-    expect result.stderr.lines().size == 3
-    expect result.stderr.contains("villages, line 3: \"Badin")
-    expect result.stderr.contains("villages, line 4: \"Dadu")
-    expect result.stderr.contains("farmland, line 3: \"Thatta")
-  })
-}
-
-test "a recorded total is reliable even with one village" with scenarios {
-  rows = """
-    Balochistan,Pishin,1,crop,Wheat,741,,,1,rests on a single village,recorded,
-    Balochistan,Pishin,1,crop,Rice,247,,,1,rests on a single village,recorded,
-    Balochistan,Pishin,1,total,,988,0,0,1,,recorded,400
-
-    """
-  with_tool(() => {
-    result = run_survey(
-      fields_csv("A,Wheat,30,ha\nA,Rice,10,ha\n"),
-      villages_csv("A,Pishin,Balochistan,10\n"),
-      farmland: farmland_csv("Pishin,Balochistan,988,ha\n"),
-      options: "--min-villages 1 --max-error 100",
-    )
-    expect result.exit_code == 0 and result.stdout == table_of(rows, has_records: true)
-    expect result.stderr.lines().size == 1
-    expect result.stderr.contains("Pishin\" in \"Balochistan\" is 988 ha")
-  })
-}
-
-test "the records decide which district joins a thin column" with scenarios {
-  rows = """
-    Sindh,Badin,2,crop,Rice,1331,19,2,2,,recorded,
-    Sindh,Badin,2,crop,Wheat,169,19,12,2,,recorded,
-    Sindh,Badin,2,total,,1500,0,0,2,,recorded,800
-    Sindh,Dadu & Thatta,4,crop,Rice,420,172,41,4,varies too much between villages,recorded,
-    Sindh,Dadu & Thatta,4,crop,Wheat,930,172,19,4,,recorded,
-    Sindh,Dadu & Thatta,4,total,,1350,0,0,4,,recorded,1600
-
-    """
-  with_tool(() => {
-    result = run_survey(
-      fields_csv(
-        "A,Wheat,40,ha\nA,Rice,10,ha\nB,Wheat,45,ha\nB,Rice,5,ha\nC,Wheat,5,ha\nC,Rice,35,ha\n"
-          + "D,Wheat,4,ha\nD,Rice,36,ha\nE,Wheat,10,ha\nE,Rice,20,ha\nF,Wheat,12,ha\nF,Rice,18,ha\n"
-      ),
-      villages_csv(
-        "A,Dadu,Sindh,10\nB,Dadu,Sindh,10\nC,Badin,Sindh,10\nD,Badin,Sindh,10\n"
-          + "E,Thatta,Sindh,10\nF,Thatta,Sindh,10\n"
-      ),
-      farmland: farmland_csv("Dadu,Sindh,900,ha\nBadin,Sindh,1500,ha\nThatta,Sindh,450,ha\n"),
-      options: "--min-villages 2 --min-hectares 500",
-    )
-    expect result == CommandResult { stdout: table_of(rows, has_records: true) }
-  })
-}
-
-test "a farmland file with no rows still adds its columns, and half a hectare rounds up"
-    with scenarios {
-  rows = """
-    Sindh,Dadu,1,crop,Rice,3,,,1,rests on a single village,sample,
-    Sindh,Dadu,1,total,,3,,,1,rests on a single village,sample,3
-
-    """
-  with_tool(() => {
-    expect run_survey(
-      fields_csv("A,Rice,0.25,ha\n"),
-      villages_csv("A,Dadu,Sindh,10\n"),
-      farmland: farmland_csv(""),
-    ).stdout == table_of(rows, has_records: true)
-  })
-}
-
-test "each zone's thin districts share a column, and its first spelling is shown" with scenarios {
-  fields = fields_csv(
-    "A,Gram,30,ha\nB,Rice,50,ha\nC,Gram,20,ha\nD,Rice,70,ha\nE,Wheat,10,ha\nF,Wheat,12,ha\n"
-  )
-  villages = """
-    village,district,province,weight,zone
-    A,Chakwal,Punjab,10,Rainfed
-    B,Narowal,Punjab,10,Rice-wheat
-    C,Attock,Punjab,10, RAIN FED
-    D,Sialkot,Punjab,10,rice-wheat
-    E,Jhelum,Punjab,10,rainfed
-    F,Jhelum,Punjab,10,Rainfed
-    """
-  rows = """
-    Punjab,Jhelum,2,crop,Wheat,220,20,10,2,,Rainfed
-    Punjab,Jhelum,2,total,,220,20,10,2,,Rainfed
-    Punjab,Sialkot & Narowal,2,crop,Rice,1200,200,17,2,,Rice-wheat
-    Punjab,Sialkot & Narowal,2,total,,1200,200,17,2,,Rice-wheat
-    Punjab,Chakwal & Attock,2,crop,Gram,500,100,20,2,,Rainfed
-    Punjab,Chakwal & Attock,2,total,,500,100,20,2,,Rainfed
-
-    """
-  with_tool(() => {
-    expect run_survey(fields, villages, options: "--min-villages 2 --by-zone")
-      == CommandResult { stdout: table_of(rows, has_zones: true) }
-  })
-}
-
-test "a thin district takes in one of its own zone, though another zone has a smaller"
-    with scenarios {
-  fields = fields_csv(
-    "A,Cotton,50,ha\nB,Cotton,60,ha\nC,Cotton,30,ha\nD,Cotton,40,ha\nE,Cotton,20,ha\n"
-      + "F,Wheat,10,ha\nG,Wheat,12,ha\n"
-  )
-  rows = """
-    Punjab,Multan,2,crop,Cotton,1100,100,10,2,,Cotton-wheat
-    Punjab,Multan,2,total,,1100,100,10,2,,Cotton-wheat
-    Punjab,Jhelum,2,crop,Wheat,220,20,10,2,,Rainfed
-    Punjab,Jhelum,2,total,,220,20,10,2,,Rainfed
-    Punjab,Vehari & Lodhran,3,crop,Cotton,900,173,20,3,,Cotton-wheat
-    Punjab,Vehari & Lodhran,3,total,,900,173,20,3,,Cotton-wheat
-
-    """
-  villages = "{cotton_villages}F,Jhelum,Punjab,10,Rainfed\nG,Jhelum,Punjab,10,Rainfed\n"
-  with_tool(() => {
-    expect run_survey(fields, villages, options: "--min-villages 2 --by-zone")
-      == CommandResult { stdout: table_of(rows, has_zones: true) }
-  })
-}
-
-const cotton_villages = """
-  village,district,province,weight,zone
-  A,Multan,Punjab,10,Cotton-wheat
-  B,Multan,Punjab,10,Cotton-wheat
-  C,Vehari,Punjab,10,Cotton-wheat
-  D,Vehari,Punjab,10,Cotton-wheat
-  E,Lodhran,Punjab,10,Cotton-wheat
-
-  """
-
-test "a zone with nothing to take in stays thin and is marked, and a tie goes by zone"
-    with scenarios {
-  fields = fields_csv(
-    "A,Rice,20,ha\nB,Rice,30,ha\nC,Millet,50,ha\nD,Cotton,10,ha\nE,Cotton,12,ha\nF,Cotton,14,ha\n"
-  )
-  villages = """
-    village,district,province,weight,zone
-    A,Badin,Sindh,10,Rice
-    B,Badin,Sindh,10,Rice
-    C,Tharparkar,Sindh,10,Desert
-    D,Sanghar,Sindh,10,Mixed
-    E,Sanghar,Sindh,10,Mixed
-    F,Sanghar,Sindh,10,Mixed
-    """
-  rows = """
-    Sindh,Sanghar,3,crop,Cotton,360,35,10,3,,Mixed
-    Sindh,Sanghar,3,total,,360,35,10,3,,Mixed
-    Sindh,Tharparkar,1,crop,Millet,500,,,1,rests on a single village,Desert
-    Sindh,Tharparkar,1,total,,500,,,1,rests on a single village,Desert
-    Sindh,Badin,2,crop,Rice,500,100,20,2,too few villages sampled,Rice
-    Sindh,Badin,2,total,,500,100,20,2,too few villages sampled,Rice
-
-    """
-  with_tool(() => {
-    expect run_survey(fields, villages, options: "--min-villages 3 --by-zone")
-      == CommandResult { stdout: table_of(rows, has_zones: true) }
-  })
-}
-
-test "zones are combined and ordered by the scaled areas, and the zone comes after the basis"
-    with scenarios {
-  fields = fields_csv(
-    "A,Cotton,30,ha\nA,Wheat,20,ha\nB,Cotton,20,ha\nB,Wheat,30,ha\nC,Cotton,30,ha\n"
-      + "D,Cotton,40,ha\nE,Cotton,12,ha\nE,Wheat,8,ha\nF,Wheat,30,ha\nG,Wheat,40,ha\n"
-  )
-  villages = "{cotton_villages}F,Chakwal,Punjab,10,Rainfed\nG,Attock,Punjab,10,Rainfed\n"
-  records = """
-    district,province,area,unit
-    Multan,Punjab,600,ha
-    Vehari,Punjab,800,ha
-    Lodhran,Punjab,250,ha
-    Chakwal,Punjab,500,ha
-    """
-  stdout = """
-    province,districts,villages_sampled,row,crop,hectares,standard_error,error_percent,villages_found_in,unreliable,basis,sample_total,zone
-    Punjab,Vehari,2,crop,Cotton,800,0,0,2,one village has most of the land,recorded,,Cotton-wheat
-    Punjab,Vehari,2,total,,800,0,0,2,,recorded,700,Cotton-wheat
-    Punjab,Chakwal & Attock,2,crop,Wheat,900,100,12,2,,mixed,,Rainfed
-    Punjab,Chakwal & Attock,2,total,,900,100,12,2,,mixed,700,Rainfed
-    Punjab,Multan & Lodhran,3,crop,Wheat,400,58,15,3,,recorded,,Cotton-wheat
-    Punjab,Multan & Lodhran,3,crop,Cotton,450,58,13,3,,recorded,,Cotton-wheat
-    Punjab,Multan & Lodhran,3,total,,850,0,0,3,,recorded,1200,Cotton-wheat
-
-    """
-  unlisted = "\"Attock\" in \"Punjab\" has no row in the farmland file, so it isn't scaled"
-  with_tool(() => {
-    expect run_survey(fields, villages, farmland: records, options: "--min-villages 2 --by-zone")
-      == CommandResult { stdout, stderr: warning("villages, line 8: {unlisted}") }
-  })
-}
-
-const rice_fields: Text = fields_csv("A,Rice,20,ha\nB,Rice,30,ha\nC,Rice,25,ha\nD,Rice,35,ha\n")
-
-test "--by-zone refuses a missing heading, a blank zone and a district in two zones"
-    with scenarios {
-  options = "--min-villages 2 --by-zone"
-  with_tool(() => {
-    expect run_command("{inputs} {options}")
-      == refusal(1, "villages, line 1: there's no column headed \"zone\"")
-    expect run_survey(
-      rice_fields,
-      zoned_villages_csv(
-        "A,Dadu,Sindh,10,Rice\nB,Dadu,Sindh,10,Rice\nC,Badin,Sindh,10, \nD,Badin,Sindh,10,Rice\n"
-      ),
-      options: options,
-    ) == refusal(1, "villages, line 4: the zone is blank")
-    expect run_survey(
-      rice_fields,
-      zoned_villages_csv(
-        "A,Dadu,Sindh,10,Rice\nB,Badin,Sindh,10,Cotton\nC,dadu,Sindh,10,RICE\nD,Dadu,Sindh,10,Cotton\n"
-      ),
-      options: options,
-    ) == refusal(1, "villages, line 5: the zone is \"Cotton\", but line 2 has \"Dadu\" in \"Rice\"")
-  })
-}
-
-test "without --by-zone, even a zone that would be refused is ignored" with scenarios {
-  villages = zoned_villages_csv(
-    "A,Dadu,Sindh,10,Rice\nB,Badin,Sindh,10,Cotton\nC,dadu,Sindh,10,\nD,Dadu,Sindh,10,Cotton\n"
-  )
-  stdout = """
-    province,districts,villages_sampled,row,crop,hectares,standard_error,error_percent,villages_found_in,unreliable
-    Sindh,Dadu & Badin,4,crop,Rice,1100,129,12,4,
-    Sindh,Dadu & Badin,4,total,,1100,129,12,4,
-
-    """
-  with_tool(() => {
-    expect run_survey(rice_fields, villages, options: "--min-villages 2")
-      == CommandResult { stdout }
-  })
-}
-
-test "a village with most of a recorded column's land makes its crops unreliable" with scenarios {
-  var fields = fields_csv("T,Millet,80,ha\nT,Wheat,20,ha\n")
-  var villages = villages_csv("T,Thar,Sindh,4000\n")
-  for (village, millet) in [("A", 30), ("B", 40), ("C", 50), ("D", 60), ("E", 70)] {
-    fields.add("{village},Millet,{millet},ha\n{village},Wheat,{100 - millet},ha\n")
-    villages.add("{village},Malir,Sindh,40\n")
-  }
-
-  rows = """
-    Sindh,Malir & Thar,6,crop,Millet,330000,6996,3,6,one village has most of the land,recorded,
-    Sindh,Malir & Thar,6,crop,Wheat,90000,6996,8,6,one village has most of the land,recorded,
-    Sindh,Malir & Thar,6,total,,420000,0,0,6,,recorded,420000
-
-    """
-  records = farmland_csv("Thar,Sindh,400000,ha\nMalir,Sindh,20000,ha\n")
-  options = each("", "--min-villages 2 --max-error 100")
-  with_tool(() => {
-    expect run_survey(fields, villages, farmland: records, options: options)
-      == CommandResult { stdout: table_of(rows, has_records: true) }
-  })
-}
-
-test "a village may have just half of a recorded column, or more of a sample's" with scenarios {
-  fields = fields_csv(
-    "A,Wheat,40,ha\nA,Rice,10,ha\nB,Wheat,15,ha\nB,Rice,10,ha\nC,Wheat,15,ha\nC,Rice,10,ha\n"
-      + "D,Wheat,31,ha\nD,Rice,20,ha\nE,Wheat,15,ha\nE,Rice,10,ha\nF,Wheat,14,ha\nF,Rice,10,ha\n"
-      + "G,Wheat,31,ha\nG,Rice,20,ha\nH,Wheat,15,ha\nH,Rice,10,ha\nI,Wheat,14,ha\nI,Rice,10,ha\n"
-  )
-  villages = "{three_in_dadu}D,Badin,Sindh,10\nE,Badin,Sindh,10\nF,Badin,Sindh,10\n"
-    + "G,Thatta,Sindh,10\nH,Thatta,Sindh,10\nI,Thatta,Sindh,10\n"
-  rows = """
-    Sindh,Dadu,3,crop,Wheat,1400,150,11,3,,recorded,
-    Sindh,Dadu,3,crop,Rice,600,150,25,3,,recorded,
-    Sindh,Dadu,3,total,,2000,0,0,3,,recorded,1000
-    Sindh,Badin,3,crop,Wheat,900,10,2,3,one village has most of the land,recorded,
-    Sindh,Badin,3,crop,Rice,600,10,2,3,one village has most of the land,recorded,
-    Sindh,Badin,3,total,,1500,0,0,3,,recorded,1000
-    Sindh,Thatta,3,crop,Wheat,600,165,28,3,,sample,
-    Sindh,Thatta,3,crop,Rice,400,100,25,3,,sample,
-    Sindh,Thatta,3,total,,1000,265,27,3,,sample,1000
-
-    """
-  records = farmland_csv("Dadu,Sindh,2000,ha\nBadin,Sindh,1500,ha\n")
-  with_tool(() => {
-    result =
-      run_survey(fields, villages, farmland: records, options: "--min-villages 3 --max-error 100")
-    expect result.exit_code == 0 and result.stdout == table_of(rows, has_records: true)
-  })
-}
-
-test "villages with no farmland are no evidence for a record's crops, but are for a sample's"
-    with scenarios {
-  fields = fields_csv(
-    "A,Wheat,300,ha\nA,Rice,200,ha\nB,Wheat,310,ha\nB,Rice,190,ha\nC,Wheat,0,ha\n"
-      + "F,Wheat,10,ha\nG,Wheat,10,ha\nH,Wheat,10,ha\nI,Wheat,10,ha\n"
-  )
-  villages = "{three_in_dadu}D,Dadu,Sindh,10\nE,Dadu,Sindh,10\n"
-    + ["F", "G", "H", "I", "J"].map(village => "{village},Badin,Sindh,10\n").join("")
-  rows = """
-    Sindh,Dadu,5,crop,Wheat,6100,79,2,2,too few villages sampled,recorded,
-    Sindh,Dadu,5,crop,Rice,3900,79,3,2,too few villages sampled,recorded,
-    Sindh,Dadu,5,total,,10000,0,0,2,,recorded,10000
-    Sindh,Badin,5,crop,Wheat,400,100,25,4,,sample,
-    Sindh,Badin,5,total,,400,100,25,4,,sample,400
-
-    """
-  with_tool(() => {
-    result = run_survey(fields, villages, farmland: farmland_csv("Dadu,Sindh,10000,ha\n"))
-    expect result.exit_code == 0 and result.stdout == table_of(rows, has_records: true)
   })
 }
 
@@ -998,8 +601,9 @@ test "a failed lookup isn't a zone" with scenarios {
   villages = zoned_villages_csv(
     "A,Dadu,Sindh,10,Rice\nB,Dadu,Sindh,10,Rice\nC,Thar,Sindh,10,#N/A\nD,Badin,Sindh,10,#N/A\n"
   )
+  fields = fields_csv("A,Rice,20,ha\nB,Rice,30,ha\nC,Rice,25,ha\nD,Rice,35,ha\n")
   with_tool(() => {
-    expect run_survey(rice_fields, villages, options: "--by-zone")
+    expect run_survey(fields, villages, options: "--by-zone")
       == refusal(1, "villages, line 4: {error_for("zone", "#N/A")}")
   })
 }
