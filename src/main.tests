@@ -1,18 +1,18 @@
 // These tests run the real main on a simulated machine.
 import server/scenarios { CommandResult, check_all_or_nothing, check_concurrent, read_file }
 import server/scenarios { run_command, write_file }
-import ./fixtures { fields_csv, units_csv, villages_csv, zoned_villages_csv }
+import ./fixtures { fields_csv, units_csv, villages_csv }
 
 pub const inputs = "--fields fields --villages villages --units units"
 
-const units_file = """
+pub const units_file = """
   unit,hectares,province,district
   acre,0.4,,
   bigha,0.2,,
   bigha,0.25,Sindh,Dadu
   """
 
-const villages_file = """
+pub const villages_file = """
   village,district,province,weight
   A,Okara,Punjab,100
   B,Okara,Punjab,150
@@ -21,7 +21,7 @@ const villages_file = """
   E,Swat,Khyber Pakhtunkhwa,3
   """
 
-const fields_file = """
+pub const fields_file = """
   village,crop,area,unit
   A,Wheat,10,acre
   B,Wheat,20,bigha
@@ -31,7 +31,7 @@ const fields_file = """
   E,Maize,2,acre
   """
 
-const farmland_file = """
+pub const farmland_file = """
   district,province,area,unit
   Okara,Punjab,3000,acre
   Dadu,Sindh,100,bigha
@@ -131,19 +131,6 @@ test "a mistake in the data exits with 1, and says where it is" with scenarios {
       == CommandResult { ..refused, stderr: unused_unit(4, "bigha") + refused.stderr }
     write_file("fields", [u8(0xff)])
     expect run_command(inputs).exit_code == 1
-  })
-}
-
-test "likely slips get a warning, and the picture is still drawn" with scenarios {
-  with_tool(() => {
-    write_file("units", "{units_file}\nbigha,0.3,Sindh,Baddin\n")
-    write_file("villages", "{villages_file}\nF,Okara,Punjab,100\n")
-    result = run_command(inputs)
-    expect result.exit_code == 0 and result.stdout.contains("Punjab, 3 villages")
-    expect result.stderr.lines() == [
-      "crop-mosaic: warning: units, line 5: no sampled village is in this place, so the row isn't used",
-      "crop-mosaic: warning: villages, line 7: \"F\" has no fields, so it counts as having no farmland",
-    ]
   })
 }
 
@@ -251,192 +238,13 @@ pub fn table_of(rows: Str, has_records: Bool = false, has_zones: Bool = false) -
 }
 
 // What `two_in_dadu` gives if its villages have 10 and 12 hectares of wheat.
-const wheat_in_dadu: Text =
+pub const wheat_in_dadu: Text =
   table_of("Sindh,Dadu,2,crop,Wheat,220,20,10,2,\nSindh,Dadu,2,total,,220,20,10,2,\n")
-
-test "a subtotal row is refused" with scenarios {
-  fields = """
-    village,crop,area,unit
-    A,Wheat,10,ha
-    A,Rice,5,ha
-    A,TOTAL,15,ha
-    B,Wheat,12,ha
-    B,Rice,6,ha
-    B,TOTAL,18,ha
-    """
-  with_tool(() => {
-    expect run_survey(fields)
-      == refusal(1, "fields, line 4: \"TOTAL\" is a sum of other rows, not a crop. Remove the row")
-  })
-}
-
-const ditto_message = "a quoted cell runs over several lines, and may have swallowed the rows "
-  + "between two ditto marks (\"). Write out what each mark stands for"
-
-test "ditto marks are refused, in the fields or the units" with scenarios {
-  fields = """
-    village,crop,area,unit,remarks
-    A,Wheat,10,ha,canal
-    A,Rice,5,ha,"
-    B,Wheat,12,ha,"
-    B,Rice,6,ha,well
-    """
-  units = """
-    unit,source,hectares,province,district
-    bigha,gazette,0.2,,
-    ha,",1,,
-    bigha,",0.25,Sindh,Dadu
-    """
-  with_tool(() => {
-    expect run_survey(fields) == refusal(1, "fields, line 3: {ditto_message}")
-    expect run_survey(fields_csv("A,Wheat,100,bigha\nB,Wheat,120,bigha\n"), units: units)
-      == refusal(1, "units, line 3: {ditto_message}")
-  })
-}
-
-test "a field from another district is refused" with scenarios {
-  fields = """
-    village,crop,area,unit,district
-    A,Wheat,10,ha,Dadu
-    B,Wheat,12,ha,Dadu
-    B,Wheat,50,ha,Multan
-    """
-  message = "the district is \"Multan\", but the villages file has \"B\" in \"Dadu\""
-  with_tool(() => {
-    expect run_survey(fields) == refusal(1, "fields, line 4: {message}")
-  })
-}
-
-test "what only looks like a slip is read without a word" with scenarios {
-  fields = "village,crop,area,unit,District,province,remarks\n"
-    + "A,Wheat,10,ha,DADU,Sindh,\"\nflooded,\nthen resown\"\n"
-    + "A,کلونجی,5,ha,,sindh,\"\"\"\"\n"
-    + "B,Wheat,12,ha,Dadu,,\"\"\"\"\n"
-    + "B,کلونجی,6,ha,,,\n"
-  rows = """
-    Sindh,Dadu,2,crop,Wheat,220,20,10,2,
-    Sindh,Dadu,2,crop,کلونجی,110,10,10,2,
-    Sindh,Dadu,2,total,,330,30,10,2,
-
-    """
-  with_tool(() => {
-    expect run_survey(fields, options: "--min-villages 2")
-      == CommandResult { stdout: table_of(rows) }
-  })
-}
-
-test "a crop that's typed on two keyboards is one crop" with scenarios {
-  fields = fields_csv("A,مکئی,10,ha\nB,مكئي,12,ha\n")
-  with_tool(() => {
-    expect run_survey(fields, options: "--min-villages 2")
-      == CommandResult { stdout: wheat_in_dadu.replace("Wheat", "مکئی") }
-  })
-}
 
 pub fn warning(message: Str) -> Text { "crop-mosaic: warning: {message}\n" }
 
-fn unused_unit(line: Int, unit: Str) -> Text {
+pub fn unused_unit(line: Int, unit: Str) -> Text {
   warning("units, line {line}: no field is measured in \"{unit}\", so the row isn't used")
-}
-
-test "a district's unit that the fields spell differently gets a warning" with scenarios {
-  fields = fields_csv("A,Wheat,100,bigha\nB,Wheat,120,bigha\n")
-  units = "{national_units}beegha,0.25,Sindh,Dadu\n"
-  with_tool(() => {
-    expect run_survey(fields, units: units, options: "--min-villages 2") == CommandResult {
-      stdout: table_of("Sindh,Dadu,2,crop,Wheat,440,40,10,2,\nSindh,Dadu,2,total,,440,40,10,2,\n"),
-      stderr: unused_unit(4, "beegha"),
-    }
-  })
-}
-
-type LocalUnit = bigha | beegha | jarib
-
-table Place | cells: Str     | is_sampled: Bool {
-  punjab    | "Punjab,"      | true
-  sindh     | "Sindh,"       | true
-  dadu      | "Sindh,Dadu"   | true
-  thatta    | "Sindh,Thatta" | false
-  kashmir   | "Kashmir,"     | false
-}
-
-type SampledVillage = a | c | e
-
-test "a local row gets one warning if its place or its unit is never used, and changes nothing" (
-  local_rows: List<(LocalUnit, Place)>,
-  fields: List<(SampledVillage, LocalUnit, Bool)>,
-) with scenarios {
-  var field_rows = fields_file.replace("bigha", "acre")
-  for (village, unit, has_area) in fields {
-    field_rows.add("\n{village.name},Gram,{if has_area { 7 } else { 0 }},{unit.name.upper_ascii()}")
-  }
-
-  var all_rows = units_csv("acre,0.4,,\nbigha,0.1,,\nbeegha,0.2,,\njarib,0.3,,\n")
-  var quiet_rows = copy all_rows, warnings = ""
-  for at, (unit, place) in Set.of(local_rows).keys() {
-    line = at + 6
-    row = "{unit.name},{line},{place.cells}\n"
-    all_rows.add(row)
-    if not place.is_sampled {
-      warnings.add(
-        warning("units, line {line}: no sampled village is in this place, so the row isn't used")
-      )
-    } else if fields.all(((_, used, _)) => used != unit) {
-      warnings.add(unused_unit(line, unit.name))
-    } else {
-      quiet_rows.add(row)
-    }
-  }
-
-  with_tool(() => {
-    write_file("fields", field_rows)
-    write_file("units", quiet_rows)
-    quiet = run_command("{inputs} --format csv")
-    expect quiet.exit_code == 0 and quiet.stderr == ""
-    write_file("units", all_rows)
-    expect run_command("{inputs} --format csv") == CommandResult { ..quiet, stderr: warnings }
-  })
-}
-
-fn small_weights(line: Int, count: Str) -> Text {
-  advice = "A weight is the number of villages that one stands for, not the fraction sampled"
-  warning("villages, line {line}: the file has {count} below 1, starting here. {advice}")
-}
-
-test "a weight below 1 gets a warning" with scenarios {
-  fields = fields_csv("A,Wheat,100,ha\nB,Wheat,240,ha\n")
-  villages = villages_csv("A,Dadu,Sindh,1\nB,Dadu,Sindh,0.5\n")
-  with_tool(() => {
-    expect run_survey(fields, villages, options: "--min-villages 2")
-      == CommandResult { stdout: wheat_in_dadu, stderr: small_weights(3, "1 weight") }
-  })
-}
-
-test "a local unit that only a record is in counts as used" with scenarios {
-  with_tool(() => {
-    write_file("units", "{units_file}\njarib,0.3,Sindh,\n")
-    expect run_command("{inputs} --farmland farmland").stderr == unused_unit(5, "jarib")
-    write_file("farmland", farmland_file.replace("100,bigha", "100,jarib"))
-    expect run_command("{inputs} --farmland farmland").stderr == ""
-  })
-}
-
-test "a misspelled district is left out and unscaled, and a record in the wrong unit is used"
-    with scenarios {
-  with_tool(() => {
-    write_file("farmland", farmland_file.replace("Badin", "Baddin").replace("3000,", "30000,"))
-    result = run_command("{inputs} --farmland farmland")
-    expect result.exit_code == 0 and result.stdout.contains(">12,000")
-    expect result.stderr
-      == [
-        "villages, line 5: \"Badin\" in \"Sindh\" has no row in the farmland file, so it isn't scaled",
-        "farmland, line 2: the record for \"Okara\" in \"Punjab\" is 12,000 ha, more than twice its "
-          + "sample's estimate of 1,061 ha. It's used, but may be in the wrong unit",
-        "farmland, line 4: \"Baddin\" in \"Sindh\" has no sampled village, so it's left out",
-      ]
-        .map(message => warning(message))
-        .join("")
-  })
 }
 
 fn given_twice(option: Str) -> CommandResult {
@@ -529,95 +337,4 @@ test "no option that names an input can be repeated, in any form" with scenarios
 
     expect read_file("saved") is none
   })
-}
-
-fn ditto_for(heading: Str, name: Str) -> Text {
-  "the {heading} is \"{name}\", but ditto marks aren't names. Write out what it stands for"
-}
-
-test "a saved ditto mark isn't a province, and -do- isn't a crop" with scenarios {
-  fields = fields_csv("A,Wheat,10,ha\nB,Wheat,10,ha\nC,Wheat,10,ha\nD,Wheat,10,ha\n")
-  villages = villages_csv(
-    "A,Multan,Punjab,10\nB,Vehari,\"\"\"\",10\n" + "C,Dadu,Sindh,10\nD,Badin,\"\"\"\",10\n"
-  )
-  with_tool(() => {
-    expect run_survey(fields, villages)
-      == refusal(1, "villages, line 3: {ditto_for("province", "\"")}")
-    expect run_survey(fields_csv("A,Wheat,10,ha\nA,Rice,5,ha\nB, -Do- ,6,ha\n"))
-      == refusal(1, "fields, line 4: {ditto_for("crop", "-Do-")}")
-  })
-}
-
-// Every column that can hold a name, and one that's ignored. The last record's district isn't
-// sampled, and the last unit isn't used.
-const named_files: List<(Text, Text)> = [
-  ("units", "unit,hectares,province,district,note\nha,1,,,\nbigha,0.25,Sindh,Dadu,\n"),
-  (
-    "villages",
-    "village,district,province,weight,zone,note\nA,Dadu,Sindh,10,Rice,\nB,Dadu,Sindh,10,Rice,\n",
-  ),
-  (
-    "fields",
-    "village,crop,area,unit,district,province,note\nA,Rice,10,ha,Dadu,Sindh,\nB,Rice,12,ha,,,\n",
-  ),
-  ("farmland", "district,province,area,unit,note\nDadu,Sindh,200,ha,\nThatta,Sindh,900,ha,\n"),
-]
-
-// Puts `cell` in each place in turn but the numbers', where it has to be refused or ignored.
-fn check_is_never_a_name(cell: Str, message: fn(Str) -> Text) {
-  (file, text) = each(named_files)
-  var rows = text.lines().map(line => line.split(',').map(old_cell => Text(old_cell)))
-  (row, column) = (each(1..rows.size), each(0..rows[0].size))
-  heading = rows[0][column]
-  if heading is "hectares" | "weight" | "area" { return }
-  rows[row][column] = "\"{cell.replace("\"", "\"\"")}\""
-
-  command = "{inputs} --farmland farmland --by-zone --format csv"
-  with_tool(() => {
-    for (name, contents) in named_files { write_file(name, contents) }
-    plain = run_command(command)
-    expect plain.exit_code == 0
-    write_file(file, rows.map(cells => cells.join(",")).join("\n"))
-    if heading == "note" {
-      expect run_command(command) == plain
-    } else {
-      expect run_command("{command} -o saved")
-        == refusal(1, "{file}, line {row + 1}: {message(heading)}")
-      expect read_file("saved") is none
-    }
-  })
-}
-
-test "a ditto mark is refused wherever a name is read, and nowhere else" with scenarios {
-  cell = each("\"", "\u{3003}", "-do-")
-  check_is_never_a_name(cell, heading => ditto_for(heading, cell))
-}
-
-fn error_for(heading: Str, name: Str) -> Text {
-  "the {heading} is \"{name}\", which is a spreadsheet's error. Put the name in its place"
-}
-
-test "a failed lookup isn't a zone" with scenarios {
-  villages = zoned_villages_csv(
-    "A,Dadu,Sindh,10,Rice\nB,Dadu,Sindh,10,Rice\nC,Thar,Sindh,10,#N/A\nD,Badin,Sindh,10,#N/A\n"
-  )
-  fields = fields_csv("A,Rice,20,ha\nB,Rice,30,ha\nC,Rice,25,ha\nD,Rice,35,ha\n")
-  with_tool(() => {
-    expect run_survey(fields, villages, options: "--by-zone")
-      == refusal(1, "villages, line 4: {error_for("zone", "#N/A")}")
-  })
-}
-
-test "other names may begin with # or do, and ignored columns may have anything" with scenarios {
-  fields = "village,crop,area,unit,remarks\n#12,Wheat,10,ha,late\nDoaba,Wheat,12,ha,\"\"\"\"\n"
-  villages = zoned_villages_csv("#12,Dadu,Sindh,10,#N/A\nDoaba,Dadu,Sindh,10,-do-\n")
-  with_tool(() => {
-    expect run_survey(fields, villages, options: "--min-villages 2")
-      == CommandResult { stdout: wheat_in_dadu }
-  })
-}
-
-test "a spreadsheet's error is refused wherever a name is read, and nowhere else" with scenarios {
-  cell = each("#N/A", "#ref!")
-  check_is_never_a_name(cell, heading => error_for(heading, cell))
 }
