@@ -1,23 +1,22 @@
 import ./area { hectare }
-import ./combine { Minimum }
-import ./mosaic { Mosaic }
+import ./fixtures { district_of, mosaic_of, tenth, village_with, wheat_district }
 import ./scaling
-import ./survey { District, Village }
+import ./survey { District }
 
 // Each district has one village, with 1,000.4 hectares of wheat. The first also has 0.4 of `crop`.
 // Those in `listed` are scaled to 2,000 hectares.
 fn cards_for(names: [Str], crop: Str, room: Pixels, listed: [Str] = []) -> Section {
   var districts = List<District>()
   for at, name in names {
-    var village = Village { crops: Map.of_pairs([("Wheat", 10_004 * hectare / 10)]) }
-    if at == 0 { village.crops[crop] = 4 * hectare / 10 }
-    district = District { province: "Sindh", name, villages: [village] }
+    var village = village_with([("Wheat", 10_004 * tenth)])
+    if at == 0 { village.crops[crop] = 4 * tenth }
+    district = district_of("Sindh", name, [village])
     districts.push(
       if listed.has(name) { scaling.to_record(district, 2000 * hectare) } else { district }
     )
   }
 
-  mosaic = Mosaic.of(districts, Minimum { villages: 2, farmland: 0 }, max_error: 30)
+  mosaic = mosaic_of(districts)
   grid(mosaic.columns, Palette.of(mosaic.crops), room)
 }
 
@@ -57,10 +56,10 @@ test "a mixed column keeps its errors, and says that it's partly recorded" {
 }
 
 test "the largest recorded total fits between its words" {
-  village = Village { crops: Map.of_pairs([("X", hectare)]) }
-  district = District { province: "Sindh", name: "Dadu", villages: [village] }
+  village = village_with([("X", hectare)])
+  district = district_of("Sindh", "Dadu", [village])
   scaled = scaling.to_record(district, area.earth_surface)
-  column = Mosaic.of([scaled], Minimum { villages: 1, farmland: 0 }, max_error: 30).columns[0]
+  column = mosaic_of([scaled], min_villages: 1).columns[0]
   expect Style.faint.width_of("recorded") + 8 < error_room(column)
   expect swatch_room + Style.strong.width_of("Total 51,000,000,000") + error_room(column)
     < width_needed(column)
@@ -68,12 +67,10 @@ test "the largest recorded total fits between its words" {
 
 // Each zone has one district, of one village.
 fn cards_in_zones(zones: [Text], room: Pixels) -> Section {
-  village = Village { crops: Map.of_pairs([("Wheat", hectare)]) }
-  districts = List.filled_by(zones.size, at => {
-    District { province: "Sindh", name: "D{at}", villages: [village], zone: zones[at] }
-  })
+  districts =
+    List.filled_by(zones.size, at => { wheat_district("Sindh", "D{at}", 1, zone: zones[at]) })
 
-  mosaic = Mosaic.of(districts, Minimum { villages: 2, farmland: 0 }, max_error: 30)
+  mosaic = mosaic_of(districts)
   grid(mosaic.columns, Palette.of(mosaic.crops), room)
 }
 

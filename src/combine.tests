@@ -1,10 +1,5 @@
 import ./area { hectare }
-import ./survey { Village }
-
-fn district(province: Str, name: Str, villages: Size, hectares_each: Int = 1) -> District {
-  village = Village { crops: Map.of_pairs([("Wheat", hectares_each * hectare)]) }
-  District { province, name, villages: List.filled(villages, village) }
-}
+import ./fixtures { wheat_district }
 
 fn names_in(group: Group) -> Text { group.districts.map(member => member.name).join("+") }
 
@@ -15,37 +10,47 @@ fn columns(districts: [District], hectares: Int = 0) -> Text {
 
 test "provinces and districts come largest first, and ties go by name" {
   districts = [
-    district("P", "a", 9),
-    district("S", "c", 5),
-    district("S", "b", 5),
-    district("S", "d", 6),
+    wheat_district("P", "a", 9),
+    wheat_district("S", "c", 5),
+    wheat_district("S", "b", 5),
+    wheat_district("S", "d", 6),
   ]
   expect columns(districts) == "d b c a"
   expect columns([]) == ""
 }
 
 test "thin districts share their province's last column" {
-  expect columns([district("P", "a", 4, 100), district("P", "b", 5), district("P", "c", 1)])
-    == "b a+c"
+  expect columns([
+    wheat_district("P", "a", 4, 100),
+    wheat_district("P", "b", 5),
+    wheat_district("P", "c", 1),
+  ]) == "b a+c"
 }
 
 test "a pool that's still thin takes in the smallest other district" {
-  expect columns([district("P", "a", 4), district("P", "b", 9), district("P", "c", 5, 2)])
-    == "c b+a"
+  expect columns([
+    wheat_district("P", "a", 4),
+    wheat_district("P", "b", 9),
+    wheat_district("P", "c", 5, 2),
+  ]) == "c b+a"
 }
 
 test "a thin province stays apart from the others" {
   districts = [
-    district("P", "a", 9),
-    district("S", "b", 2),
-    district("S", "c", 1),
-    district("K", "d", 1),
+    wheat_district("P", "a", 9),
+    wheat_district("S", "b", 2),
+    wheat_district("S", "c", 1),
+    wheat_district("K", "d", 1),
   ]
   expect columns(districts) == "a b+c d"
 }
 
 test "too little farmland can make a district thin" {
-  districts = [district("P", "a", 10), district("P", "b", 6), district("P", "c", 5)]
+  districts = [
+    wheat_district("P", "a", 10),
+    wheat_district("P", "b", 6),
+    wheat_district("P", "c", 5),
+  ]
   expect columns(districts, hectares: 10) == "a b+c"
 }
 
@@ -59,7 +64,7 @@ test "districts are combined just as far as they need to be" (
 ) {
   var districts = List<District>()
   for at, (province, villages, hectares) in drawn {
-    districts.push(district(province.name, "d{at}", villages, hectares))
+    districts.push(wheat_district(province.name, "d{at}", villages, hectares))
   }
 
   minimum = Minimum { villages: least_villages, farmland: Int(least_hectares) * hectare }
@@ -78,7 +83,7 @@ test "districts are combined just as far as they need to be" (
 }
 
 fn in_zone(zone: Str, name: Str, villages: Size, hectares_each: Int = 1) -> District {
-  District { ..district("P", name, villages, hectares_each), zone: Text(zone) }
+  wheat_district("P", name, villages, hectares_each, Text(zone))
 }
 
 test "thin districts only share a column with their own zone's" {
@@ -121,8 +126,8 @@ test "a zone that crosses a border is combined on each side of it" {
   districts = [
     in_zone("Rice", "a", 1),
     in_zone("Desert", "b", 4),
-    District { ..in_zone("Rice", "c", 2), province: "S" },
-    District { ..in_zone("Rice", "d", 1), province: "S" },
+    wheat_district("S", "c", 2, zone: "Rice"),
+    wheat_district("S", "d", 1, zone: "Rice"),
   ]
   expect columns(districts) == "b a c+d"
 }
@@ -136,10 +141,7 @@ test "each zone gets the columns that it would get without the others" (
 ) {
   var districts = List<District>()
   for at, (province, zone, villages, hectares) in drawn {
-    districts.push(District {
-      ..in_zone(zone.name, "d{at}", villages, hectares),
-      province: province.name,
-    })
+    districts.push(wheat_district(province.name, "d{at}", villages, hectares, Text(zone.name)))
   }
 
   minimum = Minimum { villages: least_villages, farmland: Int(least_hectares) * hectare }

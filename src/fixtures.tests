@@ -1,4 +1,9 @@
 // Builds the inputs that the tests of several modules need.
+import ./area { Area, hectare }
+import ./combine { Minimum }
+import ./estimate { Percent }
+import ./mosaic { Mosaic }
+import ./survey { District, Village }
 
 // Each of these puts a file's usual headings above its rows.
 pub fn fields_csv(rows: Str) -> Text { "village,crop,area,unit\n{rows}" }
@@ -6,3 +11,30 @@ pub fn villages_csv(rows: Str) -> Text { "village,district,province,weight\n{row
 pub fn zoned_villages_csv(rows: Str) -> Text { "village,district,province,weight,zone\n{rows}" }
 pub fn units_csv(rows: Str) -> Text { "unit,hectares,province,district\n{rows}" }
 pub fn farmland_csv(rows: Str) -> Text { "district,province,area,unit\n{rows}" }
+
+pub const tenth = hectare / 10
+
+// As everywhere, an Area is in square centimetres, so multiply by `hectare` or `tenth`.
+pub fn village_with(areas: [(Str, Area)]) -> Village {
+  Village { crops: Map.of(areas, ((crop, amount)) => (Text(crop), amount)) }
+}
+
+pub fn district_of(province: Str, name: Str, villages: [Village], zone: Text? = none) -> District {
+  District { province, name, villages, zone }
+}
+
+// Its villages are all alike, and only grow wheat.
+pub fn wheat_district(
+  province: Str,
+  name: Str,
+  villages: Size,
+  hectares_each: Int = 1,
+  zone: Text? = none,
+) -> District {
+  village = village_with([("Wheat", hectares_each * hectare)])
+  district_of(province, name, List.filled(villages, village), zone)
+}
+
+pub fn mosaic_of(districts: [District], min_villages: Int = 2, max_error: Percent = 30) -> Mosaic {
+  Mosaic.of(districts, Minimum { villages: min_villages, farmland: 0 }, max_error)
+}

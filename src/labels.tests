@@ -1,23 +1,15 @@
-import ./area { hectare }
-import ./combine { Minimum }
-import ./mosaic { Mosaic }
-import ./survey { District, Village }
-
-fn district(province: Str, name: Str, villages: Size, hectares_each: Int) -> District {
-  village = Village { crops: Map.of_pairs([("Wheat", hectares_each * hectare)]) }
-  District { province, name, villages: List.filled(villages, village) }
-}
+import ./fixtures { mosaic_of, wheat_district }
 
 // Their middles are at 300, 752 and 964.
 fn three_columns() -> (List<Column>, List<Stack>) {
   districts = [
-    district("Punjab", "Okara", 2, 300),
-    district("Punjab", "Attock", 1, 100),
-    district("Punjab", "Chakwal", 1, 100),
-    district("Punjab", "Jhelum", 1, 100),
-    district("Sindh", "Dadu", 1, 100),
+    wheat_district("Punjab", "Okara", 2, 300),
+    wheat_district("Punjab", "Attock", 1, 100),
+    wheat_district("Punjab", "Chakwal", 1, 100),
+    wheat_district("Punjab", "Jhelum", 1, 100),
+    wheat_district("Sindh", "Dadu", 1, 100),
   ]
-  columns = Mosaic.of(districts, Minimum { villages: 2, farmland: 0 }, max_error: 30).columns
+  columns = mosaic_of(districts).columns
   (columns, layout.place(columns, 1000, 400))
 }
 

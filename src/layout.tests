@@ -1,20 +1,20 @@
 import ./area { hectare }
-import ./combine { Minimum }
-import ./mosaic { Mosaic }
-import ./survey { District, Village }
+import ./fixtures { district_of, mosaic_of, village_with }
+import ./survey { District }
 
-fn district(province: Str, name: Str, wheat: Int, rice: Int) -> District {
-  village = Village { crops: Map.of_pairs([("Wheat", wheat * hectare), ("Rice", rice * hectare)]) }
-  District { province, name, villages: [village] }
-}
-
-fn columns_of(districts: [District]) -> List<Column> {
-  Mosaic.of(districts, Minimum { villages: 1, farmland: 0 }, max_error: 30).columns
+// A district of one village, with these hectares of each crop.
+fn one_village(province: Str, name: Str, wheat: Int, rice: Int) -> District {
+  village = village_with([("Wheat", wheat * hectare), ("Rice", rice * hectare)])
+  district_of(province, name, [village])
 }
 
 test "columns are as wide as their farmland, with a wider gap between provinces" {
-  columns =
-    columns_of([district("P", "a", 45, 15), district("P", "b", 0, 30), district("S", "c", 10, 0)])
+  districts = [
+    one_village("P", "a", 45, 15),
+    one_village("P", "b", 0, 30),
+    one_village("S", "c", 10, 0),
+  ]
+  columns = mosaic_of(districts, min_villages: 1).columns
   expect place(columns, 1000, 400).flat_map(stack => stack.tiles) == [
     Rect { x: 0, y: 100, width: 600, height: 300 },
     Rect { x: 0, y: 0, width: 600, height: 100 },
@@ -24,12 +24,12 @@ test "columns are as wide as their farmland, with a wider gap between provinces"
 }
 
 test "tiles fill their column, and never overlap" (drawn: List<(Bool, u16, u16)>) {
-  var districts: List<District> = [district("P", "first", 1, 0)]
+  var districts: List<District> = [one_village("P", "first", 1, 0)]
   for at, (is_sindh, wheat, rice) in drawn {
-    districts.push(district(if is_sindh { "S" } else { "P" }, "d{at}", wheat, rice))
+    districts.push(one_village(if is_sindh { "S" } else { "P" }, "d{at}", wheat, rice))
   }
 
-  stacks = place(columns_of(districts), 1000, 400)
+  stacks = place(mosaic_of(districts, min_villages: 1).columns, 1000, 400)
   expect stacks.sum(stack => stack.frame.width) == 1000
   for at, stack in stacks {
     if at > 0 { expect stack.frame.x > stacks[at - 1].frame.right() }

@@ -1,21 +1,13 @@
+import ./fixtures { district_of, mosaic_of, tenth, village_with }
 import ./scaling
 
-// Areas are in tenths of a hectare.
-fn village(tenths: [(Str, Int)]) -> Village {
-  Village { crops: Map.of(tenths, ((crop, amount)) => (Text(crop), amount * hectare / 10)) }
-}
-
-fn mosaic_of(districts: [District]) -> Mosaic {
-  Mosaic.of(districts, Minimum { villages: 2, farmland: 0 }, max_error: 30)
-}
-
 test "a column's crops are in the whole survey's order, and add up" {
-  okara = [village([("Rice", 52), ("Wheat", 14)]), village([("Rice", 52), ("Gram", 0)])]
-  dadu = [village([("Wheat", 500)]), village([("Wheat", 400)])]
-  mosaic = mosaic_of([
-    District { province: "Punjab", name: "Okara", villages: okara },
-    District { province: "Sindh", name: "Dadu", villages: dadu },
-  ])
+  okara = [
+    village_with([("Rice", 52 * tenth), ("Wheat", 14 * tenth)]),
+    village_with([("Rice", 52 * tenth), ("Gram", 0)]),
+  ]
+  dadu = [village_with([("Wheat", 500 * tenth)]), village_with([("Wheat", 400 * tenth)])]
+  mosaic = mosaic_of([district_of("Punjab", "Okara", okara), district_of("Sindh", "Dadu", dadu)])
   expect mosaic.crops == ["Wheat", "Rice"]
 
   column = mosaic.columns[1]
@@ -26,27 +18,29 @@ test "a column's crops are in the whole survey's order, and add up" {
 
 test "combined districts are one sample" {
   column = mosaic_of([
-    District { province: "Sindh", name: "Dadu", villages: [village([("Rice", 40)])] },
-    District { province: "Sindh", name: "Badin", villages: [village([("Rice", 60)])] },
+    district_of("Sindh", "Dadu", [village_with([("Rice", 40 * tenth)])]),
+    district_of("Sindh", "Badin", [village_with([("Rice", 60 * tenth)])]),
   ]).columns[0]
   expect column.districts == ["Badin", "Dadu"] and column.sample_size == 2
   expect column.total.standard_error == 2 * hectare and column.total.doubt is none
 }
 
 test "a total is unreliable if only one of the villages has farmland" {
-  villages = [village([("Rice", 40), ("Wheat", 40)]), village([]), village([])]
-  column = mosaic_of([District { province: "Sindh", name: "Dadu", villages }]).columns[0]
+  villages = [village_with([("Rice", 40 * tenth), ("Wheat", 40 * tenth)]), Village {}, Village {}]
+  column = mosaic_of([district_of("Sindh", "Dadu", villages)]).columns[0]
   expect column.sample_size == 3 and column.total.doubt == :one_village
 }
 
 test "a district with no farmland keeps its column" {
-  villages = [village([]), village([])]
-  column = mosaic_of([District { province: "Sindh", name: "Dadu", villages }]).columns[0]
+  villages = [Village {}, Village {}]
+  column = mosaic_of([district_of("Sindh", "Dadu", villages)]).columns[0]
   expect column.tiles.is_empty() and column.hectares == 0 and column.total.doubt == :no_village
 }
 
-fn in_sindh(name: Str, wheat: Int, rice: Int) -> District {
-  District { province: "Sindh", name, villages: [village([("Wheat", wheat), ("Rice", rice)])] }
+fn growing(wheat: Area, rice: Area) -> Village { village_with([("Wheat", wheat), ("Rice", rice)]) }
+
+fn in_sindh(name: Str, wheat_tenths: Int, rice_tenths: Int) -> District {
+  district_of("Sindh", name, [growing(wheat_tenths * tenth, rice_tenths * tenth)])
 }
 
 test "a recorded total is reliable with one village, but its crops aren't" {
@@ -71,7 +65,7 @@ test "only a column whose districts are all listed has the errors of a record" {
   column = mosaic_of(districts).columns[0]
   expect column.basis == basis
   for at, estimate in [column.total] + column.tiles.map(tile => tile.estimate) {
-    expect estimate.standard_error == errors[at] * hectare / 10
+    expect estimate.standard_error == errors[at] * tenth
   }
 
   // Badin's one village has two thirds of the land.
@@ -79,11 +73,6 @@ test "only a column whose districts are all listed has the errors of a record" {
   for tile in column.tiles {
     expect tile.estimate.doubt == if basis is :recorded { :dominant_village } else { :large_error }
   }
-}
-
-// Areas are in square centimetres.
-fn growing(wheat: Area, rice: Area) -> Village {
-  Village { crops: Map.of_pairs([("Wheat", wheat), ("Rice", rice)]) }
 }
 
 // One village has as much land as the others have together, give or take a square centimetre.
@@ -99,9 +88,9 @@ test "a recorded crop is unreliable from just over half of the land, whatever th
   half = villages.sum(village => village.farmland())
   villages.insert(each(0, villages.size), growing(half / 2, half - half / 2 + extra))
 
-  dadu = District { province: "Sindh", name: "Dadu", villages }
+  dadu = district_of("Sindh", "Dadu", villages)
   scaled = scaling.to_record(dadu, hectare + record)
-  column = Mosaic.of([scaled], Minimum { villages: 2, farmland: 0 }, max_error: 100).columns[0]
+  column = mosaic_of([scaled], max_error: 100).columns[0]
   is_even = extra == 0 or (extra < 0 and not others.is_empty())
   expect column.tiles.map(tile => tile.estimate.doubt is none) == [is_even, is_even]
   expect column.total.doubt is none
@@ -109,8 +98,8 @@ test "a recorded crop is unreliable from just over half of the land, whatever th
 
 test "a village's share of a column goes by the records, and not by the sample" {
   (extra, is_reliable) = each((0, true), (1, false))
-  thar = District { province: "Sindh", name: "Thar", villages: [growing(1, 2)] }
-  malir = District { ..thar, name: "Malir", villages: [growing(40, 50), growing(4, 7)] }
+  thar = district_of("Sindh", "Thar", [growing(1, 2)])
+  malir = district_of("Sindh", "Malir", [growing(40, 50), growing(4, 7)])
   record = each(1000 * hectare, area.earth_surface / 2 - 1)
   column = mosaic_of([
     scaling.to_record(thar, record + extra),
@@ -130,11 +119,11 @@ test "a recorded column has too few villages just when too few have farmland" (
     empty
   })
 
-  dadu = scaling.to_record(District { province: "Sindh", name: "Dadu", villages }, hectare)
+  dadu = scaling.to_record(district_of("Sindh", "Dadu", villages), hectare)
   with_farmland = 2 + others.count(land => land is not none)
   min_villages = with_farmland + each(0, 1)
 
-  column = Mosaic.of([dadu], Minimum { villages: min_villages, farmland: 0 }, 30).columns[0]
+  column = mosaic_of([dadu], min_villages: min_villages).columns[0]
   expect column.sample_size == villages.size and column.total.doubt is none
   for tile in column.tiles {
     expect (tile.estimate.doubt == :small_sample) == (with_farmland < min_villages)

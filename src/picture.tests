@@ -1,22 +1,18 @@
 import ./area { hectare }
-import ./combine { Minimum }
+import ./fixtures { district_of, mosaic_of, tenth, village_with }
 import ./scaling
 import ./survey { District, Village }
 
-fn village(hectares: [(Str, Int)]) -> Village {
-  Village { crops: Map.of(hectares, ((crop, amount)) => (Text(crop), amount * hectare)) }
-}
-
 fn draw(districts: [District], uses_records: Bool = false) -> Text {
-  to_svg(Mosaic.of(districts, Minimum { villages: 2, farmland: 0 }, max_error: 30), uses_records)
+  to_svg(mosaic_of(districts), uses_records)
 }
 
 fn okara(rare_crop: Str = "Rice") -> District {
   villages: List<Village> = [
-    village([("Wheat", 1500), (rare_crop, 1000)]),
-    village([("Wheat", 1500)]),
+    village_with([("Wheat", 1500 * hectare), (rare_crop, 1000 * hectare)]),
+    village_with([("Wheat", 1500 * hectare)]),
   ]
-  District { province: "Punjab", name: "Okara", villages }
+  district_of("Punjab", "Okara", villages)
 }
 
 fn tiles_in(picture: Str) -> List<Str> {
@@ -37,7 +33,7 @@ test "only the unreliable tile is hatched and starred" {
 }
 
 test "a crop has its legend's color in every column, wherever it comes in the stack" {
-  rice_only = District { province: "Sindh", name: "Dadu", villages: [village([("Rice", 500)])] }
+  rice_only = district_of("Sindh", "Dadu", [village_with([("Rice", 500 * hectare)])])
   picture = draw([okara(), rice_only])
   expect tiles_in(picture).map(first_fill) == ["#ecc561", "#86bd83", "#86bd83"]
 
@@ -50,15 +46,15 @@ test "a crop has its legend's color in every column, wherever it comes in the st
 test "the figures inside a column's tiles add up to the total under it" {
   // To the nearest hectare these would add up to 33, and rounded down, to 30.
   var only = Village {}
-  for crop in ["Gram", "Rice", "Wheat"] { only.crops[crop] = 106 * hectare / 10 }
-  picture = draw([District { province: "Sindh", name: "Dadu", villages: [only] }])
+  for crop in ["Gram", "Rice", "Wheat"] { only.crops[crop] = 106 * tenth }
+  picture = draw([district_of("Sindh", "Dadu", [only])])
   [gram, rice, wheat] = tiles_in(picture) else panic("there are three tiles")
   expect gram.contains(">11*<") and rice.contains(">11*<") and wheat.contains(">10*<")
   expect picture.contains(">32* ha<")
 }
 
 test "a label is shortened to fit its tile" {
-  tile = Mosaic.of([okara()], Minimum { villages: 2, farmland: 0 }, 30).columns[0].tiles[0]
+  tile = mosaic_of([okara()]).columns[0].tiles[0]
   expect tile_label(tile, Rect { x: 0, y: 0, width: 90, height: 40 }).text().contains(">Wheat<")
   expect tile_label(tile, Rect { x: 0, y: 0, width: 90, height: 20 })
     .text()
@@ -75,8 +71,11 @@ test "a name can't break the picture" {
 
 // Without the marks that isolate it, a viewer draws the number on the far side of the name.
 test "a name in Urdu doesn't pull a number away from its word or its star" {
-  villages: List<Village> = [village([("Wheat", 950), ("گندم", 50)]), village([("Wheat", 1)])]
-  picture = draw([District { province: "پنجاب", name: "Okara", villages }])
+  villages: List<Village> = [
+    village_with([("Wheat", 950 * hectare), ("گندم", 50 * hectare)]),
+    village_with([("Wheat", hectare)]),
+  ]
+  picture = draw([district_of("پنجاب", "Okara", villages)])
   expect picture.contains(">\u{2068}پنجاب\u{2069}, 2 villages<")
   expect picture.contains(">\u{2068}گندم\u{2069}: 50*<")
 }
@@ -85,8 +84,8 @@ test "every province and column is named, however narrow it is" {
   count = each(1, 80)
   var districts: List<District> = [okara()]
   for n in 0..count {
-    villages: List<Village> = [village([("Wheat", 1)]), village([])]
-    districts.push(District { province: "Sindh", name: "Tiny {n}", villages })
+    villages: List<Village> = [village_with([("Wheat", hectare)]), Village {}]
+    districts.push(district_of("Sindh", "Tiny {n}", villages))
   }
 
   picture = draw(districts)
@@ -102,7 +101,7 @@ test "every province and column is named, however narrow it is" {
 }
 
 test "only a picture that uses records counts the scaled districts, and explains its words" {
-  attock = District { ..okara(), name: "Attock" }
+  attock = district_of("Punjab", "Attock", okara().villages)
   picture = draw([scaling.to_record(okara(), 5000 * hectare), attock], uses_records: true)
   expect picture.contains(">Scaled to farmland records: 1 of 2 districts.<")
   expect picture.contains("“recorded”") and picture.contains("“partly recorded”")

@@ -1,14 +1,10 @@
 import ./area { earth_surface }
+import ./fixtures { district_of, village_with }
 
 // Each village is given as its square centimetres of wheat and of rice.
-fn dadu(villages: [(Area, Area)]) -> District {
-  District {
-    province: "Sindh",
-    name: "Dadu",
-    villages: villages.map(((wheat, rice)) => {
-      Village { crops: Map.of_pairs([("Wheat", wheat), ("Rice", rice)]) }
-    }),
-  }
+fn dadu(areas: [(Area, Area)]) -> District {
+  villages = areas.map(((wheat, rice)) => village_with([("Wheat", wheat), ("Rice", rice)]))
+  district_of("Sindh", "Dadu", villages)
 }
 
 test "every area is multiplied by the record over the sample's estimate" {
@@ -39,7 +35,7 @@ test "scaled areas add up to the record, and each is as near its share as roundi
     Village { crops: Map.of(fields, ((crop, amount)) => (Text(crop.name), Int(amount))) }
   })
 
-  district = District { province: "Sindh", name: "Dadu", villages }
+  district = district_of("Sindh", "Dadu", villages)
   estimate = district.farmland()
   if estimate == 0 { return }
   scaled = to_record(district, record)

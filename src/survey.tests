@@ -1,4 +1,5 @@
 import ./area { hectare }
+import ./fixtures { district_of, village_with }
 
 const unit_sizes = "unit,hectares,province,district\nbigha,0.2,,\nbigha,0.25,Sindh,\nha,1,Punjab,\n"
 
@@ -13,12 +14,10 @@ test "a field is expanded by its village's weight and its district's unit" {
     "A,Okara,Punjab,10\nB,Dadu,Sindh,2.5\nC,okara,PUNJAB,7\n",
     "a,Wheat,5,bigha\nB,wheat,8,Bigha\nA,WHEAT,3,ha\nA,Rice,0.5,ha\n",
   ).districts()
-  a = Village { crops: Map.of_pairs([("Wheat", 40 * hectare), ("Rice", 5 * hectare)]) }
-  b = Village { crops: Map.of_pairs([("Wheat", 5 * hectare)]) }
-  expect districts == [
-    District { province: "Punjab", name: "Okara", villages: [a, Village {}] },
-    District { province: "Sindh", name: "Dadu", villages: [b] },
-  ]
+  a = village_with([("Wheat", 40 * hectare), ("Rice", 5 * hectare)])
+  b = village_with([("Wheat", 5 * hectare)])
+  expect districts
+    == [district_of("Punjab", "Okara", [a, Village {}]), district_of("Sindh", "Dadu", [b])]
   expect districts[0].farmland() == 45 * hectare
 }
 
@@ -37,9 +36,8 @@ test "names that differ only in spacing are the same" {
     "Chak 5,Rahim Yar Khan,Punjab,1\nB,Rahimyar  khan,Punjab,1\n",
     "chak5,Sugar cane,1,ha\nChak 5,Sugarcane,2,ha\n",
   ).districts()
-  chak = Village { crops: Map.of_pairs([("Sugar cane", 3 * hectare)]) }
-  expect districts
-    == [District { province: "Punjab", name: "Rahim Yar Khan", villages: [chak, Village {}] }]
+  chak = village_with([("Sugar cane", 3 * hectare)])
+  expect districts == [district_of("Punjab", "Rahim Yar Khan", [chak, Village {}])]
 }
 
 test "a space between two digits tells villages apart" {
@@ -60,8 +58,8 @@ test "a right-to-left mark after a name doesn't make a second district or crop" 
     "A,Dadu,Sindh,1\nB,Dadu\u{200f},Sindh\u{200f},1\n",
     "A,Wheat,100,bigha\nB,Wheat\u{200f},100,bigha\n",
   ).districts()
-  village = Village { crops: Map.of_pairs([("Wheat", 25 * hectare)]) }
-  expect districts == [District { province: "Sindh", name: "Dadu", villages: [village, village] }]
+  village = village_with([("Wheat", 25 * hectare)])
+  expect districts == [district_of("Sindh", "Dadu", [village, village])]
 }
 
 test "two equal rows are two fields" {
@@ -160,7 +158,7 @@ test "only a crop's whole name makes a row a total" {
   name = each(total_names)
   crop = each("{name} fodder", "Fodder {name}", "{name}ونجی")
   districts = survey_of("{name},{name},Punjab,1\n", "{name},{crop},2,ha\n").districts()
-  expect districts[0].villages == [Village { crops: Map.of_pairs([(crop, 2 * hectare)]) }]
+  expect districts[0].villages == [village_with([(crop, 2 * hectare)])]
 }
 
 table Heading    | text: Str   | right_place: Str? {
@@ -244,8 +242,8 @@ test "of two keyboards' spellings the first is shown, and two such villages are 
     "A,{first},{first},1\nB,{second},{second},1\n",
     "A,{first},5,bigha\nB,{second},5,bigha\n",
   ).districts()
-  village = Village { crops: Map.of_pairs([(first, hectare)]) }
-  expect districts == [District { province: first, name: first, villages: [village, village] }]
+  village = village_with([(first, hectare)])
+  expect districts == [district_of(first, first, [village, village])]
   expect survey_of("{first},Dadu,Sindh,1\n{second},Dadu,Sindh,1\n", "") fails Problem {
     line: 3,
     ..,
@@ -334,6 +332,5 @@ test "unless zones are asked for, their columns are ignored" {
   survey = Survey.read_villages(
     "zone,village,district,province,weight,zone\nRice,A,Dadu,Sindh,1,\nCotton,B,Dadu,Sindh,1,\n"
   )
-  expect survey.districts()
-    == [District { province: "Sindh", name: "Dadu", villages: [Village {}, Village {}] }]
+  expect survey.districts() == [district_of("Sindh", "Dadu", [Village {}, Village {}])]
 }
