@@ -1,4 +1,5 @@
 import ./area { hectare }
+import ./fixtures { farmland_csv, fields_csv, villages_csv }
 import ./survey { Survey }
 
 const unit_sizes = """
@@ -22,14 +23,14 @@ const villages_file = """
 
 fn sample() -> Survey {
   var survey = Survey.read_villages(villages_file)
-  fields = "village,crop,area,unit\nA,Rice,10,ha\nB,Rice,20,ha\nC,Rice,30,ha\nD,Rice,0,ha\n"
+  fields = fields_csv("A,Rice,10,ha\nB,Rice,20,ha\nC,Rice,30,ha\nD,Rice,0,ha\n")
   survey.add_fields(fields, Units.read(unit_sizes))
   survey
 }
 
 fn scaled_by(rows: Str) -> (List<District>, Records) {
   var districts = sample().districts()
-  records = scale(edit districts, "district,province,area,unit\n{rows}", Units.read(unit_sizes))
+  records = scale(edit districts, farmland_csv(rows), Units.read(unit_sizes))
   (districts, records)
 }
 
@@ -91,10 +92,10 @@ test "the records and the unlisted districts have to fit on the Earth" {
 
 test "a row is matched to its district whatever the names are" (district: Text, province: Text) {
   place = [district, province].map(name => "\"x{name.replace("\"", "\"\"")}\"").join(",")
-  var survey = Survey.read_villages("village,district,province,weight\nA,{place},1\n")
-  survey.add_fields("village,crop,area,unit\nA,Rice,1,ha\n", Units.read(unit_sizes))
+  var survey = Survey.read_villages(villages_csv("A,{place},1\n"))
+  survey.add_fields(fields_csv("A,Rice,1,ha\n"), Units.read(unit_sizes))
   var districts = survey.districts()
-  _ = scale(edit districts, "district,province,area,unit\n{place},2,ha\n", Units.read(unit_sizes))
+  _ = scale(edit districts, farmland_csv("{place},2,ha\n"), Units.read(unit_sizes))
   expect districts[0].farmland() == 2 * hectare
 }
 

@@ -12,6 +12,21 @@ pub fn zoned_villages_csv(rows: Str) -> Text { "village,district,province,weight
 pub fn units_csv(rows: Str) -> Text { "unit,hectares,province,district\n{rows}" }
 pub fn farmland_csv(rows: Str) -> Text { "district,province,area,unit\n{rows}" }
 
+// Ways to type a name that leave it the same name. The first is the name itself.
+pub fn typings_of(name: Str) -> List<Text> {
+  [
+    name,
+    name.upper_ascii(),
+    name.lower_ascii(),
+    name.replace(" ", ""),
+    " {name}\u{200f}",
+    "\u{a0}{name}\u{200f}",
+    name.char_list().map(c => "{c} ").join(""),
+    name.replace("\u{6cc}", "\u{64a}"),
+    name.replace("\u{6a9}", "\u{643}").replace("\u{6cc}", "\u{64a}"),
+  ]
+}
+
 pub const tenth = hectare / 10
 
 // As everywhere, an Area is in square centimetres, so multiply by `hectare` or `tenth`.

@@ -1,3 +1,5 @@
+import ./fixtures { typings_of }
+
 fn crops(text: Str) -> List<(Text, F64)> {
   var found = List<(Text, F64)>()
   each_row(text, ["crop", "area"], row => {
@@ -160,18 +162,6 @@ fn refusal_of(cell: Str) -> Problem? {
   csv.add_exact_row(edit text, [Text(cell), "1"], ',')
   _ = crops(text) catch problem { return problem }
   none
-}
-
-// Ways to type a name that leave it the same name.
-fn typings_of(name: Str) -> List<Text> {
-  [
-    name,
-    name.upper_ascii(),
-    name.lower_ascii(),
-    "\u{a0}{name}\u{200f}",
-    name.char_list().map(c => "{c} ").join(""),
-    name.replace("\u{6cc}", "\u{64a}"),
-  ]
 }
 
 test "any run of ditto marks is refused, but not with anything else beside it" {

@@ -1,11 +1,12 @@
 import ./area { hectare }
-import ./fixtures { district_of, village_with }
+import ./fixtures { district_of, typings_of, village_with }
+import ./fixtures { fields_csv, units_csv, villages_csv, zoned_villages_csv }
 
-const unit_sizes = "unit,hectares,province,district\nbigha,0.2,,\nbigha,0.25,Sindh,\nha,1,Punjab,\n"
+const unit_sizes: Text = units_csv("bigha,0.2,,\nbigha,0.25,Sindh,\nha,1,Punjab,\n")
 
 fn survey_of(villages: Str, fields: Str) -> Survey {
-  var survey = Survey.read_villages("village,district,province,weight\n{villages}")
-  survey.add_fields("village,crop,area,unit\n{fields}", Units.read(unit_sizes))
+  var survey = Survey.read_villages(villages_csv(villages))
+  survey.add_fields(fields_csv(fields), Units.read(unit_sizes))
   survey
 }
 
@@ -94,9 +95,9 @@ test "a survey has to fit on the Earth" {
 
 // Every number has one digit, since a mark inside a number is refused.
 const plain_files: List<Text> = [
-  "unit,hectares,province,district\nbigha,2,,\n,,,\nbigha,3,Sindh,\nbigha,4,Sindh,Dadu",
-  "village,district,province,weight\nChak 11 2,Dadu,Sindh,5\nB,Dadu,Sindh,6\nC,Badin,Sindh,7",
-  "village,crop,area,unit\nChak 11 2,Sugar cane,1,bigha\nB,Sugar cane,8,bigha\nC,Rice,9,bigha",
+  units_csv("bigha,2,,\n,,,\nbigha,3,Sindh,\nbigha,4,Sindh,Dadu"),
+  villages_csv("Chak 11 2,Dadu,Sindh,5\nB,Dadu,Sindh,6\nC,Badin,Sindh,7"),
+  fields_csv("Chak 11 2,Sugar cane,1,bigha\nB,Sugar cane,8,bigha\nC,Rice,9,bigha"),
 ]
 
 // A soft hyphen, marks of direction, joiners, a space of no width and a byte-order mark.
@@ -128,18 +129,6 @@ test "a character that can't be seen changes nothing, wherever it is in the inpu
       expect as_seen(marked, mark) == as_seen(plain_files, mark)
     }
   }
-}
-
-// Ways to type a name that leave it the same name.
-fn typings_of(name: Str) -> List<Text> {
-  [
-    name,
-    name.upper_ascii(),
-    name.replace(" ", ""),
-    " {name}\u{200f}",
-    name.char_list().map(c => "{c} ").join(""),
-    name.replace("\u{6a9}", "\u{643}").replace("\u{6cc}", "\u{64a}"),
-  ]
 }
 
 const total_names: List<Text> = [
@@ -193,8 +182,7 @@ test "a field is counted just when every place that its row gives is its village
     }
   }
 
-  var survey =
-    Survey.read_villages("village,district,province,weight\nA,Okara,Punjab,1\nB,Dadu,Sindh,1\n")
+  var survey = Survey.read_villages(villages_csv("A,Okara,Punjab,1\nB,Dadu,Sindh,1\n"))
   survey.add_fields("{header.join(",")}\n{row.join(",")}\n", Units.read(unit_sizes)) catch problem {
     expect problem.line == 2
     expect mismatches.any(((given, right)) => {
@@ -210,8 +198,8 @@ test "a field is counted just when every place that its row gives is its village
 
 // Every name has a kaf or a yeh.
 const urdu_files: List<Text> = [
-  "unit,hectares,province,district\nبیگھہ,2,,\nبیگھہ,3,خیبر,\nبیگھہ,4,خیبر,کرک",
-  "village,district,province,weight\nکوٹ,کرک,خیبر,5\nگلی,کرک,خیبر,6\nچک,دیر,خیبر,7",
+  units_csv("بیگھہ,2,,\nبیگھہ,3,خیبر,\nبیگھہ,4,خیبر,کرک"),
+  villages_csv("کوٹ,کرک,خیبر,5\nگلی,کرک,خیبر,6\nچک,دیر,خیبر,7"),
   "village,crop,area,unit,district,province\nکوٹ,مکئی,1,بیگھہ,کرک,خیبر\nگلی,مکئی,8,بیگھہ,کرک,\n"
     + "چک,مکئی,9,بیگھہ,,خیبر",
 ]
@@ -290,7 +278,7 @@ test "weights below 1 are used as they are, with one warning that's at the first
 
 // Reads a villages file with zones, and lists each district's.
 fn zones_of(villages: Str) -> List<Text?> {
-  survey = Survey.read_villages("village,district,province,weight,zone\n{villages}", by_zone: true)
+  survey = Survey.read_villages(zoned_villages_csv(villages), by_zone: true)
   survey.districts().map(district => district.zone)
 }
 

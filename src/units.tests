@@ -1,6 +1,8 @@
+import ./fixtures { units_csv }
+
 fn named(text: Str) -> Name { Name { text, key: text } }
 
-fn read_rows(rows: Str) -> Units { Units.read("unit,hectares,province,district\n{rows}") }
+fn read_rows(rows: Str) -> Units { Units.read(units_csv(rows)) }
 
 test "the most local size of a unit is used" {
   units = read_rows("bigha,0.1,,\nBigha,0.3,Punjab,Attock\nbigha,0.2,PUNJAB,\njarib,0.2,Sindh,\n")
