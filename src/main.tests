@@ -1,7 +1,7 @@
 // Runs the real main on a simulated machine. The tests in scenes/ use these helpers, and have a
 // file for each subject.
 import server/scenarios { CommandResult, read_file, run_command, write_file }
-import ./fixtures { fields_csv, units_csv, villages_csv }
+import ./fixtures { farmland_csv, fields_csv, units_csv, villages_csv }
 
 pub const inputs = "--fields fields --villages villages --units units"
 
@@ -125,6 +125,99 @@ test "a survey that was worked out by hand" with scenarios {
       == CommandResult { stdout: expected }
     expect run_command("{inputs} --format csv --min-villages 2 -o saved") == CommandResult {}
     expect read_file("saved") == expected
+  })
+}
+
+test "a spreadsheet's file is read, and each district uses its most local unit" with scenarios {
+  fields = "\u{feff}village,crop,area,unit\r\nA,Wheat,100,bigha\r\nB,Wheat,120,bigha\r\n,,,\r\n"
+    + "C,Wheat,100,bigha\r\nD,Wheat,120,bigha\r\nE,Wheat,100,bigha\r\nF,Wheat,120,bigha\r\n"
+  villages = """
+    village,district,province,weight
+    A,Dadu,Sindh,10
+    B,Dadu,Sindh,10
+    C,Badin,Sindh,10
+    D,Badin,Sindh,10
+    E,Okara,Punjab,10
+    F,Okara,Punjab,10
+    """
+  units = units_csv("bigha,0.2,Sindh,\nbigha,0.25,Sindh,Dadu\nbigha,0.1,,\n")
+  rows = """
+    Sindh,Dadu,2,crop,Wheat,550,50,10,2,
+    Sindh,Dadu,2,total,,550,50,10,2,
+    Sindh,Badin,2,crop,Wheat,440,40,10,2,
+    Sindh,Badin,2,total,,440,40,10,2,
+    Punjab,Okara,2,crop,Wheat,220,20,10,2,
+    Punjab,Okara,2,total,,220,20,10,2,
+
+    """
+  with_tool(() => {
+    expect run_survey(fields, villages, units, options: "--min-villages 2")
+      == CommandResult { stdout: table_of(rows) }
+  })
+}
+
+test "an error may be just at the limit, and equal fractions are rounded to add up" with scenarios {
+  fields = """
+    village,crop,area,unit
+    A,Gram,1.06,ha
+    A,Rice,1.06,ha
+    A,Millet,1.06,ha
+    A,Barley,1.07,ha
+    B,Wheat,35,ha
+    C,Wheat,65,ha
+    D,Wheat,34.9,ha
+    E,Wheat,65,ha
+    """
+  villages = """
+    village,district,province,weight
+    A,Swat,Khyber Pakhtunkhwa,10
+    B,Okara,Punjab,10
+    C,Okara,Punjab,10
+    D,Dadu,Sindh,10
+    E,Dadu,Sindh,10
+    """
+  rows = """
+    Punjab,Okara,2,crop,Wheat,1000,300,30,2,
+    Punjab,Okara,2,total,,1000,300,30,2,
+    Sindh,Dadu,2,crop,Wheat,999,301,31,2,varies too much between villages
+    Sindh,Dadu,2,total,,999,301,31,2,varies too much between villages
+    Khyber Pakhtunkhwa,Swat,1,crop,Barley,11,,,1,rests on a single village
+    Khyber Pakhtunkhwa,Swat,1,crop,Gram,11,,,1,rests on a single village
+    Khyber Pakhtunkhwa,Swat,1,crop,Millet,11,,,1,rests on a single village
+    Khyber Pakhtunkhwa,Swat,1,crop,Rice,10,,,1,rests on a single village
+    Khyber Pakhtunkhwa,Swat,1,total,,43,,,1,rests on a single village
+
+    """
+  with_tool(() => {
+    expect run_survey(fields, villages, options: "--min-villages 2")
+      == CommandResult { stdout: table_of(rows) }
+  })
+}
+
+const records_and_zones_picture: [u8] = embed "scenes/records_and_zones.svg"
+
+test "a picture with records and zones is drawn exactly as it's saved here" with scenarios {
+  fields = """
+    village,crop,area,unit
+    A,Wheat,40,ha
+    A,Rice,10,ha
+    B,Wheat,50,ha
+    C,Wheat,12,ha
+    D,Wheat,10,ha
+    """
+  villages = """
+    village,district,province,weight,zone
+    A,Okara,Punjab,10,Mixed
+    B,Okara,Punjab,10,Mixed
+    C,Dadu,Sindh,10,Rice
+    D,Badin,Sindh,10,Rice
+    """
+  records = farmland_csv("Okara,Punjab,750,ha\nDadu,Sindh,150,ha\n")
+  options = "--format svg --min-villages 2 --by-zone"
+  with_tool(() => {
+    result = run_survey(fields, villages, farmland: records, options: options)
+    expect result.exit_code == 0 and result.stderr.contains("Badin")
+    expect result.stdout == records_and_zones_picture.utf8_lossy()
   })
 }
 

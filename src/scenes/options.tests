@@ -1,7 +1,9 @@
 // The command line: its limits, its defaults, and options that are repeated.
 import server/scenarios { CommandResult, read_file, run_command, write_file }
 import /src/fixtures { fields_csv }
-import /src/main { columns_with, fields_file, inputs, refusal, total_rows, with_tool }
+import /src/fixtures { fields_csv }
+import /src/main { columns_with, fields_file, inputs, refusal, run_survey, total_rows }
+import /src/main { wheat_in_dadu, with_tool }
 
 test "the defaults are 5 villages, no hectares and an error of 30%" with scenarios {
   with_tool(() => {
@@ -21,6 +23,14 @@ test "--min-hectares combines a district that has less, and not one that has jus
     expect columns_with("--min-villages 1 --min-hectares 51000000000")
       == ["Okara", "Badin & Dadu", "Swat"]
     expect run_command("{inputs} --min-hectares {each("-1", "51000000001")}").exit_code == 2
+  })
+}
+
+test "a column that stays below --min-hectares gets no mark for that" with scenarios {
+  options = "--format svg --min-villages 9 --min-hectares 1000 --format csv --min-villages 2"
+  with_tool(() => {
+    expect run_survey(fields_csv("A,Wheat,10,ha\nB,Wheat,12,ha\n"), options: options)
+      == CommandResult { stdout: wheat_in_dadu }
   })
 }
 
@@ -44,7 +54,8 @@ test "a mistake in the command exits with 2, and a failed save with 3" with scen
 
     expect run_command("{inputs} --min-villages 0").exit_code == 2
     expect run_command("{inputs} --max-error 101").exit_code == 2
-    expect run_command("{inputs} -o missing/out").exit_code == 3
+    unsaved = run_command("{inputs} -o missing/out")
+    expect unsaved.exit_code == 3 and unsaved.stdout == "" and unsaved.stderr.contains("missing")
   })
 }
 

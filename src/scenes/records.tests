@@ -222,6 +222,31 @@ test "villages with no farmland are no evidence for a record's crops, but are fo
   })
 }
 
+test "villages with no farmland stay in a recorded crop's error, and can clear its mark"
+    with scenarios {
+  var fields = fields_csv(""), villages = villages_csv("")
+  for (village, wheat) in [("A", 15), ("B", 14), ("C", 13), ("D", 13), ("E", 45)] {
+    fields.add("{village},Wheat,{wheat},ha\n{village},Rice,{100 - wheat},ha\n")
+    villages.add("{village},Dadu,Sindh,10\n")
+  }
+
+  with_empty_ones = "{villages}F,Dadu,Sindh,10\nG,Dadu,Sindh,10\nH,Dadu,Sindh,10\n"
+  records = farmland_csv("Dadu,Sindh,5000,ha\n")
+  rows = """
+    Sindh,Dadu,8,crop,Rice,4000,299,8,5,,recorded,
+    Sindh,Dadu,8,crop,Wheat,1000,299,30,5,,recorded,
+    Sindh,Dadu,8,total,,5000,0,0,5,,recorded,5000
+
+    """
+  with_tool(() => {
+    expect run_survey(fields, villages, farmland: records).stdout
+      .contains("Wheat,1000,313,32,5,varies too much between villages")
+    result = run_survey(fields, with_empty_ones, farmland: records)
+    expect result.exit_code == 0 and result.stdout == table_of(rows, has_records: true)
+    expect result.stderr.contains("villages, line 7")
+  })
+}
+
 test "a record is refused if it has no farmland to scale, or is its district's second"
     with scenarios {
   with_tool(() => {

@@ -17,6 +17,29 @@ test "likely slips get a warning, and the picture is still drawn" with scenarios
   })
 }
 
+test "a village with no fields stays in its district, even if that has no farmland" with scenarios {
+  fields = fields_csv("A,Wheat,10,ha\nB,Wheat,12,ha\nC,Rice,0,ha\n")
+  villages = """
+    village,district,province,weight
+    A,Dadu,Sindh,10
+    B,Dadu,Sindh,10
+    C,Badin,Sindh,10
+    D,Badin,Sindh,10
+    """
+  rows = """
+    Sindh,Dadu,2,crop,Wheat,220,20,10,2,
+    Sindh,Dadu,2,total,,220,20,10,2,
+    Sindh,Badin,2,total,,0,0,,0,not found in any village
+
+    """
+  with_tool(() => {
+    expect run_survey(fields, villages, options: "--min-villages 2") == CommandResult {
+      stdout: table_of(rows),
+      stderr: warning("villages, line 5: \"D\" has no fields, so it counts as having no farmland"),
+    }
+  })
+}
+
 test "a district's unit that the fields spell differently gets a warning" with scenarios {
   fields = fields_csv("A,Wheat,100,bigha\nB,Wheat,120,bigha\n")
   units = "{national_units}beegha,0.25,Sindh,Dadu\n"

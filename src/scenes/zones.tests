@@ -92,6 +92,28 @@ test "a zone with nothing to take in stays thin and is marked, and a tie goes by
   })
 }
 
+test "a zone that crosses a border has a column in each province" with scenarios {
+  fields = fields_csv("A,Cotton,30,ha\nB,Cotton,20,ha\nC,Cotton,12,ha\nD,Cotton,10,ha\n")
+  villages = """
+    village,district,province,weight,zone
+    A,Vehari,Punjab,10,Cotton-wheat
+    B,Lodhran,Punjab,10,Cotton-wheat
+    C,Ghotki,Sindh,10,Cotton-wheat
+    D,Sukkur,Sindh,10,Cotton-wheat
+    """
+  rows = """
+    Punjab,Vehari & Lodhran,2,crop,Cotton,500,100,20,2,,Cotton-wheat
+    Punjab,Vehari & Lodhran,2,total,,500,100,20,2,,Cotton-wheat
+    Sindh,Ghotki & Sukkur,2,crop,Cotton,220,20,10,2,,Cotton-wheat
+    Sindh,Ghotki & Sukkur,2,total,,220,20,10,2,,Cotton-wheat
+
+    """
+  with_tool(() => {
+    expect run_survey(fields, villages, options: "--min-villages 2 --by-zone")
+      == CommandResult { stdout: table_of(rows, has_zones: true) }
+  })
+}
+
 test "zones are combined and ordered by the scaled areas, and the zone comes after the basis"
     with scenarios {
   fields = fields_csv(
