@@ -4,15 +4,15 @@ import ./scaling
 import ./survey { District }
 
 // Each district has one village, with 1,000.4 hectares of wheat. The first also has 0.4 of `crop`.
-// Those in `listed` are scaled to 2,000 hectares.
-fn cards_for(names: [Str], crop: Str, room: Pixels, listed: [Str] = []) -> Section {
+// Those in `to_scale` are scaled to 2,000 hectares.
+fn cards_for(names: [Str], crop: Str, room: Pixels, to_scale: [Str] = []) -> Section {
   var districts = List<District>()
   for at, name in names {
     var village = village_with([("Wheat", 10_004 * tenth)])
     if at == 0 { village.crops[crop] = 4 * tenth }
     district = district_of("Sindh", name, [village])
     districts.push(
-      if listed.has(name) { scaling.to_record(district, 2000 * hectare) } else { district }
+      if to_scale.has(name) { scaling.to_record(district, 2000 * hectare) } else { district }
     )
   }
 
@@ -45,12 +45,12 @@ test "a long name widens the picture instead of being cut" {
 }
 
 test "a recorded total says so in place of its error, and has no mark" {
-  expect words_in(cards_for(["Dadu"], "Gram", room: 1000, listed: ["Dadu"])).join("|")
+  expect words_in(cards_for(["Dadu"], "Gram", room: 1000, to_scale: ["Dadu"])).join("|")
     == "Dadu|Sindh, 1 village|Gram|1|*|Wheat|1,999|*|Total|2,000|recorded"
 }
 
 test "a mixed column keeps its errors, and says that it's partly recorded" {
-  expect words_in(cards_for(["Dadu", "Badin"], "Gram", room: 1000, listed: ["Badin"])).join("|")
+  expect words_in(cards_for(["Dadu", "Badin"], "Gram", room: 1000, to_scale: ["Badin"])).join("|")
     == "Badin|&amp; Dadu|Sindh, 2 villages|"
       + "Gram|0|*|±100%|Wheat|3,001|*|±34%|Total|3,001|*|±34%|partly recorded"
 }

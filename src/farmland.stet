@@ -77,8 +77,8 @@ fn Records.read(text: Str, units: Units, districts: [District]) -> Records fails
   records
 }
 
-// Every listed district's estimate is taken out first, since a later record may make room for an
-// earlier one.
+// The estimates that the records replace are all taken out first, since a later record may make
+// room for an earlier one.
 fn Records.check_size(self, districts: [District]) fails Problem {
   var total = districts.sum(district => district.farmland())
     - @sampled.sum(record => districts[record.at].farmland())
@@ -103,7 +103,7 @@ pub fn scale(edit districts: List<District>, text: Str, units: Units) -> Records
 }
 
 // These warnings are about the villages file, where `first_lines` has each district's first line.
-pub fn unlisted(districts: [District], first_lines: Map<Place, Int>) -> List<Problem> {
+pub fn unscaled_warnings(districts: [District], first_lines: Map<Place, Int>) -> List<Problem> {
   districts.filter(district => not district.is_scaled()).map(district => {
     name = full_name(district.name, district.province)
     Problem {

@@ -38,7 +38,7 @@ fn hectares_with(rows: Str) -> List<Int> {
   scaled_by(rows).0.map(district => district.farmland() / hectare)
 }
 
-test "only the listed districts are scaled, each in its own unit" {
+test "only the districts with a record are scaled, each in its own unit" {
   expect scaled_by("").0 == sample().districts()
   expect hectares_with("Badin,Sindh,1000,bigha\nDadu,Sindh,1000,bigha\n") == [250, 200, 300, 0]
   expect hectares_with(" DA DU\u{200f},punjab,1000,Bigha\nThatta,Sindh,7,ha\n")
@@ -78,7 +78,7 @@ test "a record has to come to a square centimetre" {
   expect scaled_by("Dadu,Sindh,4e-9,ha\n") fails Problem { line: 2, .. }
 }
 
-test "the records and the unlisted districts have to fit on the Earth" {
+test "the records and the unscaled districts have to fit on the Earth" {
   refusal = Problem { line: 3, message: too_large }
   expect scaled_by("Badin,Sindh,1,ha\nDadu,Sindh,{each("51e9", "1e300")},ha\n") fails refusal
   expect scaled_by("Badin,Sindh,3e10,ha\nDadu,Sindh,3e10,ha\nDadu,Punjab,1,ha\n") fails refusal
@@ -115,7 +115,7 @@ test "a record gets a warning only if it's more than twice its estimate, or less
 
 test "each sampled district with no row gets one warning, at its first village" {
   lines = sample().first_lines()
-  expect unlisted(scaled_by("").0, lines).map(warning => warning.line) == [2, 3, 4, 5]
-  expect unlisted(scaled_by("Dadu,Punjab,1,ha\n").0, lines).map(warning => warning.line)
+  expect unscaled_warnings(scaled_by("").0, lines).map(warning => warning.line) == [2, 3, 4, 5]
+  expect unscaled_warnings(scaled_by("Dadu,Punjab,1,ha\n").0, lines).map(warning => warning.line)
     == [2, 3, 5]
 }

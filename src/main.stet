@@ -80,7 +80,7 @@ fn read_districts(options: Options) -> List<District> fails Failure {
   warn(options.units, units.warnings(survey.places(), survey.units_used.union(records.units_used)))
   warn(options.villages, survey.warnings())
   if options.farmland is some(file) {
-    warn(options.villages, farmland.unlisted(districts, survey.first_lines()))
+    warn(options.villages, farmland.unscaled_warnings(districts, survey.first_lines()))
     warn(file, records.warnings)
   }
 

@@ -66,8 +66,8 @@ spec fn is_crop_estimate(estimate: Estimate, group: Group, crop: Str, standard: 
   estimate.rests_on(
     area_under(villages, crop),
     growers(villages, crop),
-    if are_all_listed(group) { farmers(villages) } else { villages.size },
-    are_all_listed(group) and not is_land_spread(group),
+    if are_all_scaled(group) { farmers(villages) } else { villages.size },
+    are_all_scaled(group) and not is_land_spread(group),
     standard,
   )
 }
@@ -86,33 +86,30 @@ spec fn is_total_estimate(
   }
 }
 
+// A scaled district's land is its record.
+spec fn land_of(district: District) -> Int { district.villages.sum(village => land_in(village)) }
+
 spec fn land_before_scaling(district: District) -> Int {
-  if district.unscaled_farmland is some(unscaled) {
-    unscaled.sum()
-  } else {
-    district.villages.sum(village => land_in(village))
-  }
+  if district.unscaled_farmland is some(unscaled) { unscaled.sum() } else { land_of(district) }
 }
 
-spec fn record_of(district: District) -> Int { district.villages.sum(village => land_in(village)) }
-
-spec fn are_all_listed(group: Group) -> Bool {
+spec fn are_all_scaled(group: Group) -> Bool {
   every district in group.districts { district.unscaled_farmland is not none }
 }
 
 // Once it's scaled, a village has its share of its district's record. None of those is more than
 // half of the group's farmland.
 spec fn is_land_spread(group: Group) -> Bool {
-  farmland = group.districts.sum(district => record_of(district))
+  farmland = group.districts.sum(district => land_of(district))
   every district in group.districts {
     if district.unscaled_farmland is some(unscaled) {
-      every land in unscaled { 2 * land * record_of(district) <= farmland * unscaled.sum() }
+      every land in unscaled { 2 * land * land_of(district) <= farmland * unscaled.sum() }
     }
   }
 }
 
 spec fn is_basis_of(basis: Basis, group: Group) -> Bool {
-  (basis is :recorded) == are_all_listed(group)
+  (basis is :recorded) == are_all_scaled(group)
     and (basis is :sample)
       == every district in group.districts { district.unscaled_farmland is none }
 }
@@ -158,7 +155,7 @@ fn has_dominant_village(group: Group) -> Bool {
 
 // Returns none unless the group's column is a recorded one.
 fn recorded_land(group: Group) -> RecordedLand? {
-  claim (result is not none) == are_all_listed(group)
+  claim (result is not none) == are_all_scaled(group)
   claim if result is some(land) {
     land.farmland.count(amount => amount > 0) == farmers(villages_of(group))
       and land.has_dominant_village == not is_land_spread(group)
@@ -261,7 +258,7 @@ pub fn Mosaic.of(districts: [District], minimum: Minimum, max_error: Percent) ->
   claim every at, group in combine.into_groups(districts, minimum) {
     result.columns[at].total.doubt is not none
       or farmers(villages_of(group)) > 1
-      or are_all_listed(group)
+      or are_all_scaled(group)
   }
 
   claim every at, group in combine.into_groups(districts, minimum) {
@@ -275,7 +272,7 @@ pub fn Mosaic.of(districts: [District], minimum: Minimum, max_error: Percent) ->
   claim every at, group in combine.into_groups(districts, minimum) {
     every tile in result.columns[at].tiles {
       tile.estimate.doubt is not none
-        or not are_all_listed(group)
+        or not are_all_scaled(group)
         or (is_land_spread(group) and farmers(villages_of(group)) >= minimum.villages)
     }
   }

@@ -50,15 +50,15 @@ test "a recorded total is reliable with one village, but its crops aren't" {
   expect column.tiles.map(tile => tile.estimate.doubt) == [:one_village, :one_village]
 }
 
-test "only a column whose districts are all listed has the errors of a record" {
+test "only a column whose districts are all scaled has the errors of a record" {
   // The total's error and each crop's are in tenths of a hectare.
-  (listed, basis, errors) = each(
+  (scaled_count, basis, errors) = each(
     (0, Basis.sample, [40, 30, 10]),
     (1, Basis.mixed, [40, 30, 10]),
     (2, Basis.recorded, [0, 0, 0]),
   )
   var districts: List<District> = [in_sindh("Dadu", 30, 10), in_sindh("Badin", 60, 20)]
-  for at in 0..listed {
+  for at in 0..scaled_count {
     districts[at] = scaling.to_record(districts[at], districts[at].farmland())
   }
 

@@ -5,7 +5,7 @@ import ./cropland { area_under, crops_by_area, crops_cover_farmland, growers, li
 import ./survey { District, Village, land_in }
 
 // Whether `scaled` is `unscaled` × `record` ÷ `estimate`, to within a square centimetre.
-spec fn is_scaled(scaled: Int, unscaled: Int, record: Int, estimate: Int) -> Bool {
+spec fn is_in_proportion(scaled: Int, unscaled: Int, record: Int, estimate: Int) -> Bool {
   -estimate < scaled * estimate - record * unscaled < estimate
 }
 
@@ -54,7 +54,7 @@ fn crop_totals(villages: [Village], crops: [Text], record: Area) -> List<Int> {
   proved require lists_what_grows(crops, villages)
   claim result.size == crops.size and result.sum() == record
   claim every at, crop in crops {
-    is_scaled(result[at], area_under(villages, crop), record, estimate)
+    is_in_proportion(result[at], area_under(villages, crop), record, estimate)
   }
 
   areas = crops.map(crop => total_under(villages, crop))
@@ -107,7 +107,7 @@ pub fn to_record(district: District, record: Area) -> District {
 
   // Each crop keeps its share of the district.
   claim every crop: Text {
-    is_scaled(
+    is_in_proportion(
       area_under(result.villages, crop),
       area_under(district.villages, crop),
       record,

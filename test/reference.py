@@ -251,13 +251,13 @@ def check_basis(rows, places, unscaled, records):
     if records is None:
         return False
 
-    listed = [records[place] for place in places if place in records]
-    basis = "recorded" if len(listed) == len(places) else "mixed" if listed else "sample"
+    own_records = [records[place] for place in places if place in records]
+    basis = "recorded" if len(own_records) == len(places) else "mixed" if own_records else "sample"
     bases[basis] += 1
     assert all((row["basis"], row["sample_total"]) == (basis, "") for row in crops), total
     sample_total = nearest(sum(farmland(unscaled[place]) for place in places))
     assert (total["basis"], int(total["sample_total"])) == (basis, sample_total), total
-    assert basis != "recorded" or int(total["hectares"]) == nearest(sum(listed)), total
+    assert basis != "recorded" or int(total["hectares"]) == nearest(sum(own_records)), total
     return basis == "recorded"
 
 

@@ -48,7 +48,7 @@ test "each district of a combined column has its own factor" with scenarios {
   })
 }
 
-test "mixed and unlisted columns keep the errors of a sample" with scenarios {
+test "mixed and unscaled columns keep the errors of a sample" with scenarios {
   rows = """
     Sindh,Dadu & Badin,2,crop,Wheat,585,165,29,2,,mixed,
     Sindh,Dadu & Badin,2,crop,Rice,215,35,17,2,,mixed,

@@ -139,10 +139,10 @@ test "zones are combined and ordered by the scaled areas, and the zone comes aft
     Punjab,Multan & Lodhran,3,total,,850,0,0,3,,recorded,1200,Cotton-wheat
 
     """
-  unlisted = "\"Attock\" in \"Punjab\" has no row in the farmland file, so it isn't scaled"
+  unscaled = "\"Attock\" in \"Punjab\" has no row in the farmland file, so it isn't scaled"
   with_tool(() => {
     expect run_survey(fields, villages, farmland: records, options: "--min-villages 2 --by-zone")
-      == CommandResult { stdout, stderr: warning("villages, line 8: {unlisted}") }
+      == CommandResult { stdout, stderr: warning("villages, line 8: {unscaled}") }
   })
 }
 
