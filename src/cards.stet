@@ -15,7 +15,7 @@ const swatch_room: Pixels = 17
 
 // The room to the right of the hectares, for a mark and a standard error, or for "recorded".
 fn error_room(column: Column) -> Pixels {
-  if column.total.is_record { 66 } else { 52 }
+  if column.basis is :recorded { 66 } else { 52 }
 }
 
 fn subtitle_lines(column: Column) -> List<Text> {
@@ -42,17 +42,20 @@ fn width_needed(column: Column) -> Pixels {
   }
 
   // The least width leaves room for any total, but not once it says "recorded".
-  if column.total.is_record {
+  if column.basis is :recorded {
     width = max(width, swatch_room + Style.strong.width_of("Total") + figures_room)
   }
 
   width
 }
 
-// The hectares end at `x`, and the error at `width`.
+fn error_of(estimate: Estimate) -> Text? { "±{try estimate.error_percent()}%" }
+
+// The hectares end at `x`, and `error` at `width`.
 fn figures(
   hectares: Int,
   estimate: Estimate,
+  error: Text?,
   style: Style,
   x: Pixels,
   width: Pixels,
@@ -60,13 +63,7 @@ fn figures(
 ) -> Html {
   var line = svg.text(hectares.with_commas(), style, x, y, :end)
   if estimate.doubt is not none { line.add(svg.text(svg.mark(estimate), style, x, y)) }
-
-  if estimate.is_record {
-    line.add(svg.text("recorded", :faint, width, y, :end))
-  } else if estimate.error_percent() is some(percent) {
-    line.add(svg.text("±{percent}%", :faint, width, y, :end))
-  }
-
+  if error is some(words) { line.add(svg.text(words, :faint, width, y, :end)) }
   line
 }
 
@@ -89,13 +86,14 @@ fn card(column: Column, palette: Palette, width: Pixels) -> Section {
     swatch = Rect { x: 0, y: y - 10, width: 12, height: 12 }
     content.add(svg.patch(swatch, palette.color(tile.crop), tile.estimate))
     content.add(svg.text(tile.crop, :plain, swatch_room, y))
-    content.add(figures(tile.hectares, tile.estimate, :plain, x, width, y))
+    content.add(figures(tile.hectares, tile.estimate, error_of(tile.estimate), :plain, x, width, y))
     y += line_height
   }
 
   content.add(svg.line([(0, y - 10), (width, y - 10)]))
   content.add(svg.text("Total", :strong, swatch_room, y + 4))
-  content.add(figures(column.hectares, column.total, :strong, x, width, y + 4))
+  error: Text? = if column.basis is :recorded { "recorded" } else { error_of(column.total) }
+  content.add(figures(column.hectares, column.total, error, :strong, x, width, y + 4))
   if column.basis is :mixed {
     y += line_height
     content.add(svg.text("partly recorded", :faint, width, y + 4, :end))

@@ -11,12 +11,6 @@ fn Standard.allows(self, standard_error: Area?, total: Area) -> Bool {
   standard_error is some(error) and i128(error) * 100 <= i128(total) * @max_error
 }
 
-// The land of a column whose districts have all been scaled to records.
-pub data RecordedLand {
-  farmland: List<Area>,        // each sampled village's
-  has_dominant_village: Bool,  // whether one of them has more than half of it
-}
-
 // Why an estimate is unreliable. If several apply, the first is given.
 pub table Doubt    | reason: Str {
   no_village       | "not found in any village"
@@ -31,29 +25,24 @@ pub type Estimate {
   pub readonly found_in: Size,  // the number of villages that add anything to the area
   pub readonly standard_error: Area?,
   pub readonly doubt: Doubt?,
-  pub readonly is_record: Bool = false,  // if so, the area doesn't rest on the villages
 }
-  // An estimate that rests on a single village is always unreliable.
-  claim if @found_in <= 1 and not @is_record { @doubt is not none }
-  claim if @is_record { @standard_error == 0 and @doubt is none }
 
-// The estimate is `total`, from the `found_in` villages that have any, of the `counted` that are
-// evidence for it. It's reliable if they're enough for the standard and no village dominates it,
-// and only then.
-pub spec fn Estimate.rests_on(
-  self,
-  total: Int,
+// What the claims say that an estimate was made from.
+pub spec data Evidence {
+  area: Int,
   found_in: Int,
-  counted: Int,
-  is_dominated: Bool,
-  standard: Standard,
-) -> Bool {
-  is_reliable = found_in >= 2
-    and counted >= standard.min_villages
-    and not is_dominated
+  villages_counted: Int,  // those that count towards the standard's minimum
+  is_dominated: Bool,     // whether one village has most of the land of a record
+}
+
+// The estimate is true to the evidence, and is reliable just when that meets the standard.
+pub spec fn Estimate.rests_on(self, evidence: Evidence, standard: Standard) -> Bool {
+  is_reliable = evidence.found_in >= 2
+    and evidence.villages_counted >= standard.min_villages
+    and not evidence.is_dominated
     and @standard_error is some(error)
-    and error * 100 <= standard.max_error * total
-  @area == total and @found_in == found_in and (@doubt is none) == is_reliable and not @is_record
+    and error * 100 <= standard.max_error * evidence.area
+  @area == evidence.area and @found_in == evidence.found_in and (@doubt is none) == is_reliable
 }
 
 // The usual estimator for villages drawn with replacement. For n villages, the variance of their
@@ -89,44 +78,24 @@ fn root_of_quotient(spread: big.Integer, divisor: big.Integer) -> Area {
   variance.magnitude.sqrt().to_integer().to_int() else panic("the error is at most the farmland")
 }
 
-// A village with no farmland shows how a sample's total varies, but says nothing about the crops'
-// shares of a record.
-fn villages_counted(amounts: [Area], recorded: RecordedLand?) -> Int {
-  if recorded is some(land) { land.farmland.count(amount => amount > 0) } else { amounts.size }
-}
-
-// `amounts` has the expanded area from each sampled village, with a 0 where there was none. If
-// they're a share of a record, `recorded` has the same villages' land.
-pub fn Estimate.of(
+fn Estimate.judged(
   amounts: [Area],
+  standard_error: Area?,
   standard: Standard,
-  recorded: RecordedLand? = none,
+  villages_counted: Int,
+  is_dominated: Bool = false,
 ) -> Estimate {
-  claim result.rests_on(
-    amounts.sum(),
-    amounts.count(amount => amount > 0),
-    villages_counted(amounts, recorded),
-    recorded is some(land) and land.has_dominant_village,
-    standard,
-  )
-
   total = amounts.sum()
   found_in = amounts.count(amount => amount > 0)
-  standard_error = if recorded is some(land) {
-    ratio_error_of(amounts, land.farmland)
-  } else {
-    standard_error_of(amounts)
-  }
-
   doubt: Doubt? = if found_in == 0 {
     :no_village
   } else if found_in == 1 {
     :one_village
-  } else if villages_counted(amounts, recorded) < standard.min_villages {
+  } else if villages_counted < standard.min_villages {
     :small_sample
   } else if not standard.allows(standard_error, total) {
     :large_error
-  } else if recorded is some(land) and land.has_dominant_village {
+  } else if is_dominated {
     // That village sets the shares, so it hardly differs from them, and the error looks small.
     :dominant_village
   } else {
@@ -136,17 +105,54 @@ pub fn Estimate.of(
   Estimate { area: total, found_in, standard_error, doubt }
 }
 
-// `farmland` has each sampled village's, after it's been scaled to add up to the record.
+// An area that only the sample gives. `amounts` has the expanded area from each sampled village,
+// with a 0 where there was none.
+pub fn Estimate.of_sample(amounts: [Area], standard: Standard) -> Estimate {
+  spec evidence = Evidence {
+    area: amounts.sum(),
+    found_in: amounts.count(amount => amount > 0),
+    villages_counted: amounts.size,
+    is_dominated: false,
+  }
+
+  claim result.rests_on(evidence, standard)
+
+  Estimate.judged(amounts, standard_error_of(amounts), standard, villages_counted: amounts.size)
+}
+
+// A crop's share of a record. `amounts` has each sampled village's scaled area of the crop, and
+// `farmland` has all of its scaled land.
+pub fn Estimate.of_share(
+  amounts: [Area],
+  farmland: [Area],
+  is_dominated: Bool,
+  standard: Standard,
+) -> Estimate {
+  spec evidence = Evidence {
+    area: amounts.sum(),
+    found_in: amounts.count(amount => amount > 0),
+    villages_counted: farmland.count(amount => amount > 0),
+    is_dominated,
+  }
+
+  claim result.rests_on(evidence, standard)
+
+  // A village with no farmland shows how a sample's total varies, but says nothing about shares.
+  with_farmland = farmland.count(amount => amount > 0)
+  Estimate.judged(amounts, ratio_error_of(amounts, farmland), standard, with_farmland, is_dominated)
+}
+
+// The record itself, which doesn't rest on the villages. `farmland` has each sampled village's,
+// after it's been scaled to add up to the record.
 pub fn Estimate.of_record(farmland: [Area]) -> Estimate {
-  claim result.is_record and result.area == farmland.sum()
-  claim result.found_in == farmland.count(amount => amount > 0)
+  claim result.area == farmland.sum() and result.found_in == farmland.count(amount => amount > 0)
+  claim result.standard_error == 0 and result.doubt is none
 
   Estimate {
     area: farmland.sum(),
     found_in: farmland.count(amount => amount > 0),
     standard_error: 0,
     doubt: none,
-    is_record: true,
   }
 }
 

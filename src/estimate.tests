@@ -1,7 +1,7 @@
 import ./area { hectare }
 
 fn estimate(hectares: [Int], min_villages: Int = 1, max_error: Percent = 30) -> Estimate {
-  Estimate.of(hectares.map(amount => amount * hectare), Standard { min_villages, max_error })
+  Estimate.of_sample(hectares.map(amount => amount * hectare), Standard { min_villages, max_error })
 }
 
 test "a worked example" {
@@ -55,15 +55,11 @@ fn share(
   villages: [(Int, Int)],
   min_villages: Int = 1,
   max_error: Percent = 30,
-  has_dominant_village: Bool = false,
+  is_dominated: Bool = false,
 ) -> Estimate {
   amounts: List<Area> = villages.map(((crop, _)) => crop * hectare)
   farmland: List<Area> = villages.map(((crop, others)) => (crop + others) * hectare)
-  Estimate.of(
-    amounts,
-    Standard { min_villages, max_error },
-    RecordedLand { farmland, has_dominant_village },
-  )
+  Estimate.of_share(amounts, farmland, is_dominated, Standard { min_villages, max_error })
 }
 
 test "a share of a record only varies with the villages' mix of crops, and not with their size" {
@@ -86,7 +82,7 @@ test "a dominant village is only given as the reason if there's no other" {
     ([(90, 10), (5, 5)], 2, 0, Doubt.large_error),
     ([(90, 10), (5, 5)], 2, 100, Doubt.dominant_village),
   )
-  expect share(villages, min_villages, max_error, has_dominant_village: true).doubt == doubt
+  expect share(villages, min_villages, max_error, is_dominated: true).doubt == doubt
 }
 
 test "the largest errors of a share" {

@@ -3,7 +3,7 @@ import ./area { Area, hectare }
 import ./combine { Group, Minimum }
 import ./cropland { area_under, crops_by_area, crops_cover_farmland, growers, lists_what_grows }
 import ./direction { isolate }
-import ./estimate { Estimate, Percent, RecordedLand, Standard }
+import ./estimate { Estimate, Evidence, Percent, Standard }
 import ./survey { District, Village, land_in }
 
 // `hectares` is the estimate as it's printed.
@@ -29,6 +29,17 @@ pub type Column {
   claim -hectare < 2 * (@hectares * hectare - @total.area) <= hectare
   claim every tile in @tiles {
     -hectare < tile.hectares * hectare - tile.estimate.area < hectare
+  }
+
+  // An estimate that rests on a single village is always unreliable. A recorded total rests on
+  // none.
+  claim every tile in @tiles {
+    tile.estimate.found_in > 1 or tile.estimate.doubt is not none
+  }
+  claim if @basis is :recorded {
+    @total.standard_error == 0 and @total.doubt is none
+  } else {
+    @total.found_in > 1 or @total.doubt is not none
   }
 
 // A short name for the column, in one or two lines. It lists at most two of its districts.
@@ -63,26 +74,32 @@ spec fn farmers(villages: [Village]) -> Int { villages.count(village => land_in(
 
 spec fn is_crop_estimate(estimate: Estimate, group: Group, crop: Str, standard: Standard) -> Bool {
   villages = villages_of(group)
-  estimate.rests_on(
-    area_under(villages, crop),
-    growers(villages, crop),
-    if are_all_scaled(group) { farmers(villages) } else { villages.size },
-    are_all_scaled(group) and not is_land_spread(group),
-    standard,
-  )
+  evidence = Evidence {
+    area: area_under(villages, crop),
+    found_in: growers(villages, crop),
+    villages_counted: if are_all_scaled(group) { farmers(villages) } else { villages.size },
+    is_dominated: are_all_scaled(group) and not is_land_spread(group),
+  }
+
+  estimate.rests_on(evidence, standard)
 }
 
-spec fn is_total_estimate(
-  estimate: Estimate,
-  villages: [Village],
-  basis: Basis,
-  standard: Standard,
-) -> Bool {
-  farmland = villages.sum(village => land_in(village))
-  if basis is :recorded {
-    estimate.is_record and estimate.area == farmland and estimate.found_in == farmers(villages)
+spec fn is_total_estimate(estimate: Estimate, group: Group, standard: Standard) -> Bool {
+  villages = villages_of(group)
+  evidence = Evidence {
+    area: villages.sum(village => land_in(village)),
+    found_in: farmers(villages),
+    villages_counted: villages.size,
+    is_dominated: false,
+  }
+
+  if are_all_scaled(group) {
+    estimate.area == evidence.area
+      and estimate.found_in == evidence.found_in
+      and estimate.standard_error == 0
+      and estimate.doubt is none
   } else {
-    estimate.rests_on(farmland, farmers(villages), villages.size, false, standard)
+    estimate.rests_on(evidence, standard)
   }
 }
 
@@ -124,7 +141,7 @@ spec fn Column.describes(self, group: Group, standard: Standard) -> Bool {
     and is_basis_of(@basis, group)
     and @sample_total == group.districts.sum(district => land_before_scaling(district))
     and lists_what_grows(@tiles.map(tile => tile.crop), villages)
-    and is_total_estimate(@total, villages, @basis, standard)
+    and is_total_estimate(@total, group, standard)
     and every tile in @tiles { is_crop_estimate(tile.estimate, group, tile.crop, standard) }
 }
 
@@ -153,21 +170,6 @@ fn has_dominant_village(group: Group) -> Bool {
   })
 }
 
-// Returns none unless the group's column is a recorded one.
-fn recorded_land(group: Group) -> RecordedLand? {
-  claim (result is not none) == are_all_scaled(group)
-  claim if result is some(land) {
-    land.farmland.count(amount => amount > 0) == farmers(villages_of(group))
-      and land.has_dominant_village == not is_land_spread(group)
-  }
-
-  if basis_of(group) is not :recorded { return none }
-  RecordedLand {
-    farmland: villages_in(group.districts).map(village => village.farmland()),
-    has_dominant_village: has_dominant_village(group),
-  }
-}
-
 fn areas_of(villages: [Village], crop: Str) -> List<Area> {
   claim result.size == villages.size and result.sum() == area_under(villages, crop)
   claim result.count(amount => amount > 0) == growers(villages, crop)
@@ -175,42 +177,51 @@ fn areas_of(villages: [Village], crop: Str) -> List<Area> {
   villages.map(village => village.area_of(crop))
 }
 
-fn estimates_of(group: Group, crops: [Text], standard: Standard) -> List<Estimate> {
-  claim result.size == crops.size
-  claim every at, crop in crops { is_crop_estimate(result[at], group, crop, standard) }
-
-  (villages, recorded) = (villages_in(group.districts), recorded_land(group))
-  crops.map(crop => Estimate.of(areas_of(villages, crop), standard, recorded))
-}
-
-// This doesn't go by the column's list of crops, so the tiles can only add up to it if that's
-// right.
-fn total_of(villages: [Village], basis: Basis, standard: Standard) -> Estimate {
-  claim is_total_estimate(result, villages, basis, standard)
+// Returns the estimate of the group's total, and one for each crop. The total doesn't go by the
+// list of crops, so their estimates can only add up to it if that list is right.
+fn estimates_of(
+  group: Group,
+  villages: [Village],
+  basis: Basis,
+  crops: [Text],
+  standard: Standard,
+) -> (Estimate, List<Estimate>) {
+  proved require identical(villages, villages_of(group)) and is_basis_of(basis, group)
+  claim is_total_estimate(result.0, group, standard)
+  claim result.1.size == crops.size
+  claim every at, crop in crops { is_crop_estimate(result.1[at], group, crop, standard) }
 
   farmland = villages.map(village => village.farmland())
-  if basis is :recorded { Estimate.of_record(farmland) } else { Estimate.of(farmland, standard) }
+  if basis is :recorded {
+    is_dominated = has_dominant_village(group)
+    shares = crops.map(
+      crop => Estimate.of_share(areas_of(villages, crop), farmland, is_dominated, standard)
+    )
+    (Estimate.of_record(farmland), shares)
+  } else {
+    estimates = crops.map(crop => Estimate.of_sample(areas_of(villages, crop), standard))
+    (Estimate.of_sample(farmland, standard), estimates)
+  }
 }
 
-fn tiles_of(group: Group, crops: [Text], standard: Standard) -> List<Tile> {
-  spec villages = villages_of(group)
-  spec whole = crops.sum(crop => area_under(villages, crop))
+// Rounds the crops' estimates to whole hectares.
+fn tiles_of(crops: [Text], estimates: [Estimate]) -> List<Tile> {
+  proved require estimates.size == crops.size
+  spec whole = estimates.sum(estimate => estimate.area)
   claim result.map(tile => tile.crop) == crops
+  claim every at, tile in result { tile.estimate == estimates[at] }
   claim result.sum(tile => tile.estimate.area) == whole
   claim -hectare < 2 * (result.sum(tile => tile.hectares) * hectare - whole) <= hectare
   claim every tile in result {
     -hectare < tile.hectares * hectare - tile.estimate.area < hectare
-      and is_crop_estimate(tile.estimate, group, tile.crop, standard)
   }
 
-  estimates = estimates_of(group, crops, standard)
   areas = estimates.map(estimate => estimate.area)
   hectares = area.whole_hectares(areas)
   var tiles = List<Tile>()
   for at, crop in crops {
     invariant tiles.sum(tile => tile.hectares) == hectares[..at].sum()
     invariant tiles.sum(tile => tile.estimate.area) == areas[..at].sum()
-    invariant areas[..at].sum() == crops[..at].sum(done => area_under(villages, done))
 
     tiles.push(Tile { crop, estimate: estimates[at], hectares: hectares[at] })
   }
@@ -226,7 +237,7 @@ fn Column.of(group: Group, crop_ranks: Map<Text, Int>, standard: Standard) -> Co
   villages = villages_in(group.districts)
   crops = crops_by_area(villages).sorted_by(crop => crop_ranks[crop])
   basis = basis_of(group)
-  total = total_of(villages, basis, standard)
+  (total, estimates) = estimates_of(group, villages, basis, crops, standard)
   proof crops_cover_farmland(crops, villages)
   Column {
     province: group.province,
@@ -234,7 +245,7 @@ fn Column.of(group: Group, crop_ranks: Map<Text, Int>, standard: Standard) -> Co
     districts: group.districts.map(district => district.name),
     sample_size: villages.size,
     basis,
-    tiles: tiles_of(group, crops, standard),
+    tiles: tiles_of(crops, estimates),
     total,
     hectares: area.nearest_hectares(total.area),
     sample_total: group.districts.sum(
