@@ -1,56 +1,75 @@
 // Writes a mosaic's figures as CSV.
 import csv
-import ./area
+import ./area { Area }
 import ./estimate { Estimate }
-import ./mosaic { Column, Mosaic }
+import ./mosaic { Column, Extras, Mosaic }
 
-const headings: List<Text> = [
-  "province", "districts", "villages_sampled", "row", "crop", "hectares",
-  "standard_error", "error_percent", "villages_found_in", "unreliable",
-]
+// The table's headings, in order.
+type Heading =
+  | province
+  | districts
+  | villages_sampled
+  | row
+  | crop
+  | hectares
+  | standard_error
+  | error_percent
+  | villages_found_in
+  | unreliable
+  | basis
+  | sample_total
+  | zone
 
-const record_headings: List<Text> = ["basis", "sample_total"]
-
-fn number_or_blank(number: Int?) -> Text {
-  if number is some(n) { "{n}" } else { "" }
+fn Heading.is_shown(self, extras: Extras) -> Bool {
+  match self {
+    :basis | :sample_total => extras.has_records
+    :zone => extras.has_zones
+    else => true
+  }
 }
 
-fn cells(column: Column, kind: Str, crop: Str, hectares: Int, estimate: Estimate) -> List<Text> {
-  [
-    column.province,
-    column.districts.join(" & "),
-    "{column.sample_size}",
-    kind,
-    crop,
-    "{hectares}",
-    number_or_blank(estimate.standard_error.map(error => area.nearest_hectares(error))),
-    number_or_blank(estimate.error_percent()),
-    "{estimate.found_in}",
-    estimate.doubt?.reason else "",
-  ]
+// A row of the table. With no crop, it's the column's total.
+data Figure { crop: Str?, hectares: Int, estimate: Estimate }
+
+fn figures_of(column: Column) -> List<Figure> {
+  var figures = column.tiles.map(tile => {
+    Figure { crop: tile.crop, hectares: tile.hectares, estimate: tile.estimate }
+  })
+
+  figures.push(Figure { crop: none, hectares: column.hectares, estimate: column.total })
+  figures
+}
+
+fn in_hectares(amount: Area) -> Text { "{area.nearest_hectares(amount)}" }
+
+fn cell(heading: Heading, column: Column, figure: Figure) -> Text {
+  estimate = figure.estimate
+  match heading {
+    :province => column.province
+    :districts => column.districts.join(" & ")
+    :villages_sampled => "{column.sample_size}"
+    :row => if figure.crop is none { "total" } else { "crop" }
+    :crop => figure.crop else ""
+    :hectares => "{figure.hectares}"
+    :standard_error => estimate.standard_error.map(error => in_hectares(error)) else ""
+    :error_percent => estimate.error_percent().map(percent => "{percent}") else ""
+    :villages_found_in => "{estimate.found_in}"
+    :unreliable => estimate.doubt?.reason else ""
+    :basis => column.basis.name
+    :sample_total => if figure.crop is none { in_hectares(column.sample_total) } else { "" }
+    :zone => column.zone else panic("every district has a zone once zones are read")
+  }
 }
 
 // Each column has a row for each of its crops, and then one for its total.
-pub fn to_csv(mosaic: Mosaic, uses_records: Bool) -> Text {
+pub fn to_csv(mosaic: Mosaic) -> Text {
+  headings = Heading.all.filter(heading => heading.is_shown(mosaic.extras))
   var out = csv.Writer.for_people(',', line_ending: :lf)
-  var header = if uses_records { headings + record_headings } else { headings }
-  if mosaic.columns.any(column => column.zone is not none) { header.push("zone") }
-  out.write_row(header)
+  out.write_row(headings.map(heading => Text(heading.name)))
   for column in mosaic.columns {
-    for tile in column.tiles {
-      var row = cells(column, "crop", tile.crop, tile.hectares, tile.estimate)
-      if uses_records { row.append([column.basis.name, ""]) }
-      if column.zone is some(zone) { row.push(zone) }
-      out.write_row(row)
+    for figure in figures_of(column) {
+      out.write_row(headings.map(heading => cell(heading, column, figure)))
     }
-
-    var row = cells(column, "total", "", column.hectares, column.total)
-    if uses_records {
-      row.append([column.basis.name, "{area.nearest_hectares(column.sample_total)}"])
-    }
-
-    if column.zone is some(zone) { row.push(zone) }
-    out.write_row(row)
   }
 
   out.take_text()

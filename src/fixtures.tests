@@ -2,7 +2,7 @@
 import ./area { Area, hectare }
 import ./combine { Minimum }
 import ./estimate { Percent }
-import ./mosaic { Mosaic }
+import ./mosaic { Extras, Mosaic }
 import ./survey { District, Village }
 
 // Each of these puts a file's usual headings above its rows.
@@ -50,6 +50,11 @@ pub fn wheat_district(
   district_of(province, name, List.filled(villages, village), zone)
 }
 
-pub fn mosaic_of(districts: [District], min_villages: Int = 2, max_error: Percent = 30) -> Mosaic {
-  Mosaic.of(districts, Minimum { villages: min_villages, farmland: 0 }, max_error)
+pub fn mosaic_of(
+  districts: [District],
+  min_villages: Int = 2,
+  max_error: Percent = 30,
+  extras: Extras = Extras {},
+) -> Mosaic {
+  Mosaic.of(districts, Minimum { villages: min_villages, farmland: 0 }, max_error, extras)
 }

@@ -7,7 +7,7 @@ import ./combine { Minimum }
 import ./estimate { Percent }
 import ./farmland { Records }
 import ./figures
-import ./mosaic { Mosaic }
+import ./mosaic { Extras, Mosaic }
 import ./picture
 import ./sheet { Problem }
 import ./survey { District, Survey }
@@ -138,15 +138,15 @@ fn run(options: Options) fails Failure {
   refuse_repeated_inputs()
   refuse_to_overwrite_inputs(options)
   minimum = Minimum { villages: options.min_villages, farmland: options.min_hectares * hectare }
-  mosaic = Mosaic.of(read_districts(options), minimum, options.max_error)
+  extras = Extras { has_records: options.farmland is not none, has_zones: options.by_zone }
+  mosaic = Mosaic.of(read_districts(options), minimum, options.max_error, extras)
   if mosaic.crops.is_empty() {
     fail Failure { fault: :bad_data, message: "{options.fields.text()}: no field has any area" }
   }
 
-  uses_records = options.farmland is not none
   output = match options.format {
-    :svg => picture.to_svg(mosaic, uses_records)
-    :csv => figures.to_csv(mosaic, uses_records)
+    :svg => picture.to_svg(mosaic)
+    :csv => figures.to_csv(mosaic)
   }
 
   io.save_or_print(options.out?.path(), add => add(output)) catch e {

@@ -53,11 +53,16 @@ pub fn Column.title_lines(self) -> List<Text> {
 
 pub fn Column.title(self) -> Text { @title_lines().join(" ") }
 
+// What the run asked for beyond the sample, which the outputs mention only then. The columns can't
+// tell, since a farmland file may scale no district.
+pub data Extras { has_records: Bool = false, has_zones: Bool = false }
+
 // `crops` has the largest first, and each column's tiles are in that order.
 pub data Mosaic {
   crops: List<Text>,
   columns: List<Column>,
   standard: Standard,
+  extras: Extras,
   scaled_districts: Size,
 }
 
@@ -254,7 +259,12 @@ fn Column.of(group: Group, crop_ranks: Map<Text, Int>, standard: Standard) -> Co
   }
 }
 
-pub fn Mosaic.of(districts: [District], minimum: Minimum, max_error: Percent) -> Mosaic {
+pub fn Mosaic.of(
+  districts: [District],
+  minimum: Minimum,
+  max_error: Percent,
+  extras: Extras,
+) -> Mosaic {
   claim result.standard == Standard { min_villages: minimum.villages, max_error }
   claim lists_what_grows(result.crops, districts.flat_map(district => district.villages))
 
@@ -298,6 +308,7 @@ pub fn Mosaic.of(districts: [District], minimum: Minimum, max_error: Percent) ->
     crops,
     columns: groups.map(group => Column.of(group, crop_ranks, standard)),
     standard,
+    extras,
     scaled_districts: districts.count(district => district.is_scaled()),
   }
 }

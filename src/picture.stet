@@ -17,14 +17,14 @@ const min_mean_column_width: Pixels = 32
 const plot_height: Pixels = 480
 const note_height: Pixels = 17
 
-fn heading(mosaic: Mosaic, uses_records: Bool) -> Section {
+fn heading(mosaic: Mosaic) -> Section {
   villages = mosaic.columns.sum(column => column.sample_size).with_noun("village", "villages")
   districts = mosaic.columns.sum(column => column.districts.size).with_noun("district", "districts")
   summary = "Hectares, estimated from {villages} in {districts}. "
     + "A column is as wide as its farmland, and a tile's area is proportional to its estimate."
   content = Html.join([svg.text(title, :title, 0, 48), svg.text(summary, :faint, 0, 70)])
   var section = Section { content, height: 86 }
-  if uses_records {
+  if mosaic.extras.has_records {
     scaled = "Scaled to farmland records: {mosaic.scaled_districts.with_commas()} of {districts}."
     section.content.add(svg.text(scaled, :faint, 0, 70 + note_height))
     section.height += note_height
@@ -115,7 +115,8 @@ fn record_notes(standard: Standard) -> List<Text> {
   ]
 }
 
-fn footnotes(standard: Standard, uses_records: Bool) -> Section {
+fn footnotes(mosaic: Mosaic) -> Section {
+  standard = mosaic.standard
   villages = standard.min_villages.with_noun("sampled village", "sampled villages")
   unreliable = "* Unreliable: it rests on one village or none, its standard error is above "
     + "{standard.max_error}%, or its column has fewer than {villages}."
@@ -123,7 +124,7 @@ fn footnotes(standard: Standard, uses_records: Bool) -> Section {
     + "Hectares are rounded up or down so that they add up to each total."
   content = Html.join([svg.text(unreliable, :faint, 0, 36), svg.text(method, :faint, 0, 53)])
   var section = Section { content, height: 53 }
-  if uses_records {
+  if mosaic.extras.has_records {
     for note in record_notes(standard) {
       section.height += note_height
       section.content.add(svg.text(note, :faint, 0, section.height))
@@ -133,19 +134,19 @@ fn footnotes(standard: Standard, uses_records: Bool) -> Section {
   section
 }
 
-pub fn to_svg(mosaic: Mosaic, uses_records: Bool) -> Text {
+pub fn to_svg(mosaic: Mosaic) -> Text {
   palette = Palette.of(mosaic.crops)
   plot_width = max(min_plot_width, min_mean_column_width * mosaic.columns.size)
   stacks = layout.place(mosaic.columns, plot_width, plot_height)
   right_edge = layout.right_edge(stacks)
   sections = [
-    heading(mosaic, uses_records),
+    heading(mosaic),
     legend(mosaic.crops, palette, right_edge),
     labels.provinces(mosaic.columns, stacks),
     plot(mosaic.columns, stacks, palette),
     labels.column_names(mosaic.columns, stacks),
     cards.grid(mosaic.columns, palette, right_edge),
-    footnotes(mosaic.standard, uses_records),
+    footnotes(mosaic),
   ]
 
   var content: Html = "", width = right_edge, height: Pixels = 0

@@ -1,10 +1,11 @@
 import ./area { hectare }
 import ./fixtures { district_of, mosaic_of, tenth, village_with }
+import ./mosaic { Extras }
 import ./scaling
 import ./survey { District, Village }
 
-fn draw(districts: [District], uses_records: Bool = false) -> Text {
-  to_svg(mosaic_of(districts), uses_records)
+fn draw(districts: [District], has_records: Bool = false) -> Text {
+  to_svg(mosaic_of(districts, extras: Extras { has_records }))
 }
 
 fn okara(rare_crop: Str = "Rice") -> District {
@@ -102,11 +103,11 @@ test "every province and column is named, however narrow it is" {
 
 test "only a picture that uses records counts the scaled districts, and explains its words" {
   attock = district_of("Punjab", "Attock", okara().villages)
-  picture = draw([scaling.to_record(okara(), 5000 * hectare), attock], uses_records: true)
+  picture = draw([scaling.to_record(okara(), 5000 * hectare), attock], has_records: true)
   expect picture.contains(">Scaled to farmland records: 1 of 2 districts.<")
   expect picture.contains("“recorded”") and picture.contains("“partly recorded”")
   expect picture.contains("more than half of its farmland, or if it has fewer than 2 villages with")
-  expect draw([attock], uses_records: true).contains(": 0 of 1 district.<")
+  expect draw([attock], has_records: true).contains(": 0 of 1 district.<")
   expect not draw([attock]).contains("record")
 }
 
