@@ -17,20 +17,38 @@ const min_mean_column_width: Pixels = 32
 const plot_height: Pixels = 480
 const note_height: Pixels = 17
 
-fn heading(mosaic: Mosaic) -> Section {
-  villages = mosaic.columns.sum(column => column.sample_size).with_noun("village", "villages")
-  districts = mosaic.columns.sum(column => column.districts.size).with_noun("district", "districts")
-  summary = "Hectares, estimated from {villages} in {districts}. "
-    + "A column is as wide as its farmland, and a tile's area is proportional to its estimate."
-  content = Html.join([svg.text(title, :title, 0, 48), svg.text(summary, :faint, 0, 70)])
-  var section = Section { content, height: 86 }
-  if mosaic.extras.has_records {
-    scaled = "Scaled to farmland records: {mosaic.scaled_districts.with_commas()} of {districts}."
-    section.content.add(svg.text(scaled, :faint, 0, 70 + note_height))
-    section.height += note_height
+// Writes one note below another, from the baseline `top`. The section ends at the last baseline.
+fn notes(lines: [Text], top: Pixels) -> Section {
+  var content: Html = ""
+  for at, line in lines {
+    content.add(svg.text(line, :faint, 0, top + note_height * at))
   }
 
-  section
+  Section { content, height: top + note_height * (lines.size - 1) }
+}
+
+fn summary(mosaic: Mosaic) -> List<Text> {
+  villages = mosaic.columns.sum(column => column.sample_size).with_noun("village", "villages")
+  districts = mosaic.columns.sum(column => column.districts.size).with_noun("district", "districts")
+  var lines: List<Text> = [
+    "Hectares, estimated from {villages} in {districts}. "
+      + "A column is as wide as its farmland, and a tile's area is proportional to its estimate.",
+  ]
+  if mosaic.extras.has_records {
+    lines.push(
+      "Scaled to farmland records: {mosaic.scaled_districts.with_commas()} of {districts}."
+    )
+  }
+
+  lines
+}
+
+fn heading(mosaic: Mosaic) -> Section {
+  below = notes(summary(mosaic), top: 70)
+  Section {
+    content: Html.join([svg.text(title, :title, 0, 48), below.content]),
+    height: below.height + 16,
+  }
 }
 
 fn legend(crops: [Text], palette: Palette, width: Pixels) -> Section {
@@ -103,6 +121,16 @@ fn plot(columns: [Column], stacks: [Stack], palette: Palette) -> Section {
   Section { content, height: plot_height }
 }
 
+fn sample_notes(standard: Standard) -> List<Text> {
+  villages = standard.min_villages.with_noun("sampled village", "sampled villages")
+  [
+    "* Unreliable: it rests on one village or none, its standard error is above "
+      + "{standard.max_error}%, or its column has fewer than {villages}.",
+    "± is one standard error, from the variation between villages. "
+      + "Hectares are rounded up or down so that they add up to each total.",
+  ]
+}
+
 fn record_notes(standard: Standard) -> List<Text> {
   villages = standard.min_villages.with_noun("village", "villages")
   [
@@ -116,22 +144,9 @@ fn record_notes(standard: Standard) -> List<Text> {
 }
 
 fn footnotes(mosaic: Mosaic) -> Section {
-  standard = mosaic.standard
-  villages = standard.min_villages.with_noun("sampled village", "sampled villages")
-  unreliable = "* Unreliable: it rests on one village or none, its standard error is above "
-    + "{standard.max_error}%, or its column has fewer than {villages}."
-  method = "± is one standard error, from the variation between villages. "
-    + "Hectares are rounded up or down so that they add up to each total."
-  content = Html.join([svg.text(unreliable, :faint, 0, 36), svg.text(method, :faint, 0, 53)])
-  var section = Section { content, height: 53 }
-  if mosaic.extras.has_records {
-    for note in record_notes(standard) {
-      section.height += note_height
-      section.content.add(svg.text(note, :faint, 0, section.height))
-    }
-  }
-
-  section
+  var lines = sample_notes(mosaic.standard)
+  if mosaic.extras.has_records { lines.append(record_notes(mosaic.standard)) }
+  notes(lines, top: 36)
 }
 
 pub fn to_svg(mosaic: Mosaic) -> Text {
