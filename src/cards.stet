@@ -4,7 +4,7 @@ import markup
 import ./direction { isolate }
 import ./estimate { Estimate }
 import ./layout { Pixels, Rect }
-import ./mosaic { Column }
+import ./mosaic { Basis, Column }
 import ./palette { Palette }
 import ./svg { Section, Style }
 
@@ -12,10 +12,17 @@ const line_height: Pixels = 17
 const min_card_width: Pixels = 200
 const card_gap: Pixels = 28
 const swatch_room: Pixels = 17
+const crop_gap: Pixels = 8  // the least between a crop's name and its hectares
 
-// The room to the right of the hectares, for a mark and a standard error, or for "recorded".
-fn error_room(column: Column) -> Pixels {
-  if column.basis is :recorded { 66 } else { 52 }
+data Spacing {
+  error_room: Pixels,  // to the right of the hectares, for a mark and an error, or for "recorded"
+  total_gap: Pixels,   // the least between "Total" and its hectares
+}
+
+// An estimated total asks for no gap, so that even the largest fits in a card of the least width.
+table spacing_for(basis: Basis) -> Spacing {
+  :recorded         => Spacing { error_room: 66, total_gap: crop_gap }
+  :mixed or :sample => Spacing { error_room: 52, total_gap: 0 }
 }
 
 fn subtitle_lines(column: Column) -> List<Text> {
@@ -33,19 +40,16 @@ fn name_lines(column: Column) -> List<Text> {
 }
 
 fn width_needed(column: Column) -> Pixels {
-  figures_room = Style.strong.width_of(column.hectares.with_commas()) + error_room(column) + 8
-  var width = min_card_width
+  spacing = spacing_for(column.basis)
+  var name_room = Style.strong.width_of("Total") + spacing.total_gap
+  for tile in column.tiles {
+    name_room = max(name_room, Style.plain.width_of(tile.crop) + crop_gap)
+  }
+
+  figures_room = Style.strong.width_of(column.hectares.with_commas()) + spacing.error_room
+  var width = max(min_card_width, swatch_room + name_room + figures_room)
   for line in subtitle_lines(column) { width = max(width, Style.faint.width_of(line)) }
   for line in name_lines(column) { width = max(width, Style.heading.width_of(line)) }
-  for tile in column.tiles {
-    width = max(width, swatch_room + Style.plain.width_of(tile.crop) + figures_room)
-  }
-
-  // The least width leaves room for any total, but not once it says "recorded".
-  if column.basis is :recorded {
-    width = max(width, swatch_room + Style.strong.width_of("Total") + figures_room)
-  }
-
   width
 }
 
@@ -81,7 +85,7 @@ fn card(column: Column, palette: Palette, width: Pixels) -> Section {
   }
 
   y += 4
-  x = width - error_room(column)
+  x = width - spacing_for(column.basis).error_room
   for tile in reverse column.tiles {
     swatch = Rect { x: 0, y: y - 10, width: 12, height: 12 }
     content.add(svg.patch(swatch, palette.color(tile.crop), tile.estimate))

@@ -60,9 +60,16 @@ test "the largest recorded total fits between its words" {
   district = district_of("Sindh", "Dadu", [village])
   scaled = scaling.to_record(district, area.earth_surface)
   column = mosaic_of([scaled], min_villages: 1).columns[0]
-  expect Style.faint.width_of("recorded") + 8 < error_room(column)
-  expect swatch_room + Style.strong.width_of("Total 51,000,000,000") + error_room(column)
+  error_room = spacing_for(column.basis).error_room
+  expect Style.faint.width_of("recorded") + 8 < error_room
+  expect swatch_room + Style.strong.width_of("Total 51,000,000,000") + error_room
     < width_needed(column)
+}
+
+test "the largest estimated total fits in a card of the least width" {
+  district = district_of("Sindh", "Dadu", [village_with([("X", area.earth_surface)])])
+  column = mosaic_of([district]).columns[0]
+  expect width_needed(column) == min_card_width
 }
 
 // Each zone has one district, of one village.
