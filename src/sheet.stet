@@ -1,13 +1,10 @@
 // Reads the rows of an input file, which is CSV with a heading for each column.
 import csv
 import unicode
+import ./names { Name }
 
 // A mistake in an input, or a warning about one.
 pub data Problem { line: Int, message: Text }
-
-// `key` is the same for two names that differ only in case, spacing, invisible characters or the
-// keyboard that they were typed on.
-pub data Name { text: Text, key: Text }
 
 // `header` has the key of every heading, and `positions` says where the needed ones are.
 pub type Row {
@@ -21,7 +18,7 @@ pub type Row {
 // columns may share a heading, which `csv.named_reader` would refuse.
 pub fn each_row(text: Str, headings: [Str], handle: fn(Row) fails Problem) fails Problem {
   var reader = csv.reader(text, ',')
-  header = if next_row(edit reader) { reader.row.map(cell => key_of(cell)) } else { [] }
+  header = if next_row(edit reader) { reader.row.map(cell => names.key_of(cell)) } else { [] }
   var positions = Map<Text, Int>()
   for heading in headings {
     positions[heading] = position_of(heading, header, reader.line)
@@ -43,14 +40,14 @@ fn next_row(edit reader: csv.Reader) -> Bool fails Problem {
     has_row = reader.next() catch e { fail Problem { line: e.line, message: "{e.kind.message()}" } }
     if not has_row { return false }
     if reader.row.any(cell => may_hide_rows(cell)) {
-      fail Problem { line: reader.line, message: ditto_marks }
+      fail Problem { line: reader.line, message: swallowed_rows }
     }
 
     if reader.row.any(cell => not trim(cell).is_empty()) { return true }
   }
 }
 
-const ditto_marks = "a quoted cell runs over several lines, and may have swallowed the rows "
+const swallowed_rows = "a quoted cell runs over several lines, and may have swallowed the rows "
   + "between two ditto marks (\"). Write out what each mark stands for"
 
 // CSV reads all that's between two bare ditto marks as one cell. Each mark was meant as a cell of
@@ -81,56 +78,11 @@ fn is_unseen(c: Char) -> Bool { c.is_space() or unicode.is_default_ignorable(c) 
 
 fn trim(cell: Str) -> Str { unicode.trim_where(cell, c => is_unseen(c)) }
 
-// An Arabic keyboard has its own kaf and yeh, which look like Urdu's.
-fn add_as_urdu(edit key: Text, c: Char) {
-  match c {
-    '\u{643}' => key.push_char('\u{6a9}')
-    '\u{649}' | '\u{64a}' => key.push_char('\u{6cc}')
-    // This is the same as U+064A and a hamza, so the two have to get the same key.
-    '\u{626}' => key.add("\u{6cc}\u{654}")
-    else => key.push_char(c)
-  }
-}
-
-// A space is only kept between two digits, since Chak 11 2 and Chak 1 12 are different villages.
-pub fn key_of(name: Str) -> Text {
-  var joined = "", previous = ' ', is_after_space = false
-  for c in name.chars {
-    if c.is_space() {
-      is_after_space = true
-    } else if not unicode.is_default_ignorable(c) {
-      if is_after_space and unicode.is_digit(previous) and unicode.is_digit(c) { joined.push(' ') }
-      add_as_urdu(edit joined, c)
-      (previous, is_after_space) = (c, false)
-    }
-  }
-
-  unicode.name_key(joined)
-}
-
-const ditto_keys: List<Text> = ["-do-", "ditto", "ایضاً", "ایضا"].map(word => key_of(word))
-
-fn Name.is_ditto(self) -> Bool {
-  ditto_keys.has(@key) or @key.chars.all(c => c is '"' | '“' | '”' | '\'' | '\u{3003}')
-}
-
-const error_keys: List<Text> =
-  ["#N/A", "#REF!", "#VALUE!", "#NAME?", "#DIV/0!", "#NULL!", "#NUM!"].map(error => key_of(error))
-
-// Every name is read here. What only stands in for one is refused, since all the rows that have it
-// would be taken for the same place or crop.
+// Every name is read here, so that none of them can be a stand-in.
 fn Row.name_in(self, heading: Str, cell: Str) -> Name? {
-  key = key_of(cell)
-  if key.is_empty() { return none }
-  name = Name { text: unicode.words(cell).join(" "), key }
-  if name.is_ditto() {
-    advice = "Write out what it stands for"
-    fail @problem("the {heading} is \"{name.text}\", but ditto marks aren't names. {advice}")
-  }
-
-  if error_keys.has(name.key) {
-    advice = "Put the name in its place"
-    fail @problem("the {heading} is \"{name.text}\", which is a spreadsheet's error. {advice}")
+  name = try Name.of(cell)
+  if name.stand_in() is some(stand_in) {
+    fail @problem("the {heading} is \"{name.text}\", {stand_in.objection}")
   }
 
   name
@@ -141,7 +93,10 @@ pub fn Row.optional_name(self, heading: Str) -> Name? { @name_in(heading, @cell(
 // Finds a name other than `expected` under `heading`, which any number of columns may have.
 pub fn Row.other_name(self, heading: Str, expected: Name) -> Name? {
   for at, key in @header {
-    if key != heading or @cells[at] == expected.text { continue }
+    if key != heading { continue }
+
+    // This only saves time. Most rows repeat the name exactly, and working out a key is slow.
+    if @cells[at] == expected.text { continue }
     if @name_in(heading, @cells[at]) is some(name) and name.key != expected.key { return name }
   }
 

@@ -1,6 +1,7 @@
 // Reads the sampled villages, and expands their fields by their weights.
 import ./area { Area }
-import ./sheet { Name, Problem, Row }
+import ./names { Name }
+import ./sheet { Problem, Row }
 import ./units { Units }
 
 // The land under each crop in all the villages that this sampled one stands for.
@@ -17,7 +18,7 @@ pub data District {
 // The keys of a province's name and a district's.
 pub type Place = (Text, Text)
 
-pub fn District.place(self) -> Place { (sheet.key_of(@province), sheet.key_of(@name)) }
+pub fn District.place(self) -> Place { (names.key_of(@province), names.key_of(@name)) }
 
 pub fn District.is_scaled(self) -> Bool { @unscaled_farmland is not none }
 
@@ -54,7 +55,7 @@ type Spellings { by_key: Map<Text, Text> = Map() }
 fn Spellings.first(edit self, name: Name) -> Text { @by_key.get_or_insert(name.key, name.text) }
 
 // The zones that the villages file has given so far, and the line that first gave each district's.
-type Zones { names: Spellings = Spellings {}, by_district: Map<Place, (Name, Int)> = Map() }
+type Zones { spellings: Spellings = Spellings {}, by_district: Map<Place, (Name, Int)> = Map() }
 
 // Returns the row's zone as it's shown. A district is combined as a whole, so it has only one.
 fn Zones.read(edit self, row: Row, province: Name, district: Name) -> Text fails Problem {
@@ -65,7 +66,7 @@ fn Zones.read(edit self, row: Row, province: Name, district: Name) -> Text fails
     fail row.problem("the zone is \"{zone.text}\", but {listed}")
   }
 
-  @names.first(zone)
+  @spellings.first(zone)
 }
 
 pub type Survey {
@@ -103,7 +104,7 @@ pub fn Survey.read_villages(text: Str, by_zone: Bool = false) -> Survey fails Pr
 
 const total_keys: List<Text> = [
   "Total", "Subtotal", "Sub-total", "Grand total", "کل", "میزان", "ٹوٹل",
-].map(name => sheet.key_of(name))
+].map(name => names.key_of(name))
 
 // A row that adds up others would count their land a second time.
 fn read_crop(row: Row) -> Name {

@@ -1,5 +1,6 @@
 // Local units of area. The same name, such as the bigha, has different sizes in different places.
-import ./sheet { Name, Problem, Row }
+import ./names { Name }
+import ./sheet { Problem, Row }
 
 // These are the keys of names. A scope with no district covers a province, and one with no province
 // covers the country.

@@ -19,7 +19,7 @@ test "a subtotal row is refused" with scenarios {
   })
 }
 
-const ditto_message = "a quoted cell runs over several lines, and may have swallowed the rows "
+const swallowed_rows = "a quoted cell runs over several lines, and may have swallowed the rows "
   + "between two ditto marks (\"). Write out what each mark stands for"
 
 test "ditto marks are refused, in the fields or the units" with scenarios {
@@ -37,9 +37,9 @@ test "ditto marks are refused, in the fields or the units" with scenarios {
     bigha,",0.25,Sindh,Dadu
     """
   with_tool(() => {
-    expect run_survey(fields) == refusal(1, "fields, line 3: {ditto_message}")
+    expect run_survey(fields) == refusal(1, "fields, line 3: {swallowed_rows}")
     expect run_survey(fields_csv("A,Wheat,100,bigha\nB,Wheat,120,bigha\n"), units: units)
-      == refusal(1, "units, line 3: {ditto_message}")
+      == refusal(1, "units, line 3: {swallowed_rows}")
   })
 }
 
