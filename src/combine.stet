@@ -27,7 +27,7 @@ pub type Group {
 }
   claim @districts.size > 0
   // Districts from different provinces are never combined.
-  claim every district in @districts { district.province == @province }
+  claim every district in @districts { district.place.province.text == @province }
   // Nor are districts from different zones.
   claim every district in @districts { district.zone == @zone }
 
@@ -37,7 +37,7 @@ fn Group.farmland(self) -> Int { @districts.sum(district => district.farmland())
 data Region { province: Text, zone: Text? }
 
 fn region_of(district: District) -> Region {
-  Region { province: district.province, zone: district.zone }
+  Region { province: district.province(), zone: district.zone }
 }
 
 spec fn is_in(group: Group, region: Region) -> Bool {
@@ -151,7 +151,7 @@ fn put_in_order(edit groups: List<Group>, minimum: Minimum) {
 
   groups.sort_by(group => {
     has_thin = group.districts.any(district => not minimum.is_met([district]))
-    name = if has_thin and group.zone is some(zone) { zone } else { group.districts[0].name }
+    name = if has_thin and group.zone is some(zone) { zone } else { group.districts[0].name() }
     (-farmland[group.province], group.province, has_thin, -group.farmland(), name)
   })
 }
@@ -167,7 +167,7 @@ pub fn into_groups(districts: [District], minimum: Minimum) -> List<Group> {
   // No district loses its own column without need.
   claim every group in result { is_needed(group.districts, minimum) }
 
-  ordered = districts.sorted_by(district => (-district.farmland(), district.name))
+  ordered = districts.sorted_by(district => (-district.farmland(), district.name()))
   by_region = ordered.group_by(district => region_of(district))
   regions = by_region.entry_list()
   var groups = List<Group>()

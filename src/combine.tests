@@ -1,7 +1,7 @@
 import ./area { hectare }
 import ./fixtures { wheat_district }
 
-fn names_in(group: Group) -> Text { group.districts.map(member => member.name).join("+") }
+fn names_in(group: Group) -> Text { group.districts.map(member => member.name()).join("+") }
 
 fn columns(districts: [District], hectares: Int = 0) -> Text {
   groups = into_groups(districts, Minimum { villages: 5, farmland: hectares * hectare })
@@ -150,7 +150,7 @@ test "each zone gets the columns that it would get without the others" (
   for province in Province.all {
     for zone in Zone.all {
       unzoned = districts
-        .filter(member => member.province == province.name and member.zone == zone.name)
+        .filter(member => member.province() == province.name and member.zone == zone.name)
         .map(member => District { ..member, zone: none })
       own = groups.filter(group => group.province == province.name and group.zone == zone.name)
       expect own.map(group => names_in(group))

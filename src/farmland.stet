@@ -1,8 +1,9 @@
 // Reads the districts' recorded farmland, and scales the sampled ones to it.
 import ./area { Area }
+import ./place { Place, PlaceKey }
 import ./scaling
 import ./sheet { Problem, Row }
-import ./survey { District, Place }
+import ./survey { District }
 import ./units { Units }
 
 // A sampled district's row. `at` is the district's position in the sample.
@@ -15,8 +16,6 @@ pub type Records {
 }
 
 pub fn Records.empty() -> Records { Records {} }
-
-fn full_name(district: Str, province: Str) -> Text { "\"{district}\" in \"{province}\"" }
 
 const too_large = "the records so far take the survey past the surface of the Earth"
 
@@ -43,21 +42,21 @@ fn mismatch(name: Str, recorded: Area, estimate: Area) -> Text? {
 fn in_hectares(amount: Area) -> Text { "{area.nearest_hectares(amount).with_commas()} ha" }
 
 fn Records.read(text: Str, units: Units, districts: [District]) -> Records fails Problem {
-  var positions = Map<Place, Int>()
-  for at, district in districts { positions[district.place()] = at }
+  var positions = Map<PlaceKey, Int>()
+  for at, district in districts { positions[district.place.key()] = at }
 
-  var records = Records.empty(), lines = Map<Place, Int>()
+  var records = Records.empty(), lines = Map<PlaceKey, Int>()
   sheet.each_row(text, ["district", "province", "area", "unit"], row => {
     (district, province, unit) = (row.name("district"), row.name("province"), row.name("unit"))
-    hectares = row.above_zero("area") * units.hectares_for_row(row, unit, province, district)
+    place = Place { province, district }
+    hectares = row.above_zero("area") * units.hectares_for_row(row, unit, place)
     records.units_used.add(unit.key)
-    name = full_name(district.text, province.text)
-    place = (province.key, district.key)
-    if lines.put(place, row.line) is some(earlier) {
+    (key, name) = (place.key(), place.full_name())
+    if lines.put(key, row.line) is some(earlier) {
       fail row.problem("line {earlier} already gives the farmland of {name}")
     }
 
-    at = positions.get(place) else {
+    at = positions.get(key) else {
       records.warnings.push(row.problem("{name} has no sampled village, so it's left out"))
       return
     }
@@ -103,12 +102,11 @@ pub fn scale(edit districts: List<District>, text: Str, units: Units) -> Records
 }
 
 // These warnings are about the villages file, where `first_lines` has each district's first line.
-pub fn unscaled_warnings(districts: [District], first_lines: Map<Place, Int>) -> List<Problem> {
+pub fn unscaled_warnings(districts: [District], first_lines: Map<PlaceKey, Int>) -> List<Problem> {
   districts.filter(district => not district.is_scaled()).map(district => {
-    name = full_name(district.name, district.province)
     Problem {
-      line: first_lines[district.place()],
-      message: "{name} has no row in the farmland file, so it isn't scaled",
+      line: first_lines[district.place.key()],
+      message: "{district.place.full_name()} has no row in the farmland file, so it isn't scaled",
     }
   })
 }

@@ -50,6 +50,7 @@ test "a row needs its names, an area above 0 and a known unit, whether or not it
   amount = each("0", "-1", "", "inf", "many")
   (row, message) = each(
     (" ,Sindh,1,ha", "the district is blank"),
+    (",,1,ha", "the district is blank"),
     ("{district},,1,ha", "the province is blank"),
     ("{district},Sindh,1,", "the unit is blank"),
     ("{district},Sindh,{amount},ha", "area must be a number above 0, not \"{amount}\""),

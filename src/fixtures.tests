@@ -3,6 +3,8 @@ import ./area { Area, hectare }
 import ./combine { Minimum }
 import ./estimate { Percent }
 import ./mosaic { Extras, Mosaic }
+import ./names { Name }
+import ./place { Place }
 import ./survey { District, Village }
 
 // Each of these puts a file's usual headings above its rows.
@@ -34,8 +36,14 @@ pub fn village_with(areas: [(Str, Area)]) -> Village {
   Village { crops: Map.of(areas, ((crop, amount)) => (Text(crop), amount)) }
 }
 
+pub fn named(text: Str) -> Name { Name.of(text) else panic("the name isn't blank") }
+
+pub fn place_named(province: Str, district: Str) -> Place {
+  Place { province: named(province), district: named(district) }
+}
+
 pub fn district_of(province: Str, name: Str, villages: [Village], zone: Text? = none) -> District {
-  District { province, name, villages, zone }
+  District { place: place_named(province, name), villages, zone }
 }
 
 // Its villages are all alike, and only grow wheat.

@@ -141,7 +141,7 @@ spec fn Column.describes(self, group: Group, standard: Standard) -> Bool {
   villages = villages_of(group)
   @province == group.province
     and @zone == group.zone
-    and @districts == group.districts.map(district => district.name)
+    and @districts == group.districts.map(district => district.place.district.text)
     and @sample_size == villages.size
     and is_basis_of(@basis, group)
     and @sample_total == group.districts.sum(district => land_before_scaling(district))
@@ -247,7 +247,7 @@ fn Column.of(group: Group, crop_ranks: Map<Text, Int>, standard: Standard) -> Co
   Column {
     province: group.province,
     zone: group.zone,
-    districts: group.districts.map(district => district.name),
+    districts: group.districts.map(district => Text(district.name())),
     sample_size: villages.size,
     basis,
     tiles: tiles_of(crops, estimates),

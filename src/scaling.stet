@@ -98,7 +98,7 @@ fn with_totals(villages: [Village], crops: [Text], totals: [Int]) -> List<Villag
 pub fn to_record(district: District, record: Area) -> District {
   spec estimate = district.villages.sum(village => land_in(village))
   require district.farmland() > 0
-  claim result.province == district.province and result.name == district.name
+  claim result.place == district.place
   claim result.zone == district.zone
   claim result.villages.size == district.villages.size
   claim result.unscaled_farmland is some(unscaled)

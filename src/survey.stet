@@ -1,6 +1,7 @@
 // Reads the sampled villages, and expands their fields by their weights.
 import ./area { Area }
 import ./names { Name }
+import ./place { Place, PlaceKey }
 import ./sheet { Problem, Row }
 import ./units { Units }
 
@@ -8,17 +9,15 @@ import ./units { Units }
 pub data Village { crops: Map<Text, Area> = Map() }
 
 pub data District {
-  province: Text,
-  name: Text,
+  place: Place,  // as its names are first spelled
   villages: List<Village>,
   zone: Text? = none,                     // its crop zone, if zones were read
   unscaled_farmland: List<Area>? = none,  // what each village had, if they've since been scaled
 }
 
-// The keys of a province's name and a district's.
-pub type Place = (Text, Text)
+pub fn District.province(self) -> Str { @place.province.text }
 
-pub fn District.place(self) -> Place { (names.key_of(@province), names.key_of(@name)) }
+pub fn District.name(self) -> Str { @place.district.text }
 
 pub fn District.is_scaled(self) -> Bool { @unscaled_farmland is not none }
 
@@ -41,8 +40,7 @@ pub fn District.farmland(self) -> Area {
 // A row of the villages file, and the fields that have been found for it.
 data Visit {
   name: Text,
-  province: Name,
-  district: Name,
+  place: Place,
   zone: Text?,
   weight: F64,
   line: Int,
@@ -55,14 +53,14 @@ type Spellings { by_key: Map<Text, Text> = Map() }
 fn Spellings.first(edit self, name: Name) -> Text { @by_key.get_or_insert(name.key, name.text) }
 
 // The zones that the villages file has given so far, and the line that first gave each district's.
-type Zones { spellings: Spellings = Spellings {}, by_district: Map<Place, (Name, Int)> = Map() }
+type Zones { spellings: Spellings = Spellings {}, by_district: Map<PlaceKey, (Name, Int)> = Map() }
 
 // Returns the row's zone as it's shown. A district is combined as a whole, so it has only one.
-fn Zones.read(edit self, row: Row, province: Name, district: Name) -> Text fails Problem {
+fn Zones.read(edit self, row: Row, place: Place) -> Text fails Problem {
   zone = row.name("zone")
-  (first, line) = @by_district.get_or_insert((province.key, district.key), (zone, row.line))
+  (first, line) = @by_district.get_or_insert(place.key(), (zone, row.line))
   if first.key != zone.key {
-    listed = "line {line} has \"{district.text}\" in \"{first.text}\""
+    listed = "line {line} has \"{place.district.text}\" in \"{first.text}\""
     fail row.problem("the zone is \"{zone.text}\", but {listed}")
   }
 
@@ -88,12 +86,11 @@ pub fn Survey.read_villages(text: Str, by_zone: Bool = false) -> Survey fails Pr
       )
     }
 
-    (province, district) = (row.name("province"), row.name("district"))
+    place = Place { province: row.name("province"), district: row.name("district") }
     visits[name.key] = Visit {
       name: name.text,
-      province,
-      district,
-      zone: if by_zone { zones.read(row, province, district) } else { none },
+      place,
+      zone: if by_zone { zones.read(row, place) } else { none },
       weight: row.above_zero("weight"),
       line: row.line,
     }
@@ -117,9 +114,9 @@ fn read_crop(row: Row) -> Name {
 }
 
 // A village's name may be used in other districts too, whose fields aren't this village's.
-fn check_place(row: Row, village: Str, heading: Str, place: Name) {
-  if row.other_name(heading, place) is some(other) {
-    listed = "the villages file has \"{village}\" in \"{place.text}\""
+fn check_place(row: Row, village: Str, heading: Str, expected: Name) {
+  if row.other_name(heading, expected) is some(other) {
+    listed = "the villages file has \"{village}\" in \"{expected.text}\""
     fail row.problem("the {heading} is \"{other.text}\", but {listed}")
   }
 }
@@ -131,10 +128,10 @@ pub fn Survey.add_fields(edit self, text: Str, units: Units) fails Problem {
     name = row.name("village")
     edit visit =
       @visits.get(name.key) else fail row.problem("\"{name.text}\" isn't in the villages file")
-    check_place(row, visit.name, "district", visit.district)
-    check_place(row, visit.name, "province", visit.province)
+    check_place(row, visit.name, "district", visit.place.district)
+    check_place(row, visit.name, "province", visit.place.province)
     unit = row.name("unit")
-    unit_hectares = units.hectares_for_row(row, unit, visit.province, visit.district)
+    unit_hectares = units.hectares_for_row(row, unit, visit.place)
     @units_used.add(unit.key)
     crop = @crops.first(read_crop(row))
     expanded = area.from_hectares(row.zero_or_more("area") * unit_hectares * visit.weight)
@@ -145,10 +142,13 @@ pub fn Survey.add_fields(edit self, text: Str, units: Units) fails Problem {
   })
 }
 
-spec fn place_of(visit: Visit) -> (Text, Text) { (visit.province.key, visit.district.key) }
+// The claims have their own words for this, so that a slip in `Place.key` can't change them too.
+spec fn place_of(visit: Visit) -> PlaceKey {
+  PlaceKey { province: visit.place.province.key, district: visit.place.district.key }
+}
 
-spec fn villages_at(visits: [Visit], place: (Text, Text)) -> [Village] {
-  visits.filter(visit => place_of(visit) == place).map(visit => visit.village)
+spec fn villages_at(visits: [Visit], key: PlaceKey) -> [Village] {
+  visits.filter(visit => place_of(visit) == key).map(visit => visit.village)
 }
 
 // A village with no fields is still part of its district's sample.
@@ -166,30 +166,34 @@ pub fn Survey.districts(self) -> List<District> {
   // Each district has just the villages of one place in one province, and the zone of one of them.
   claim every district in result {
     any first in sampled {
-      district.name == first.district.text
+      district.place.district == first.place.district
+        and district.place.province.key == first.place.province.key
         and district.zone == first.zone
         and identical(district.villages, villages_at(sampled, place_of(first)))
     }
   }
 
-  var districts = Map<(Text, Text), District>(), provinces = Spellings {}
+  var districts = Map<PlaceKey, District>(), provinces = Spellings {}
   for at in 0..@visits.size {
     invariant districts.values().sum(known => known.villages.size) == at
     invariant every done in sampled[..at] { districts.has(place_of(done)) }
-    invariant every place, known in districts {
-      identical(known.villages, villages_at(sampled[..at], place))
+    invariant every key, known in districts {
+      identical(known.villages, villages_at(sampled[..at], key))
     }
 
-    invariant every place, known in districts {
+    invariant every key, known in districts {
       any first in sampled {
-        place_of(first) == place and known.name == first.district.text and known.zone == first.zone
+        place_of(first) == key
+          and known.place.district == first.place.district
+          and known.place.province.key == key.province
+          and known.zone == first.zone
       }
     }
 
     visit = @visits.value_at(at)
-    edit district = districts.get_or_insert((visit.province.key, visit.district.key), District {
-      province: provinces.first(visit.province),
-      name: visit.district.text,
+    province = Name { ..visit.place.province, text: provinces.first(visit.place.province) }
+    edit district = districts.get_or_insert(visit.place.key(), District {
+      place: Place { ..visit.place, province },
       villages: [],
       zone: visit.zone,
     })
@@ -200,17 +204,15 @@ pub fn Survey.districts(self) -> List<District> {
   districts.values()
 }
 
-// The province and district of each village.
-pub fn Survey.places(self) -> List<(Name, Name)> {
-  @visits.map((_, visit) => (visit.province, visit.district))
-}
+// Each village's place.
+pub fn Survey.places(self) -> List<Place> { @visits.map((_, visit) => visit.place) }
 
 // The line of the villages file that first names each district.
-pub fn Survey.first_lines(self) -> Map<Place, Int> {
-  var lines = Map<Place, Int>()
+pub fn Survey.first_lines(self) -> Map<PlaceKey, Int> {
+  var lines = Map<PlaceKey, Int>()
   for _, visit in @visits {
-    place = (visit.province.key, visit.district.key)
-    if not lines.has(place) { lines[place] = visit.line }
+    key = visit.place.key()
+    if not lines.has(key) { lines[key] = visit.line }
   }
 
   lines

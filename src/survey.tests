@@ -24,12 +24,12 @@ test "a field is expanded by its village's weight and its district's unit" {
 
 test "districts of the same name in two provinces stay apart" {
   districts = survey_of("A,Central,Punjab,1\nB,Central,Sindh,1\n", "").districts()
-  expect districts.map(district => district.province) == ["Punjab", "Sindh"]
+  expect districts.map(district => district.province()) == ["Punjab", "Sindh"]
 }
 
 test "a province that's typed in two ways is one province, so its districts can be combined" {
   districts = survey_of("A,Dadu,Sindh,1\nB,Badin, SINDH ,1\n", "").districts()
-  expect districts.map(district => district.province) == ["Sindh", "Sindh"]
+  expect districts.map(district => district.province()) == ["Sindh", "Sindh"]
 }
 
 test "names that differ only in spacing are the same" {
@@ -73,6 +73,12 @@ test "a village is listed once, with a weight above zero" {
   expect survey_of("A,Okara,Punjab,{each("0", "-2", "")}\n", "") fails Problem { line: 2, .. }
 }
 
+test "a village needs its province and its district" {
+  (row, heading) =
+    each(("A,,Sindh,1", "district"), ("A,Dadu,,1", "province"), ("A,,,1", "province"))
+  expect survey_of(row, "") fails Problem { line: 2, message: "the {heading} is blank" }
+}
+
 test "a field that can't be counted is refused" {
   expect survey_of("A,Dadu,Sindh,1\n", "B,Rice,1,bigha\n") fails Problem {
     line: 2,
@@ -111,7 +117,7 @@ fn as_seen(files: [Text], mark: Str) -> Text {
   survey.add_fields(files[2], units)
   var seen = "{units.warnings(survey.places(), survey.units_used)} {survey.warnings()}"
   for district in survey.districts() {
-    seen.add("\n{district.province}, {district.name}")
+    seen.add("\n{district.province()}, {district.name()}")
     for village in district.villages {
       for crop, amount in village.crops { seen.add(", {crop} {amount}") }
     }

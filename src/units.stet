@@ -1,5 +1,6 @@
 // Local units of area. The same name, such as the bigha, has different sizes in different places.
 import ./names { Name }
+import ./place { Place }
 import ./sheet { Problem, Row }
 
 // These are the keys of names. A scope with no district covers a province, and one with no province
@@ -40,17 +41,17 @@ pub fn Units.read(text: Str) -> Units fails Problem {
 }
 
 // The scopes that cover a district, with the most local first.
-fn scopes_of(province: Name, district: Name) -> List<Scope> {
+fn scopes_of(place: Place) -> List<Scope> {
   [
-    Scope { province: province.key, district: district.key },
-    Scope { province: province.key },
+    Scope { province: place.province.key, district: place.district.key },
+    Scope { province: place.province.key },
     Scope {},
   ]
 }
 
 // Returns the size of one unit in this district.
-pub fn Units.hectares(self, unit: Name, province: Name, district: Name) -> F64? {
-  for scope in scopes_of(province, district) {
+pub fn Units.hectares(self, unit: Name, place: Place) -> F64? {
+  for scope in scopes_of(place) {
     if @conversions.get((unit.key, scope)) is some(conversion) { return conversion.hectares }
   }
 
@@ -58,18 +59,18 @@ pub fn Units.hectares(self, unit: Name, province: Name, district: Name) -> F64? 
 }
 
 // Refuses `row` if its unit has no size in this district.
-pub fn Units.hectares_for_row(self, row: Row, unit: Name, province: Name, district: Name) -> F64 {
-  @hectares(unit, province, district) else {
-    place = "{district.text}, {province.text}"
-    fail row.problem("the units file has no \"{unit.text}\" for {place}")
+pub fn Units.hectares_for_row(self, row: Row, unit: Name, place: Place) -> F64 {
+  @hectares(unit, place) else {
+    shown = "{place.district.text}, {place.province.text}"
+    fail row.problem("the units file has no \"{unit.text}\" for {shown}")
   }
 }
 
 // A local row whose place or unit is misspelled would never be used, and a more general one would
-// apply instead. `sampled` has the province and district of each village, and `used` has the key of
-// each unit that a field or a record is in.
-pub fn Units.warnings(self, sampled: [(Name, Name)], used: Set<Text>) -> List<Problem> {
-  scopes = Set.of(sampled.flat_map(((province, district)) => scopes_of(province, district)))
+// apply instead. `sampled` has each village's place, and `used` has the key of each unit that a
+// field or a record is in.
+pub fn Units.warnings(self, sampled: [Place], used: Set<Text>) -> List<Problem> {
+  scopes = Set.of(sampled.flat_map(place => scopes_of(place)))
   var warnings = List<Problem>()
   for (unit_key, scope), conversion in @conversions {
     if not scopes.has(scope) {

@@ -1,15 +1,13 @@
-import ./fixtures { units_csv }
-
-fn named(text: Str) -> Name { Name { text, key: text } }
+import ./fixtures { named, place_named, units_csv }
 
 fn read_rows(rows: Str) -> Units { Units.read(units_csv(rows)) }
 
 test "the most local size of a unit is used" {
   units = read_rows("bigha,0.1,,\nBigha,0.3,Punjab,Attock\nbigha,0.2,PUNJAB,\njarib,0.2,Sindh,\n")
-  expect units.hectares(named("bigha"), named("punjab"), named("attock")) == 0.3
-  expect units.hectares(named("bigha"), named("punjab"), named("multan")) == 0.2
-  expect units.hectares(named("bigha"), named("sindh"), named("attock")) == 0.1
-  expect units.hectares(named("jarib"), named("punjab"), named("attock")) is none
+  expect units.hectares(named("bigha"), place_named("punjab", "attock")) == 0.3
+  expect units.hectares(named("bigha"), place_named("punjab", "multan")) == 0.2
+  expect units.hectares(named("bigha"), place_named("sindh", "attock")) == 0.1
+  expect units.hectares(named("jarib"), place_named("punjab", "attock")) is none
 }
 
 test "a unit has one size in a place, and that's above zero" {
