@@ -37,6 +37,19 @@ data Options {
 
 Options is cli.Cli { out as "-o --out", format as "--format" }
 
+data InputFile { option: Text, file: cli.File }
+
+// The files that the command names to be read. A new input goes here, and in the claim on `run`.
+fn Options.inputs(self) -> List<InputFile> {
+  var inputs: List<InputFile> = [
+    InputFile { option: "--fields", file: @fields },
+    InputFile { option: "--villages", file: @villages },
+    InputFile { option: "--units", file: @units },
+  ]
+  if @farmland is some(file) { inputs.push(InputFile { option: "--farmland", file }) }
+  inputs
+}
+
 table Fault    | exit_code: u8 {
   bad_data     | 1
   bad_command  | 2
@@ -89,10 +102,10 @@ fn read_districts(options: Options) -> List<District> fails Failure {
 
 // std/cli keeps only the last value of a repeated option, and its `reject_repeats` would apply to
 // every option. It has already refused any operand or separate value that looks like one of these.
-fn refuse_repeated_inputs() fails Failure {
-  for option in ["--fields", "--villages", "--units", "--farmland"] {
-    if Env.args().count(argument => argument.cut('=').0 == option) > 1 {
-      message = "{option} was given more than once, but can only name one file"
+fn refuse_repeated_inputs(options: Options) fails Failure {
+  for input in options.inputs() {
+    if Env.args().count(argument => argument.cut('=').0 == input.option) > 1 {
+      message = "{input.option} was given more than once, but can only name one file"
       fail Failure { fault: :bad_command, message }
     }
   }
@@ -100,10 +113,8 @@ fn refuse_repeated_inputs() fails Failure {
 
 fn refuse_to_overwrite_inputs(options: Options) fails Failure {
   out = options.out else return
-  var inputs: List<cli.File> = [options.fields, options.villages, options.units]
-  if options.farmland is some(file) { inputs.push(file) }
-  for input in inputs {
-    is_input = io.is_same_file(out.path(), input.path()) catch e {
+  for input in options.inputs() {
+    is_input = io.is_same_file(out.path(), input.file.path()) catch e {
       fail Failure { fault: :bad_command, message: "{e}" }
     }
 
@@ -117,25 +128,24 @@ fn run(options: Options) fails Failure {
   claim io.save_or_print.calls.size <= 1
   claim if succeeds { io.save_or_print returned _ }
   claim before io.save_or_print(target, _) { identical(target, options.out?.path()) }
+
+  // This has its own list of the inputs, so that a slip in `Options.inputs` can't change it too.
   claim before io.save_or_print(target, _) {
-    if target is some(out) {
-      every input in [options.fields, options.villages, options.units] {
+    every input in [
+      some(options.fields),
+      some(options.villages),
+      some(options.units),
+      options.farmland,
+    ] {
+      if target is some(out) and input is some(file) {
         any io.is_same_file(first, second) returned is_same {
-          not is_same and identical(first, out) and identical(second, input.path())
+          not is_same and identical(first, out) and identical(second, file.path())
         }
       }
     }
   }
 
-  claim before io.save_or_print(target, _) {
-    if target is some(out) and options.farmland is some(input) {
-      any io.is_same_file(first, second) returned is_same {
-        not is_same and identical(first, out) and identical(second, input.path())
-      }
-    }
-  }
-
-  refuse_repeated_inputs()
+  refuse_repeated_inputs(options)
   refuse_to_overwrite_inputs(options)
   minimum = Minimum { villages: options.min_villages, farmland: options.min_hectares * hectare }
   extras = Extras { has_records: options.farmland is not none, has_zones: options.by_zone }
