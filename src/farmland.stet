@@ -15,8 +15,6 @@ pub type Records {
   pub readonly warnings: List<Problem> = [],
 }
 
-pub fn Records.empty() -> Records { Records {} }
-
 const too_large = "the records so far take the survey past the surface of the Earth"
 
 fn area_of_record(row: Row, hectares: F64) -> Area {
@@ -45,7 +43,7 @@ fn Records.read(text: Str, units: Units, districts: [District]) -> Records fails
   var positions = Map<PlaceKey, Int>()
   for at, district in districts { positions[district.place.key()] = at }
 
-  var records = Records.empty(), lines = Map<PlaceKey, Int>()
+  var records = Records {}, lines = Map<PlaceKey, Int>()
   sheet.each_row(text, ["district", "province", "area", "unit"], row => {
     (district, province, unit) = (row.name("district"), row.name("province"), row.name("unit"))
     place = Place { province, district }

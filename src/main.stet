@@ -5,7 +5,7 @@ import system
 import ./area { hectare }
 import ./combine { Minimum }
 import ./estimate { Percent }
-import ./farmland { Records }
+import ./farmland
 import ./figures
 import ./mosaic { Extras, Mosaic }
 import ./picture
@@ -75,26 +75,29 @@ fn read_with<T: Owned>(file: cli.File, parse: fn(Str) -> T fails Problem) -> T f
   }
 }
 
-fn warn(file: cli.File, warnings: [Problem]) {
-  for warning in warnings {
-    Log.line("crop-mosaic: warning: {system.unquoted_line(located(file, warning))}")
-  }
+fn all_located(file: cli.File, problems: [Problem]) -> List<Text> {
+  problems.map(problem => located(file, problem))
 }
 
+// The warnings wait until every file has been read, so that a mistake in one is reported alone.
 fn read_districts(options: Options) -> List<District> fails Failure {
   units = read_with(options.units, text => Units.read(text))
   var survey = read_with(options.villages, text => Survey.read_villages(text, options.by_zone))
   read_with(options.fields, text => survey.add_fields(text, units))
-  var districts = survey.districts(), records = Records.empty()
+
+  var districts = survey.districts(), units_used = copy survey.units_used
+  var warnings = all_located(options.villages, survey.warnings())
   if options.farmland is some(file) {
     records = read_with(file, text => farmland.scale(edit districts, text, units))
+    units_used.add_all(records.units_used)
+    unscaled = farmland.unscaled_warnings(districts, survey.first_lines())
+    warnings.append(all_located(options.villages, unscaled))
+    warnings.append(all_located(file, records.warnings))
   }
 
-  warn(options.units, units.warnings(survey.places(), survey.units_used.union(records.units_used)))
-  warn(options.villages, survey.warnings())
-  if options.farmland is some(file) {
-    warn(options.villages, farmland.unscaled_warnings(districts, survey.first_lines()))
-    warn(file, records.warnings)
+  unused_units = all_located(options.units, units.warnings(survey.places(), units_used))
+  for warning in unused_units + warnings {
+    Log.line("crop-mosaic: warning: {system.unquoted_line(warning)}")
   }
 
   districts
