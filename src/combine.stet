@@ -76,7 +76,7 @@ proof fn no_thinner_with_more(host: District, others: [District], minimum: Minim
   claim if is_thin([host] + others, minimum) { is_thin([host], minimum) }
 }
 
-fn one_each(region: Region, districts: [District]) -> List<Group> {
+fn one_each(region: Region, take districts: List<District>) -> List<Group> {
   proved require every district in districts { region_of(district) == region }
   claim result.size == districts.size
   claim every at, group in result {
@@ -88,7 +88,7 @@ fn one_each(region: Region, districts: [District]) -> List<Group> {
   }
 
   var groups = List<Group>()
-  for district in districts {
+  for district in take districts {
     groups.push(Group { province: region.province, zone: region.zone, districts: [district] })
   }
 
@@ -169,9 +169,9 @@ pub fn into_groups(districts: [District], minimum: Minimum) -> List<Group> {
 
   ordered = districts.sorted_by(district => (-district.farmland(), district.name()))
   by_region = ordered.group_by(district => region_of(district))
-  regions = by_region.entry_list()
+  spec regions = by_region.entry_list()
   var groups = List<Group>()
-  for at, region in regions {
+  for at in 0..by_region.size {
     invariant every wanted: District {
       times_grouped(groups, wanted) == regions[..at].sum(done => times_listed(done.value, wanted))
     }
@@ -181,7 +181,7 @@ pub fn into_groups(districts: [District], minimum: Minimum) -> List<Group> {
       every later in at..regions.size { not is_in(group, regions[later].key) }
     }
 
-    groups.append(combine_region(region.key, region.value, minimum))
+    groups.append(combine_region(by_region.key_at(at), by_region.value_at(at), minimum))
   }
 
   prove every wanted: District {

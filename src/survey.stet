@@ -191,9 +191,9 @@ pub fn Survey.districts(self) -> List<District> {
     }
 
     visit = @visits.value_at(at)
-    province = Name { ..visit.place.province, text: provinces.first(visit.place.province) }
+    province = Name { text: provinces.first(visit.place.province), key: visit.place.province.key }
     edit district = districts.get_or_insert(visit.place.key(), District {
-      place: Place { ..visit.place, province },
+      place: Place { province, district: visit.place.district },
       villages: [],
       zone: visit.zone,
     })
