@@ -152,11 +152,11 @@ fn put_in_order(edit groups: List<Group>, minimum: Minimum) {
   groups.sort_by(group => {
     has_thin = group.districts.any(district => not minimum.is_met([district]))
     name = if has_thin and group.zone is some(zone) { zone } else { group.districts[0].name() }
-    (-farmland[group.province], group.province, has_thin, -group.farmland(), name)
+    (-farmland[group.province], group.province[..], has_thin, -group.farmland(), name)
   })
 }
 
-pub fn into_groups(districts: [District], minimum: Minimum) -> List<Group> {
+pub fn into_groups(take districts: List<District>, minimum: Minimum) -> List<Group> {
   // No district is dropped, changed or counted twice.
   claim every district: District {
     times_grouped(result, district) == times_listed(districts, district)
@@ -167,6 +167,7 @@ pub fn into_groups(districts: [District], minimum: Minimum) -> List<Group> {
   // No district loses its own column without need.
   claim every group in result { is_needed(group.districts, minimum) }
 
+  spec given = districts
   ordered = districts.sorted_by(district => (-district.farmland(), district.name()))
   by_region = ordered.group_by(district => region_of(district))
   spec regions = by_region.entry_list()
@@ -185,7 +186,7 @@ pub fn into_groups(districts: [District], minimum: Minimum) -> List<Group> {
   }
 
   prove every wanted: District {
-    regions.sum(done => times_listed(done.value, wanted)) == times_listed(districts, wanted)
+    regions.sum(done => times_listed(done.value, wanted)) == times_listed(given, wanted)
   } by {
     sum_by_groups(
       ordered,

@@ -260,7 +260,7 @@ fn Column.of(group: Group, crop_ranks: Map<Text, Int>, standard: Standard) -> Co
 }
 
 pub fn Mosaic.of(
-  districts: [District],
+  take districts: List<District>,
   minimum: Minimum,
   max_error: Percent,
   extras: Extras,
@@ -303,12 +303,13 @@ pub fn Mosaic.of(
   for rank, crop in crops { crop_ranks[crop] = rank }
 
   standard = Standard { min_villages: minimum.villages, max_error }
+  scaled_districts = districts.count(district => district.is_scaled())
   groups = combine.into_groups(districts, minimum)
   Mosaic {
     crops,
     columns: groups.map(group => Column.of(group, crop_ranks, standard)),
     standard,
     extras,
-    scaled_districts: districts.count(district => district.is_scaled()),
+    scaled_districts,
   }
 }

@@ -41,7 +41,7 @@ pub fn Units.read(text: Str) -> Units fails Problem {
 }
 
 // The scopes that cover a district, with the most local first.
-fn scopes_of(place: Place) -> List<Scope> {
+fn scopes_of(place: Place) -> [Scope; 3] {
   [
     Scope { province: place.province.key, district: place.district.key },
     Scope { province: place.province.key },
@@ -70,10 +70,14 @@ pub fn Units.hectares_for_row(self, row: Row, unit: Name, place: Place) -> F64 {
 // apply instead. `sampled` has each village's place, and `used` has the key of each unit that a
 // field or a record is in.
 pub fn Units.warnings(self, sampled: [Place], used: Set<Text>) -> List<Problem> {
-  scopes = Set.of(sampled.flat_map(place => scopes_of(place)))
+  var unsampled = Set.of(@conversions.map(((_, scope), _) => scope))
+  for place in sampled {
+    for scope in scopes_of(place) { unsampled.swap_remove(scope) }
+  }
+
   var warnings = List<Problem>()
   for (unit_key, scope), conversion in @conversions {
-    if not scopes.has(scope) {
+    if unsampled.has(scope) {
       message = "no sampled village is in this place, so the row isn't used"
       warnings.push(Problem { line: conversion.line, message })
     } else if scope.province is not none and not used.has(unit_key) {
