@@ -62,9 +62,7 @@
   up to meet it, and of two equal fractions, the one that's lower in the column.
 - The standard error assumes sampling with replacement, so it's too large where most of a district's
   villages were visited.
-- A standard error's percentage is rounded up, and for a recorded column's crop it can be up to
-  200%. A column with one village has no standard error, except that a recorded total's is 0.
-- A recorded total's `villages_found_in` counts the villages that have farmland.
+- The standard error of a recorded column's crop can be up to 200% of its estimate.
 
 ### The order and the picture
 - Provinces, their districts and crops come largest first, and then by name. The columns that hold a

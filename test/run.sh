@@ -30,6 +30,11 @@ expect_text mosaic.svg '<title>Wheat in Faisalabad: 240,715 ha ±14%</title>'
 expect_exit 0 run_example --format csv
 expect_text out 'Punjab,Chakwal & Jhelum,6,total'
 
+# README.md shows how that table begins.
+head -n 3 out | while IFS= read -r line; do
+  expect_text "$example/../README.md" "    $line"
+done
+
 expect_exit 0 run_example --farmland "$example/farmland.csv"
 expect_text out 'Scaled to farmland records: 14 of 14 districts.'
 [ ! -s err ] || { echo "expected no warning, but got: $(cat err)"; exit 1; }
