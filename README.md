@@ -184,13 +184,27 @@ These get no message, and do change the figures.
   districts that have it for their province or their zone may share a column.
 - Fields that are pasted twice count twice.
 - A field from another village of the same name is counted, unless its row gives a different place.
-- A crop or a district that's spelled in two ways is split in two.
+- A crop, a district or a province that's spelled in two ways is split in two. Urdu vowel marks,
+  stretching, presentation forms and the Arabic heh make a different name, so کُل isn't refused as a
+  total.
 - A zone that two districts spell with different letters or hyphens, as with Rice-wheat and Rice
   wheat, counts as two zones, so they aren't combined.
 - If a local unit is spelled differently from its own district's fields, the more general row is
   used. There's no warning if any other field or any record is spelled that way.
 - Two bare ditto marks look like a remark of several lines if the first has words after it in its
   cell, or the second has words before it. The rows between them are lost.
+- Two bare ditto marks with only a lone carriage return (CR) between their rows lose a row.
+- A file that's cut short inside its last cell is accepted, so a weight of 175 may be read as 17.
+
+## Other limits
+
+- A unit's row that only a left-out record needs is called unused, but removing it can stop the run.
+- A column that stays below `--min-hectares` gets no mark for that.
+- In acres or kanals, an exact tie can go either way, since areas are rounded to square centimetres.
+  That can tip an error that's exactly at the limit, a village that has exactly half of a column, or
+  the choice between two districts of equal farmland.
+- Listing villages with no farmland lowers a recorded crop's error a little, which can clear its
+  mark.
 
 ## What's proved, and what's only tested
 
@@ -198,9 +212,8 @@ These get no message, and do change the figures.
 runs the tests, which try chosen and random ones.
 
 The proofs start once the files have been read, and stop before the table or the picture is written.
-So they take as given each district's province, zone and record, and each village's expanded areas.
-Those areas are rounded to square centimetres, which can tip an error that's exactly at the limit,
-or a village that has exactly half of a column.
+So they take as given each district's province, zone and record, and each village's expanded areas,
+which have already been rounded.
 
 These rules are proved for any run that finishes:
 - Each village is in just one district's sample, with the others of the same district and province.
