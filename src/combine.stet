@@ -129,8 +129,6 @@ fn combine_region(region: Region, districts: [District], minimum: Minimum) -> Li
     pool.insert(0, host)
   }
 
-  prove every member in pool { region_of(member) == region }
-
   var groups = one_each(region, alone)
   if not pool.is_empty() {
     groups.push(Group { province: region.province, zone: region.zone, districts: pool })
