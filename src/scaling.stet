@@ -22,8 +22,8 @@ fn scale_crop(edit villages: List<Village>, crop: Str, total: Area) {
         and growers(villages, other) == growers(before, other))
   }
 
-  shares = decimal.split_by_weights(total, villages.map(village => village.area_of(crop)))
-    else panic("some village grows the crop")
+  areas = villages.map(village => village.area_of(crop))
+  shares = decimal.split_by_weights(total, areas) else panic("some village grows the crop")
   for at, share in shares {
     invariant villages.size == before.size
     invariant every later in at..villages.size { identical(villages[later], before[later]) }
@@ -38,7 +38,7 @@ fn scale_crop(edit villages: List<Village>, crop: Str, total: Area) {
           and growers(villages, other) == growers(before, other))
     }
 
-    if villages[at].crops.has(crop) { villages[at].crops[crop] = share }
+    if areas[at] > 0 { villages[at].crops[crop] = share }
   }
 }
 
